@@ -16,6 +16,14 @@ pub spec fn is_listed(ranges: [Range], number: Int) -> Bool {
   any range in ranges { range.first <= number <= range.last }
 }
 
+pub spec fn covers(outer: NumberSet, inner: NumberSet) -> Bool {
+  every n: Int { not inner.has(n) or outer.has(n) }
+}
+
+pub spec fn overlap(a: NumberSet, b: NumberSet) -> Bool {
+  any n: Int { a.has(n) and b.has(n) }
+}
+
 // The ranges may overlap or repeat, and come in any order.
 pub fn NumberSet.of(ranges: [Range]) -> NumberSet {
   claim every n: Int { result.has(n) == is_listed(ranges, n) }
@@ -72,6 +80,14 @@ pub fn NumberSet.is_empty(self) -> Bool {
   @ranges.is_empty()
 }
 
+pub fn NumberSet.union(self, other: NumberSet) -> NumberSet {
+  claim every n: Int { result.has(n) == (@has(n) or other.has(n)) }
+
+  NumberSet.of(@ranges + other.ranges)
+}
+
+// This and the two functions below it search `other` once for each range of `self`. So where
+// there's a choice, make `self` the smaller set.
 pub fn NumberSet.without(self, other: NumberSet) -> NumberSet {
   claim every n: Int { result.has(n) == (@has(n) and not other.has(n)) }
 
@@ -91,6 +107,12 @@ pub fn NumberSet.intersection(self, other: NumberSet) -> NumberSet {
   claim every n: Int { result.has(n) == (@has(n) and other.has(n)) }
 
   @without(@without(other))
+}
+
+pub fn NumberSet.overlaps(self, other: NumberSet) -> Bool {
+  claim result == overlap(self, other)
+
+  not @intersection(other).is_empty()
 }
 
 // The parts of `span` that aren't in this set.
