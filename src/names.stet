@@ -1,0 +1,83 @@
+// Compares what a customer wrote with an account's name and postcode.
+import text_search
+import unicode
+
+// How far a name may differ from the one on record. Case, spacing and punctuation never count.
+pub data Tolerance {
+  max_typos: Size = 0,             // characters added, dropped or replaced, in the whole name
+  ignored_words: List<Text> = [],  // such as "Ltd" or "Mrs"
+  ignores_accents: Bool = false,
+  ignores_word_order: Bool = false,
+}
+
+pub fn Tolerance.matches(self, given: Str, recorded: Str) -> Bool {
+  given_words = @significant_words(given)
+  recorded_words = @significant_words(recorded)
+
+  // Without this, a blank name would be within a few typos of any short one.
+  if given_words.is_empty() or recorded_words.is_empty() {
+    return not unicode.trim(given).is_empty() and unicode.trim(given) == unicode.trim(recorded)
+  }
+
+  @are_close(given_words, recorded_words)
+    or (@ignores_word_order and @are_close(given_words.sorted(), recorded_words.sorted()))
+}
+
+// Only case, spacing and punctuation may differ.
+pub fn is_same_postcode(given: Str, recorded: Str) -> Bool {
+  plain_words(given).join("") == plain_words(recorded).join("")
+}
+
+// A name that has only ignored words, such as "The Company", keeps them all.
+fn Tolerance.significant_words(self, name: Str) -> List<Text> {
+  ignored = @ignored_words.flat_map(word => @words_of(word))
+  words = @words_of(name)
+  significant = words.filter(word => not ignored.has(word))
+  if significant.is_empty() { words } else { significant }
+}
+
+fn Tolerance.words_of(self, name: Str) -> List<Text> {
+  if @ignores_accents {
+    plain_words(text_search.fold(unicode.nfkc(name)))
+  } else {
+    plain_words(name)
+  }
+}
+
+fn Tolerance.are_close(self, first: [Text], second: [Text]) -> Bool {
+  is_within_edits(first.join("").char_list(), second.join("").char_list(), @max_typos)
+}
+
+// The words in lower case, without punctuation. A full stop or an apostrophe doesn't end a word, so
+// that "P.L.C." and "O'Neil" are each one.
+fn plain_words(text: Str) -> List<Text> {
+  var joined = ""
+  for c in unicode.nfkc(unicode.fold_full(unicode.nfkc(text))).chars {
+    if c is not '.' | '\'' | '’' { joined.push_char(c) }
+  }
+
+  parts = unicode.split_where(joined, c => c.is_space() or unicode.is_punctuation_or_symbol(c))
+  parts.filter(part => not part.is_empty()).map(part => copy part)
+}
+
+// Whether the Levenshtein distance is at most `limit`. Only the cells within `limit` of the table's
+// diagonal can matter, so the time is linear in the names' length.
+fn is_within_edits(first: [Char], second: [Char], limit: Size) -> Bool {
+  if (first.size - second.size).abs() > limit { return false }
+
+  // `row[j]` is the distance from the part of `first` that's been read to `second[..j]`, or else
+  // both are above the limit.
+  var row = List.filled_by(second.size + 1, j => Int(j))
+  for i, c in first {
+    start = max(0, i - limit)
+    var diagonal = row[start]
+    row[start] = i + 1
+    for j in start..min(second.size, i + limit + 1) {
+      replaced = if c == second[j] { diagonal } else { diagonal + 1 }
+      diagonal = row[j + 1]
+      row[j + 1] = min(replaced, min(row[j], diagonal) + 1)
+    }
+  }
+
+  row[second.size] <= limit
+}

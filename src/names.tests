@@ -1,0 +1,68 @@
+const exact = Tolerance {}
+
+test "case, spacing and punctuation never count" {
+  expect exact.matches("  mary o’neil smith", "Mary O'Neil-Smith")
+  expect exact.matches("A B C", "A.B.C.")
+  expect exact.matches("STRASSE", "Straße")
+  expect not exact.matches("Mary O'Neill", "Mary O'Neil")
+}
+
+test "accents count unless the registry ignores them" {
+  expect not exact.matches("Zoe", "Zoë")
+  expect exact.matches("Zoe\u{308}", "Zoë")
+  expect Tolerance { ignores_accents: true }.matches("Zoe", "ZOË")
+}
+
+test "the order of words counts unless the registry ignores it" {
+  any_order = Tolerance { ignores_word_order: true, max_typos: 1 }
+  expect not exact.matches("Smith, John", "John Smith")
+  expect any_order.matches("Smyth, John", "John Smith")
+  expect any_order.matches("Tohn Smith", "John Smith")
+  expect not any_order.matches("Smith", "John Smith")
+}
+
+test "typos are counted in characters, over the whole name" {
+  one_typo = Tolerance { max_typos: 1 }
+  expect one_typo.matches("Jon Smith", "John Smith")
+  expect one_typo.matches("王小明", "王晓明")
+  expect not one_typo.matches("Jon Smyth", "John Smith")
+  expect not one_typo.matches("Jhon Smith", "John Smith")
+}
+
+test "ignored words are dropped, unless they're the whole name" {
+  firms = Tolerance { ignored_words: ["Ltd.", "PLC", "the", "company"] }
+  expect firms.matches("Acme P.L.C.", "The Acme Ltd")
+  expect not firms.matches("Acmeltd", "Acme")
+  expect firms.matches("the company", "The Company")
+  expect not firms.matches("Ltd", "The Company")
+}
+
+test "a blank name matches nothing, and one of signs only itself" {
+  generous = Tolerance { max_typos: 5 }
+  expect not generous.matches(each("", " ", "?"), each("BT", "", "!!!"))
+  expect generous.matches("!!! ", "!!!")
+}
+
+test is_same_postcode {
+  "sw1a1aa", "SW1A 1AA"  => true
+  "00-950", "00950"      => true
+  "SW1A 1AB", "SW1A 1AA" => false
+  "", "SW1A 1AA"         => false
+}
+
+// The textbook definition.
+fn distance(a: [Char], b: [Char]) -> Int {
+  if a.is_empty() or b.is_empty() { return a.size + b.size }
+  if a[0] == b[0] { return distance(a[1..], b[1..]) }
+  1 + min(distance(a[1..], b[1..]), min(distance(a[1..], b), distance(a, b[1..])))
+}
+
+test "the count of typos is right for every two words of up to five zeros and ones" {
+  words = List.filled_by(63, n => (n + 1).to_radix(2, 1)[1..].char_list())
+  for a in words {
+    for b in words {
+      expected = distance(a, b)
+      for limit in 0..=6 { expect is_within_edits(a, b, limit) == (expected <= limit) }
+    }
+  }
+}
