@@ -24,6 +24,8 @@ pub spec fn overlap(a: NumberSet, b: NumberSet) -> Bool {
   any n: Int { a.has(n) and b.has(n) }
 }
 
+pub fn NumberSet.empty() -> NumberSet { NumberSet { ranges: [] } }
+
 // The ranges may overlap or repeat, and come in any order.
 pub fn NumberSet.of(ranges: [Range]) -> NumberSet {
   claim every n: Int { result.has(n) == is_listed(ranges, n) }

@@ -4,16 +4,26 @@
 // digits make an integer that no other number shares.
 pub type Number = Int where 1 <= it <= 999_999_999_999_999
 
+// A number that's read and printed by itself, with its plus sign.
+pub data PhoneNumber { value: Number }
+
 // The numbers from `first` to `last`, including both.
 pub data Range { first: Number, last: Number } where first <= last
 
 pub fn Range.has(self, number: Int) -> Bool { @first <= number <= @last }
 
 // Reads a number such as "+442079460000".
-pub fn parse_number(text: Str) -> Number? {
+fn parse_number(text: Str) -> Number? {
   digits = try text.strip_prefix("+")
   if digits.starts_with("0") { return none }
   Number.of(try digits.parse_digits(10))
+}
+
+pub PhoneNumber is Shown, FromText {
+  misfit = "must be a number, as in +4412345"
+
+  fn text(self) -> Text { "+{@value}" }
+  fn read(text: Str) -> PhoneNumber? { PhoneNumber { value: try parse_number(text) } }
 }
 
 pub Range is Shown {

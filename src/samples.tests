@@ -1,10 +1,28 @@
 // Helpers that the other tests share.
+import ./accounts { Account, Service }
 import ./number_set { NumberSet }
-import ./numbers { Range }
+import ./numbers { PhoneNumber, Range }
 
 // Reads ranges with spaces between them, such as "+10..+19 +25".
 pub fn set(text: Text) -> NumberSet {
   NumberSet.of(text.words().map(word => Range.read(word) else panic("a test's range is wrong")))
+}
+
+// A business with a hundred numbers. Its hunt group ties +150 to the second block.
+pub fn acme() -> Account {
+  Account {
+    carrier: "Oldtel",
+    id: "A1",
+    holder: "Acme Ltd",
+    postcode: "N1 9GU",
+    numbers: set("+100..+199"),
+    main_number: PhoneNumber { value: 100 },
+    blocks: [Range { first: 110, last: 119 }, Range { first: 120, last: 129 }],
+    services: [
+      Service { id: "hunt", link: :moves_together, numbers: set("+125 +150") },
+      Service { id: "alarm", link: :stays_behind, numbers: set("+160 +161") },
+    ],
+  }
 }
 
 // Generated ranges stay among the numbers 10 to 39, so that they often overlap.

@@ -1,0 +1,79 @@
+// What the registry has on record about one customer's account.
+import json { Json }
+import time
+import ./number_set { NumberSet, covers }
+import ./numbers { PhoneNumber, Range }
+import ./ties { Ties, keeps_all_whole, keeps_whole }
+
+pub data Account {
+  carrier: Text,
+  id: Text,  // unique among the carrier's accounts
+  holder: Text,
+  postcode: Text? = none,
+  numbers: NumberSet,
+  main_number: PhoneNumber? = none,  // the number that the others are billed and routed under
+  blocks: List<Range> = [],          // each moves whole or not at all
+  services: List<Service> = [],
+  pending: NumberSet = NumberSet.empty(),  // the numbers that another transfer is already moving
+  is_closed: Bool = false,
+  is_locked: Bool = false,  // the holder has asked for a lock against transfers
+  is_in_arrears: Bool = false,
+  contract_ends: time.Date? = none,  // the contract's last day
+}
+
+pub data Service { id: Text, link: Link, numbers: NumberSet }
+
+pub type Link =
+  | moves_together  // It goes with its numbers, which can't be parted, as a hunt group does.
+  | stays_behind    // It stops working if any of its numbers leaves, as broadband or an alarm does.
+
+pub Account is Json
+
+// The numbers that a part of the record mentions, but that aren't on the account.
+pub fn Account.stray_numbers(self) -> NumberSet {
+  var mentioned: List<NumberSet> = [NumberSet.of(@blocks), @pending]
+  for service in @services { mentioned.push(service.numbers) }
+  if @main_number is some(main) { mentioned.push(NumberSet.single(main.value)) }
+  NumberSet.union_of(mentioned).without(@numbers)
+}
+
+// Whether moving just `numbers` would split no block, and no service that moves together.
+pub spec fn Account.is_kept_together_by(self, numbers: NumberSet) -> Bool {
+  (every block in @blocks {
+    every n: Int {
+      if block.has(n) { numbers.has(n) == numbers.has(block.first) }
+    }
+  })
+    and every service in @services {
+      if service.link == :moves_together { keeps_whole(numbers, service.numbers) }
+    }
+}
+
+// An account whose groups have been worked out, once for all of its requests.
+pub type GroupedAccount { pub readonly account: Account, ties: Ties }
+  claim are_ties_of(@account, @ties.ties)
+
+spec fn are_ties_of(account: Account, ties: [NumberSet]) -> Bool {
+  every numbers: NumberSet {
+    keeps_all_whole(numbers, ties) == account.is_kept_together_by(numbers)
+  }
+}
+
+pub fn GroupedAccount.new(take account: Account) -> GroupedAccount {
+  claim result.account == old account
+
+  blocks = account.blocks.map(block => NumberSet.of([block]))
+  services = account.services.filter(service => service.link == :moves_together)
+  ties = Ties(blocks + services.map(service => service.numbers))
+  GroupedAccount { account, ties }
+}
+
+// Returns `numbers` together with every number that must stay with one of them.
+pub fn GroupedAccount.widen(self, numbers: NumberSet) -> NumberSet {
+  claim covers(result, numbers), @account.is_kept_together_by(result)
+  claim every other: NumberSet {
+    if covers(other, numbers) and @account.is_kept_together_by(other) { covers(other, result) }
+  }
+
+  @ties.widen(numbers)
+}
