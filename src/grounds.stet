@@ -1,0 +1,24 @@
+// The grounds for refusal that can be tested against the records, and which of them count.
+import ./names { Tolerance }
+
+// `advice` tells the customer what to do about a correction's numbers.
+pub table Ground    | advice: Str {
+  not_on_account    | "Name the account that has these numbers, or leave them out"
+  name_mismatch     | "Give the account holder's name"
+  postcode_mismatch | "Give the account's postcode"
+  account_closed    | "Have the carrier reopen the account"
+  account_locked    | "Have the holder lift the transfer lock"
+  unpaid_balance    | "Pay the overdue balance"
+  under_contract    | "End the contract, or ask again after its last day"
+  transfer_pending  | "Cancel the other transfer of these numbers, or leave them out"
+  splits_group      | "Ask for these numbers too, or leave out those that must stay with them"
+}
+
+pub data Policy { permitted_grounds: List<Ground>, name_tolerance: Tolerance = Tolerance {} }
+
+pub fn Policy.permits(self, ground: Ground) -> Bool { @permitted_grounds.has(ground) }
+
+// Without these two grounds, nothing could stop a stranger's number or half a block from moving.
+pub fn Policy.has_essential_grounds(self) -> Bool {
+  @permits(:not_on_account) and @permits(:splits_group)
+}

@@ -1,0 +1,102 @@
+// The registry's policy and records. Records that contradict each other are refused here, since a
+// ruling that rested on them could be wrong.
+import json { Json }
+import unicode
+import ./accounts { Account, GroupedAccount }
+import ./grounds { Policy }
+import ./number_set { NumberSet }
+import ./numbers { PhoneNumber }
+
+// What the registry supplies.
+pub data Records { policy: Policy, accounts: List<Account> }
+
+pub Records is Json
+
+pub data AccountKey { carrier: Text, id: Text }
+
+pub type Registry { pub readonly policy: Policy, accounts: Map<AccountKey, GroupedAccount> }
+  claim @policy.has_essential_grounds()
+  claim are_filed_rightly(@accounts)
+
+spec fn are_filed_rightly(accounts: Map<AccountKey, GroupedAccount>) -> Bool {
+  every key, grouped in accounts {
+    grouped.account.carrier == key.carrier and grouped.account.id == key.id
+  }
+}
+
+pub type RegistryError =
+  | essential_ground_missing
+  | number_on_two_accounts(PhoneNumber)
+  | repeated_account(AccountKey)
+  | blank_holder(AccountKey)
+  | repeated_service(AccountKey, service: Text)
+  | stray_numbers(AccountKey, NumberSet)
+
+pub fn Registry.new(take records: Records) -> Registry {
+  claim if succeeds { result.policy == (old records).policy }
+
+  Records { policy, accounts } = take records
+  if not policy.has_essential_grounds() { fail RegistryError.essential_ground_missing }
+  if first_shared_number(accounts) is some(number) {
+    fail RegistryError.number_on_two_accounts(number)
+  }
+
+  var filed = Map<AccountKey, GroupedAccount>()
+  for account in take accounts {
+    invariant are_filed_rightly(filed)
+
+    key = AccountKey { carrier: account.carrier, id: account.id }
+    if filed.has(key) { fail RegistryError.repeated_account(key) }
+    validate(account, key)
+    filed[key] = GroupedAccount(account)
+  }
+
+  Registry { policy, accounts: filed }
+}
+
+pub fn Registry.find(self, carrier: Str, id: Str) -> read GroupedAccount? {
+  claim if result is some(found) { found.account.carrier == carrier and found.account.id == id }
+
+  @accounts.get(AccountKey { carrier, id })
+}
+
+fn validate(account: Account, key: AccountKey) {
+  if unicode.trim(account.holder).is_empty() { fail RegistryError.blank_holder(key) }
+
+  var service_ids = Set<Text>()
+  for service in account.services {
+    if not service_ids.add(service.id) { fail RegistryError.repeated_service(key, service.id) }
+  }
+
+  strays = account.stray_numbers()
+  if not strays.is_empty() { fail RegistryError.stray_numbers(key, strays) }
+}
+
+// One account's own ranges never overlap, so any two that do belong to different accounts.
+fn first_shared_number(accounts: [Account]) -> PhoneNumber? {
+  var ranges = accounts.flat_map(account => account.numbers.ranges)
+  ranges.sort_by(range => range.first)
+  for at in 1..ranges.size {
+    if ranges[at].first <= ranges[at - 1].last { return PhoneNumber { value: ranges[at].first } }
+  }
+
+  none
+}
+
+pub AccountKey is Shown {
+  fn text(self) -> Text { "account {@id} at {@carrier}" }
+}
+
+pub RegistryError is Shown {
+  fn text(self) -> Text {
+    match self {
+      :essential_ground_missing =>
+        "the permitted grounds must include not_on_account and splits_group"
+      :number_on_two_accounts(number) => "{number} is on two accounts"
+      :repeated_account(key) => "{key} is listed twice"
+      :blank_holder(key) => "{key} has no holder"
+      :repeated_service(key, service) => "{key} lists the service {service} twice"
+      :stray_numbers(key, strays) => "{key} refers to numbers that it doesn't have: {strays}"
+    }
+  }
+}
