@@ -6,6 +6,8 @@ pub type NumberSet { pub readonly ranges: List<Range> }
   // The ranges rise, with a gap between each two. So no number is listed twice.
   claim are_apart(@ranges)
 
+pub type SomeNumbers = NumberSet where not it.is_empty(), "must list a number"
+
 pub spec fn are_apart(ranges: [Range]) -> Bool {
   every j in 0..ranges.size {
     every i in 0..j { ranges[i].last + 1 < ranges[j].first }

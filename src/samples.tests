@@ -1,7 +1,9 @@
 // Helpers that the other tests share.
+import time
 import ./accounts { Account, Service }
 import ./number_set { NumberSet }
 import ./numbers { PhoneNumber, Range }
+import ./requests { Request }
 
 // Reads ranges with spaces between them, such as "+10..+19 +25".
 pub fn set(text: Text) -> NumberSet {
@@ -22,6 +24,20 @@ pub fn acme() -> Account {
       Service { id: "hunt", link: :moves_together, numbers: set("+125 +150") },
       Service { id: "alarm", link: :stays_behind, numbers: set("+160 +161") },
     ],
+  }
+}
+
+pub const transfer_day = time.Date { year: 2027, month: 2, day: 1 }
+
+// A request that has all of Acme's details right.
+pub fn ask(numbers: Text) -> Request {
+  Request {
+    carrier: "Oldtel",
+    account: "A1",
+    name: "Acme Ltd",
+    postcode: "N1 9GU",
+    date: transfer_day,
+    numbers: set(numbers),
   }
 }
 

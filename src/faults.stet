@@ -1,0 +1,42 @@
+// Tests a request against the facts, one ground at a time. Whether a ground is permitted plays no
+// part here.
+import ./accounts { Account, GroupedAccount }
+import ./grounds { Ground }
+import ./names { Tolerance }
+import ./number_set { NumberSet }
+import ./requests { Request }
+
+// Returns the numbers that `ground` is true of. They're requested numbers, except for
+// `splits_group`, where they're the ones that the request leaves out.
+pub fn numbers_at_fault(
+  ground: Ground,
+  grouped: GroupedAccount,
+  request: Request,
+  tolerance: Tolerance,
+) -> NumberSet {
+  account = grouped.account
+  match ground {
+    :not_on_account => request.numbers.without(account.numbers)
+    :name_mismatch => all_if(not tolerance.matches(request.name, account.holder), request)
+    :postcode_mismatch => all_if(has_other_postcode(account, request), request)
+    :account_closed => all_if(account.is_closed, request)
+    :account_locked => all_if(account.is_locked, request)
+    :unpaid_balance => all_if(account.is_in_arrears, request)
+    :under_contract => all_if(is_under_contract(account, request), request)
+    :transfer_pending => request.numbers.intersection(account.pending)
+    :splits_group => grouped.widen(request.numbers).without(request.numbers)
+  }
+}
+
+// A ground that's about the whole account is true of every requested number, or of none.
+fn all_if(is_true: Bool, request: Request) -> NumberSet {
+  if is_true { request.numbers } else { NumberSet.empty() }
+}
+
+fn has_other_postcode(account: Account, request: Request) -> Bool {
+  account.postcode is some(recorded) and not names.is_same_postcode(request.postcode, recorded)
+}
+
+fn is_under_contract(account: Account, request: Request) -> Bool {
+  account.contract_ends is some(last_day) and request.date <= last_day
+}
