@@ -3,7 +3,7 @@ import json { Json }
 import time
 import ./number_set { NumberSet, covers }
 import ./numbers { PhoneNumber, Range }
-import ./ties { Ties, keeps_all_whole, keeps_whole }
+import ./ties { Ties, keeps_all_whole }
 
 pub data Account {
   carrier: Text,
@@ -37,16 +37,22 @@ pub fn Account.stray_numbers(self) -> NumberSet {
   NumberSet.union_of(mentioned).without(@numbers)
 }
 
-// Whether moving just `numbers` would split no block, and no service that moves together.
+// Whether two numbers are in one block, or in one service that moves together.
+pub spec fn Account.binds(self, a: Int, b: Int) -> Bool {
+  opaque
+
+  (any block in @blocks { block.has(a) and block.has(b) }) or any service in @services {
+    service.link == :moves_together and service.numbers.has(a) and service.numbers.has(b)
+  }
+}
+
+// Whether moving just `numbers` would part no two that must stay together.
 pub spec fn Account.is_kept_together_by(self, numbers: NumberSet) -> Bool {
-  (every block in @blocks {
-    every n: Int {
-      if block.has(n) { numbers.has(n) == numbers.has(block.first) }
+  every a: Int {
+    every b: Int {
+      if @binds(a, b) { numbers.has(a) == numbers.has(b) }
     }
-  })
-    and every service in @services {
-      if service.link == :moves_together { keeps_whole(numbers, service.numbers) }
-    }
+  }
 }
 
 // An account whose groups have been worked out, once for all of its requests.

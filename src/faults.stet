@@ -14,6 +14,22 @@ pub fn numbers_at_fault(
   request: Request,
   tolerance: Tolerance,
 ) -> NumberSet {
+  claim if ground == :not_on_account {
+    every n: Int {
+      result.has(n) == (request.numbers.has(n) and not grouped.account.numbers.has(n))
+    }
+  }
+
+  claim if ground == :splits_group {
+    every a: Int {
+      every b: Int {
+        if grouped.account.binds(a, b) and request.numbers.has(a) {
+          result.has(b) == not request.numbers.has(b)
+        }
+      }
+    }
+  }
+
   account = grouped.account
   match ground {
     :not_on_account => request.numbers.without(account.numbers)

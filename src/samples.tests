@@ -1,8 +1,10 @@
 // Helpers that the other tests share.
 import time
 import ./accounts { Account, Service }
+import ./grounds { Ground, Policy }
 import ./number_set { NumberSet }
 import ./numbers { PhoneNumber, Range }
+import ./registry { Records, Registry }
 import ./requests { Request }
 
 // Reads ranges with spaces between them, such as "+10..+19 +25".
@@ -25,6 +27,17 @@ pub fn acme() -> Account {
       Service { id: "alarm", link: :stays_behind, numbers: set("+160 +161") },
     ],
   }
+}
+
+// A registry that permits every ground.
+pub fn strict(account: Account) -> Registry {
+  Registry(Records { policy: Policy { permitted_grounds: Ground.all }, accounts: [account] })
+}
+
+// A registry that permits as few grounds as it can.
+pub fn lenient(account: Account) -> Registry {
+  policy = Policy { permitted_grounds: [:not_on_account, :splits_group] }
+  Registry(Records { policy, accounts: [account] })
 }
 
 pub const transfer_day = time.Date { year: 2027, month: 2, day: 1 }

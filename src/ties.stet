@@ -39,7 +39,7 @@ pub spec fn keeps_all_whole(numbers: NumberSet, ties: [NumberSet]) -> Bool {
 }
 
 // Whether `numbers` has all of the tie or none of it.
-pub spec fn keeps_whole(numbers: NumberSet, tie: NumberSet) -> Bool {
+spec fn keeps_whole(numbers: NumberSet, tie: NumberSet) -> Bool {
   every a: Int {
     every b: Int {
       if tie.has(a) and tie.has(b) { numbers.has(a) == numbers.has(b) }

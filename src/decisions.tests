@@ -1,0 +1,40 @@
+import ./accounts { Account }
+import ./samples { acme, ask, lenient, set, strict }
+
+test "overlapping ranges are answered once" {
+  decision = decide(strict(acme()), ask("+170..+179 +175..+184 +177"))
+  expect "{decision.may_move}" == "+170..+184"
+  expect decision.held.is_empty() and decision.corrections.is_empty()
+}
+
+test "half a block is held, and the rest of the request moves" {
+  decision = decide(strict(acme()), ask("+105..+114"))
+  expect decision.may_move == set("+105..+109") and decision.held == set("+110..+114")
+  expect decision.corrections
+    == [Correction { ground: :splits_group, numbers: set("+115..+119"), holds: set("+110..+114") }]
+}
+
+test "a fault in one number holds all that must stay with it" {
+  decision = decide(strict(Account { ..acme(), pending: set("+150") }), ask("+120..+159"))
+  expect decision.held == set("+120..+129 +150")
+  expect decision.may_move == set("+130..+149 +151..+159")
+}
+
+test "every correction is listed at once" {
+  request = Request { ..ask("+119 +200"), name: "Apex", postcode: "" }
+  expect decide(strict(acme()), request).corrections.map(correction => correction.ground)
+    == [:not_on_account, :name_mismatch, :postcode_mismatch, :splits_group]
+}
+
+test "a true ground holds nothing unless it's permitted" {
+  debtor = Account { ..acme(), is_in_arrears: true }
+  expect decide(strict(debtor), ask("+170")).held == set("+170")
+  expect decide(lenient(debtor), ask("+170")).may_move == set("+170")
+}
+
+test "nothing moves from an account that the carrier doesn't have" {
+  request = each(Request { ..ask("+170"), account: "A2" }, Request { ..ask("+170"), carrier: "X" })
+  decision = decide(lenient(acme()), request)
+  expect decision.may_move.is_empty() and decision.held == set("+170")
+  expect decision.corrections.map(correction => correction.ground) == [:not_on_account]
+}
