@@ -5,6 +5,7 @@ import ./grounds { Ground, Policy }
 import ./number_set { NumberSet, covers, overlap }
 import ./registry { Registry }
 import ./requests { Request }
+import ./stranding { Stranded, find_stranded, needed_main_number }
 
 part proofs/decisions
 
@@ -12,7 +13,12 @@ part proofs/decisions
 // `holds` are the requested numbers that can't move until it's followed.
 pub data Correction { ground: Ground, numbers: NumberSet, holds: NumberSet }
 
-pub data Decision { may_move: NumberSet, held: NumberSet, corrections: List<Correction> }
+pub data Decision {
+  may_move: NumberSet,
+  held: NumberSet,
+  corrections: List<Correction>,
+  stranded: Stranded = Stranded {},
+}
 
 // Each requested number either may move or is held, and no other number has an outcome.
 pub spec fn Decision.divides(self, requested: NumberSet) -> Bool {
@@ -33,6 +39,7 @@ pub fn decide(registry: Registry, request: Request) -> Decision {
   claim if registry.find(request.carrier, request.account) is some(found) {
     covers(found.account.numbers, result.may_move)
       and found.account.is_kept_together_by(result.may_move)
+      and result.stranded.is_complete_for(found.account, request, result.may_move)
   } else {
     result.may_move.is_empty()
   }
@@ -53,16 +60,30 @@ fn for_account(grouped: GroupedAccount, request: Request, policy: Policy) -> Dec
   claim result.divides(request.numbers), result.rests_on(policy)
   claim covers(grouped.account.numbers, result.may_move)
   claim grouped.account.is_kept_together_by(result.may_move)
+  claim result.stranded.is_complete_for(grouped.account, request, result.may_move)
   claim every ground: Ground {
     is_dealt_with(ground, result.corrections, grouped, request, policy)
   }
 
-  corrections = find_corrections(grouped, request, policy)
+  var corrections = find_corrections(grouped, request, policy)
+
+  // Holding some numbers can turn a move of the whole account into one that leaves them behind.
+  cleared = request.numbers.without(held_by(corrections))
+  main = needed_main_number(grouped.account, request, cleared)
+  if policy.permits(:strands_numbers) and not main.is_empty() {
+    corrections.push(Correction(:strands_numbers, main, grouped, request))
+  }
+
   held = held_by(corrections)
   may_move = request.numbers.without(held)
   prove is_dealt_with(:splits_group, corrections, grouped, request, policy)
   proof splits_no_group(may_move, corrections, grouped.account, request.numbers)
-  Decision { may_move, held, corrections }
+  Decision {
+    may_move,
+    held,
+    corrections,
+    stranded: find_stranded(grouped.account, request, cleared),
+  }
 }
 
 // If the ground is permitted and true, there's a correction for it.

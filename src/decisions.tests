@@ -38,3 +38,24 @@ test "nothing moves from an account that the carrier doesn't have" {
   expect decision.may_move.is_empty() and decision.held == set("+170")
   expect decision.corrections.map(correction => correction.ground) == [:not_on_account]
 }
+
+test "stranding is always reported, and holds numbers only if it's a permitted ground" {
+  request = ask("+100 +160 +170")
+  stranded = Stranded { services: ["alarm"], numbers: set("+101..+159 +161..+169 +171..+199") }
+  refused = decide(strict(acme()), request)
+  expect refused.stranded == stranded and refused.held == set("+100 +160")
+
+  allowed = decide(lenient(acme()), request)
+  expect allowed.stranded == stranded and allowed.held.is_empty()
+}
+
+test "a hold that leaves part of a whole account behind keeps the main number with it" {
+  account = Account { ..acme(), pending: set("+199") }
+  request = Request { ..ask("+100..+199"), released_services: ["alarm"] }
+  expect decide(strict(acme()), request).held.is_empty()
+
+  decision = decide(strict(account), request)
+  expect decision.held == set("+100 +199") and decision.stranded.numbers == set("+199")
+  expect decision.corrections.map(correction => correction.ground)
+    == [:transfer_pending, :strands_numbers]
+}

@@ -5,6 +5,7 @@ import ./grounds { Ground }
 import ./names { Tolerance }
 import ./number_set { NumberSet }
 import ./requests { Request }
+import ./stranding { needed_main_number, stranded_services }
 
 // Returns the numbers that `ground` is true of. They're requested numbers, except for
 // `splits_group`, where they're the ones that the request leaves out.
@@ -41,6 +42,8 @@ pub fn numbers_at_fault(
     :under_contract => all_if(is_under_contract(account, request), request)
     :transfer_pending => request.numbers.intersection(account.pending)
     :splits_group => grouped.widen(request.numbers).without(request.numbers)
+    :strands_service => request.numbers.intersection(numbers_of_stranded_services(account, request))
+    :strands_numbers => needed_main_number(account, request, request.numbers)
   }
 }
 
@@ -55,4 +58,8 @@ fn has_other_postcode(account: Account, request: Request) -> Bool {
 
 fn is_under_contract(account: Account, request: Request) -> Bool {
   account.contract_ends is some(last_day) and request.date <= last_day
+}
+
+fn numbers_of_stranded_services(account: Account, request: Request) -> NumberSet {
+  NumberSet.union_of(stranded_services(account, request).map(service => service.numbers))
 }

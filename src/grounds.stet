@@ -12,6 +12,8 @@ pub table Ground    | advice: Str {
   under_contract    | "End the contract, or ask again after its last day"
   transfer_pending  | "Cancel the other transfer of these numbers, or leave them out"
   splits_group      | "Ask for these numbers too, or leave out those that must stay with them"
+  strands_service   | "Release the stranded services, or leave these numbers out"
+  strands_numbers   | "Name a new main number that stays, or move all of the account at once"
 }
 
 pub data Policy { permitted_grounds: List<Ground>, name_tolerance: Tolerance = Tolerance {} }

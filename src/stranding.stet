@@ -1,0 +1,109 @@
+// Finds what moving part of an account would leave behind in a broken state.
+import ./accounts { Account, Service }
+import ./number_set { NumberSet, covers, overlap }
+import ./requests { Request }
+
+pub data Stranded {
+  services: List<Text> = [],  // those that would stop working, and that the request doesn't release
+  numbers: NumberSet = NumberSet.empty(),  // those that would be left without a main number
+}
+
+// Whether it lists all that's stranded when `leaving` leaves.
+pub spec fn Stranded.is_complete_for(
+  self,
+  account: Account,
+  request: Request,
+  leaving: NumberSet,
+) -> Bool {
+  (every service in account.services {
+    if is_cut_off(service, request, leaving) { @services.has(service.id) }
+  })
+    and every n: Int {
+      if loses_main_number(account, request, leaving) and account.numbers.has(n) {
+        leaving.has(n) or @numbers.has(n)
+      }
+    }
+}
+
+// What would be stranded by the whole request, or by just the part of it that's `cleared` to move.
+pub fn find_stranded(account: Account, request: Request, cleared: NumberSet) -> Stranded {
+  claim result.is_complete_for(account, request, request.numbers)
+  claim if covers(request.numbers, cleared) { result.is_complete_for(account, request, cleared) }
+
+  by_request = stranded_numbers(account, request, request.numbers)
+  Stranded {
+    services: stranded_services(account, request).map(service => service.id),
+    numbers: by_request.union(stranded_numbers(account, request, cleared)),
+  }
+}
+
+// The services that would stop if the requested numbers left, and that the request doesn't release.
+pub fn stranded_services(account: Account, request: Request) -> List<Service> {
+  claim every service in account.services {
+    result.has(service) == is_cut_off(service, request, request.numbers)
+  }
+
+  released = Set.of(request.released_services)
+  account.services.filter(service => {
+    service.link == :stays_behind
+      and not released.has(service.id)
+      and service.numbers.overlaps(request.numbers)
+  })
+}
+
+pub spec fn is_cut_off(service: Service, request: Request, leaving: NumberSet) -> Bool {
+  service.link == :stays_behind
+    and overlap(service.numbers, leaving)
+    and not request.released_services.has(service.id)
+}
+
+// The numbers that would stay on an account with no main number, if `leaving` left.
+fn stranded_numbers(account: Account, request: Request, leaving: NumberSet) -> NumberSet {
+  claim every n: Int {
+    result.has(n)
+      == (loses_main_number(account, request, leaving)
+        and account.numbers.has(n)
+        and not leaving.has(n))
+  }
+
+  if loses_main_number(account, request, leaving) {
+    account.numbers.without(leaving)
+  } else {
+    NumberSet.empty()
+  }
+}
+
+// The main number, if others would be stranded when it left with `leaving`. Otherwise no numbers.
+pub fn needed_main_number(account: Account, request: Request, leaving: NumberSet) -> NumberSet {
+  claim every n: Int {
+    result.has(n)
+      == (account.main_number is some(main)
+        and main.value == n
+        and strands_any_number(account, request, leaving))
+  }
+
+  if account.main_number is some(main)
+      and not stranded_numbers(account, request, leaving).is_empty() {
+    return NumberSet.single(main.value)
+  }
+
+  NumberSet.empty()
+}
+
+// Whether some numbers stay, and have no main number.
+pub spec fn strands_any_number(account: Account, request: Request, leaving: NumberSet) -> Bool {
+  loses_main_number(account, request, leaving) and not covers(leaving, account.numbers)
+}
+
+fn loses_main_number(account: Account, request: Request, leaving: NumberSet) -> Bool {
+  account.main_number is some(main)
+    and leaving.has(main.value)
+    and not has_new_main_number(account, request)
+}
+
+// A new main number has to be one that stays, however much of the request goes ahead.
+fn has_new_main_number(account: Account, request: Request) -> Bool {
+  request.new_main_number is some(number)
+    and account.numbers.has(number.value)
+    and not request.numbers.has(number.value)
+}
