@@ -159,7 +159,7 @@ fn Correction.new(
   Correction { ground, numbers, holds: request.numbers.intersection(grouped.widen(numbers)) }
 }
 
-fn held_by(corrections: [Correction]) -> NumberSet {
+pub fn held_by(corrections: [Correction]) -> NumberSet {
   claim every n: Int {
     result.has(n) == any correction in corrections { correction.holds.has(n) }
   }

@@ -1,0 +1,57 @@
+// Compares the old carrier's objections with the facts.
+import json { Json }
+import ./decisions { Decision }
+import ./grounds { Policy }
+import ./number_set { NumberSet, SomeNumbers }
+
+// `reason` is the name of a ground, or whatever else the carrier said. Without `numbers`, it's an
+// objection to the whole request.
+pub data Objection { reason: Text, numbers: SomeNumbers? = none }
+
+pub Objection is Json
+
+// Each number that was objected to is in `upheld` or in `unsupported`.
+pub data Review { reason: Text, is_permitted: Bool, upheld: NumberSet, unsupported: NumberSet }
+
+// Whether a permitted ground with this name holds the number.
+pub spec fn is_supported(reason: Str, number: Int, decision: Decision, policy: Policy) -> Bool {
+  any correction in decision.corrections {
+    correction.ground.name == reason
+      and policy.permitted_grounds.has(correction.ground)
+      and correction.holds.has(number)
+  }
+}
+
+// Whether it upholds just the supported part of the objection, and calls all the rest unsupported.
+pub spec fn Review.is_fair_to(
+  self,
+  objection: Objection,
+  requested: NumberSet,
+  decision: Decision,
+  policy: Policy,
+) -> Bool {
+  refused = objection.numbers else requested
+  @reason == objection.reason and every n: Int {
+    @upheld.has(n) == (refused.has(n) and is_supported(@reason, n, decision, policy))
+      and @unsupported.has(n) == (refused.has(n) and not @upheld.has(n))
+  }
+}
+
+pub fn review(
+  objection: Objection,
+  requested: NumberSet,
+  decision: Decision,
+  policy: Policy,
+) -> Review {
+  claim if decision.rests_on(policy) { result.is_fair_to(objection, requested, decision, policy) }
+
+  refused = objection.numbers else requested
+  matching = decision.corrections.filter(correction => correction.ground.name == objection.reason)
+  supported = decisions.held_by(matching)
+  Review {
+    reason: objection.reason,
+    is_permitted: policy.permitted_grounds.any(ground => ground.name == objection.reason),
+    upheld: refused.intersection(supported),
+    unsupported: refused.without(supported),
+  }
+}
