@@ -1,0 +1,37 @@
+// Writes a ruling for people to read. Text from outside is quoted, so that a carrier's reason can't
+// pass for a line of the ruling.
+import json { quote }
+import ./number_set { NumberSet }
+import ./rulings { Ruling }
+
+pub fn describe(ruling: Ruling) -> Text {
+  decision = ruling.decision
+  var text = "Case {quote(ruling.id)}\n"
+  text += line("  May move", decision.may_move)
+  text += line("  Held", decision.held)
+
+  for service in decision.stranded.services {
+    text += "  Would strand the service {quote(service)}\n"
+  }
+
+  text += line("  Would leave without a main number", decision.stranded.numbers)
+
+  for correction in decision.corrections {
+    text += "  Correction: {correction.ground.name} holds {correction.holds}\n"
+    text += line("    {correction.ground.advice}", correction.numbers)
+  }
+
+  for review in ruling.reviews {
+    why = if review.is_permitted { " by the records" } else { ", as it isn't a permitted ground" }
+    text += "  Objection {quote(review.reason)}\n"
+    text += line("    Upheld", review.upheld)
+    text += line("    Unsupported{why}", review.unsupported)
+  }
+
+  text
+}
+
+// There's no line if there are no numbers.
+fn line(label: Str, numbers: NumberSet) -> Text {
+  if numbers.is_empty() { "" } else { "{label}: {numbers}\n" }
+}
