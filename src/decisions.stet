@@ -68,9 +68,11 @@ fn for_account(grouped: GroupedAccount, request: Request, policy: Policy) -> Dec
   var corrections = find_corrections(grouped, request, policy)
 
   // Holding some numbers can turn a move of the whole account into one that leaves them behind.
-  cleared = request.numbers.without(held_by(corrections))
+  others = corrections.filter(correction => correction.ground != :strands_numbers)
+  cleared = request.numbers.without(held_by(others))
+  is_main_held = corrections.any(correction => correction.ground == :strands_numbers)
   main = needed_main_number(grouped.account, request, cleared)
-  if policy.permits(:strands_numbers) and not main.is_empty() {
+  if policy.permits(:strands_numbers) and not main.is_empty() and not is_main_held {
     corrections.push(Correction(:strands_numbers, main, grouped, request))
   }
 

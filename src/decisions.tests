@@ -41,12 +41,15 @@ test "nothing moves from an account that the carrier doesn't have" {
 
 test "stranding is always reported, and holds numbers only if it's a permitted ground" {
   request = ask("+100 +160 +170")
-  stranded = Stranded { services: ["alarm"], numbers: set("+101..+159 +161..+169 +171..+199") }
+  stranded = Stranded { services: ["alarm"], numbers: set("+101..+169 +171..+199") }
   refused = decide(strict(acme()), request)
   expect refused.stranded == stranded and refused.held == set("+100 +160")
 
+  // Here +160 moves, so it isn't left behind.
   allowed = decide(lenient(acme()), request)
-  expect allowed.stranded == stranded and allowed.held.is_empty()
+  expect allowed.stranded
+    == Stranded { ..stranded, numbers: set("+101..+159 +161..+169 +171..+199") }
+  expect allowed.held.is_empty()
 }
 
 test "a hold that leaves part of a whole account behind keeps the main number with it" {
@@ -58,4 +61,12 @@ test "a hold that leaves part of a whole account behind keeps the main number wi
   expect decision.held == set("+100 +199") and decision.stranded.numbers == set("+199")
   expect decision.corrections.map(correction => correction.ground)
     == [:transfer_pending, :strands_numbers]
+}
+
+test "a held number is among those that taking the main number would strand" {
+  account = Account { ..acme(), pending: set("+198") }
+  request = Request { ..ask("+100..+198"), released_services: ["alarm"] }
+  decision = decide(strict(account), request)
+  expect decision.stranded.numbers == set("+198..+199")
+  expect decision.corrections.count(correction => correction.ground == :strands_numbers) == 1
 }

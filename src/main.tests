@@ -51,7 +51,7 @@ test "following the corrections lets the numbers move" with scenarios {
   corrected = asked + `,"released_services":["lift alarm"],"new_main_number":"+442079460001"`
   with_tool(() => {
     expect run_command("registry -", input: dental_case(asked)).stdout
-      .contains("Would leave without a main number: +442079460001..+442079460049, +442079460051..")
+      .contains("Would leave without a main number: +442079460001..+442079460099\n")
     expect run_command("registry -", input: dental_case(corrected))
       == CommandResult { stdout: "Case \"1\"\n  May move: +442079460000, +442079460050\n" }
   })
