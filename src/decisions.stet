@@ -1,6 +1,6 @@
 // Decides which numbers may move. The carrier's objections aren't an input, so they can't sway it.
 import ./accounts { Account, GroupedAccount }
-import ./faults { numbers_at_fault }
+import ./corrections { Correction, find_corrections, held_by, is_dealt_with, names_all_left_out }
 import ./grounds { Ground, Policy }
 import ./number_set { NumberSet, covers, overlap }
 import ./registry { Registry }
@@ -8,10 +8,6 @@ import ./requests { Request }
 import ./stranding { Stranded, find_stranded, needed_main_number }
 
 part proofs/decisions
-
-// Something that has to be put right. `numbers` are the ones that the ground's advice is about, and
-// `holds` are the requested numbers that can't move until it's followed.
-pub data Correction { ground: Ground, numbers: NumberSet, holds: NumberSet }
 
 pub data Decision {
   may_move: NumberSet,
@@ -65,106 +61,61 @@ fn for_account(grouped: GroupedAccount, request: Request, policy: Policy) -> Dec
     is_dealt_with(ground, result.corrections, grouped, request, policy)
   }
 
-  var corrections = find_corrections(grouped, request, policy)
+  // No correction is invented, and none holds more than it has to.
+  claim every correction in result.corrections {
+    correction.fits(grouped.account, request.numbers)
+      and (correction.is_true(grouped, request, policy)
+        or correction.keeps_main_number(grouped.account))
+  }
 
-  // Holding some numbers can turn a move of the whole account into one that leaves them behind.
-  others = corrections.filter(correction => correction.ground != :strands_numbers)
-  cleared = request.numbers.without(held_by(others))
-  is_main_held = corrections.any(correction => correction.ground == :strands_numbers)
-  main = needed_main_number(grouped.account, request, cleared)
-  if policy.permits(:strands_numbers) and not main.is_empty() and not is_main_held {
-    corrections.push(Correction(:strands_numbers, main, grouped, request))
+  // Everything moves unless some permitted ground is true of the request as it was written.
+  claim result.held.is_empty()
+    or any correction in result.corrections { correction.is_true(grouped, request, policy) }
+
+  var corrections = find_corrections(grouped, request, policy)
+  cleared = cleared_numbers(request.numbers, corrections)
+  if main_number_correction(corrections, cleared, grouped, request, policy) is some(correction) {
+    corrections.push(correction)
   }
 
   held = held_by(corrections)
   may_move = request.numbers.without(held)
-  prove is_dealt_with(:splits_group, corrections, grouped, request, policy)
+  stranded = find_stranded(grouped.account, request, cleared)
   proof splits_no_group(may_move, corrections, grouped.account, request.numbers)
-  Decision {
-    may_move,
-    held,
-    corrections,
-    stranded: find_stranded(grouped.account, request, cleared),
-  }
+  proof strands_no_more(stranded, may_move, cleared, grouped.account, request)
+  Decision { may_move, held, corrections, stranded }
 }
 
-// If the ground is permitted and true, there's a correction for it.
-spec fn is_dealt_with(
-  ground: Ground,
-  corrections: [Correction],
+// The numbers that would move if the main number weren't held for the sake of those that stay.
+fn cleared_numbers(requested: NumberSet, corrections: [Correction]) -> NumberSet {
+  claim every n: Int {
+    result.has(n)
+      == (requested.has(n) and not any other in corrections {
+        other.ground != :strands_numbers and other.holds.has(n)
+      })
+  }
+
+  requested.without(held_by(corrections.filter(other => other.ground != :strands_numbers)))
+}
+
+// Holding some numbers can turn a move of the whole account into one that leaves them behind, and
+// then the main number has to stay with them.
+fn main_number_correction(
+  earlier: [Correction],
+  cleared: NumberSet,
   grouped: GroupedAccount,
   request: Request,
   policy: Policy,
-) -> Bool {
-  at_fault = numbers_at_fault(ground, grouped, request, policy.name_tolerance)
-  not policy.permits(ground) or at_fault.is_empty() or any correction in corrections {
-    correction.ground == ground and correction.numbers == at_fault
-  }
-}
-
-fn find_corrections(grouped: GroupedAccount, request: Request, policy: Policy) -> List<Correction> {
-  claim every correction in result {
-    policy.permits(correction.ground) and correction.fits(grouped.account, request.numbers)
+) -> Correction? {
+  claim if result is some(correction) {
+    not earlier.is_empty()
+      and policy.permits(correction.ground)
+      and correction.keeps_main_number(grouped.account)
+      and correction.fits(grouped.account, request.numbers)
   }
 
-  claim every ground: Ground { is_dealt_with(ground, result, grouped, request, policy) }
-
-  var corrections = List<Correction>()
-  for at, ground in Ground.all {
-    invariant every correction in corrections {
-      policy.permits(correction.ground) and correction.fits(grouped.account, request.numbers)
-    }
-
-    invariant every done in Ground.all[..at] {
-      is_dealt_with(done, corrections, grouped, request, policy)
-    }
-
-    if not policy.permits(ground) { continue }
-    at_fault = numbers_at_fault(ground, grouped, request, policy.name_tolerance)
-    if not at_fault.is_empty() {
-      corrections.push(Correction(ground, at_fault, grouped, request))
-    }
-  }
-
-  corrections
-}
-
-// It holds the requested numbers that are at fault, and those that are bound to one that's at fault
-// or held. It holds none that could be parted from all those at fault.
-spec fn Correction.fits(self, account: Account, requested: NumberSet) -> Bool {
-  covers(requested, @holds)
-    and (every n: Int {
-      if @numbers.has(n) and requested.has(n) { @holds.has(n) }
-    })
-    and (every a: Int {
-      every b: Int {
-        if account.binds(a, b) and requested.has(a) and (@numbers.has(b) or @holds.has(b)) {
-          @holds.has(a)
-        }
-      }
-    })
-    and every other: NumberSet {
-      if covers(other, @numbers) and account.is_kept_together_by(other) { covers(other, @holds) }
-    }
-}
-
-fn Correction.new(
-  ground: Ground,
-  numbers: NumberSet,
-  grouped: GroupedAccount,
-  request: Request,
-) -> Correction {
-  claim result.ground == ground,
-    result.numbers == numbers,
-    result.fits(grouped.account, request.numbers)
-
-  Correction { ground, numbers, holds: request.numbers.intersection(grouped.widen(numbers)) }
-}
-
-pub fn held_by(corrections: [Correction]) -> NumberSet {
-  claim every n: Int {
-    result.has(n) == any correction in corrections { correction.holds.has(n) }
-  }
-
-  NumberSet.union_of(corrections.map(correction => correction.holds))
+  is_main_held = earlier.any(correction => correction.ground == :strands_numbers)
+  if earlier.is_empty() or is_main_held or not policy.permits(:strands_numbers) { return none }
+  main = needed_main_number(grouped.account, request, cleared)
+  if main.is_empty() { none } else { Correction(:strands_numbers, main, grouped, request) }
 }

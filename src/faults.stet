@@ -31,6 +31,10 @@ pub fn numbers_at_fault(
     }
   }
 
+  claim if ground == :splits_group and grouped.account.is_kept_together_by(request.numbers) {
+    result.is_empty()
+  }
+
   account = grouped.account
   match ground {
     :not_on_account => request.numbers.without(account.numbers)

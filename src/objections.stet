@@ -1,5 +1,6 @@
 // Compares the old carrier's objections with the facts.
 import json { Json }
+import ./corrections { held_by }
 import ./decisions { Decision }
 import ./grounds { Policy }
 import ./number_set { NumberSet, SomeNumbers }
@@ -47,7 +48,7 @@ pub fn review(
 
   refused = objection.numbers else requested
   matching = decision.corrections.filter(correction => correction.ground.name == objection.reason)
-  supported = decisions.held_by(matching)
+  supported = held_by(matching)
   Review {
     reason: objection.reason,
     is_permitted: policy.permitted_grounds.any(ground => ground.name == objection.reason),

@@ -9,14 +9,7 @@ proof fn splits_no_group(
   requested: NumberSet,
 ) {
   require every correction in corrections { correction.fits(account, requested) }
-  require every a: Int {
-    every b: Int {
-      if account.binds(a, b) and requested.has(a) and not requested.has(b) {
-        any correction in corrections { correction.numbers.has(b) }
-      }
-    }
-  }
-
+  require names_all_left_out(corrections, account, requested)
   require every n: Int {
     may_move.has(n)
       == (requested.has(n) and not any correction in corrections { correction.holds.has(n) })
@@ -33,4 +26,20 @@ proof fn splits_no_group(
       if account.binds(a, b) and may_move.has(a) { may_move.has(b) }
     }
   }
+}
+
+// If the main number moves, then all that was cleared moves. If it doesn't, no number is stranded.
+proof fn strands_no_more(
+  stranded: Stranded,
+  may_move: NumberSet,
+  cleared: NumberSet,
+  account: Account,
+  request: Request,
+) {
+  require stranded.is_complete_for(account, request, cleared), covers(cleared, may_move)
+  require if account.main_number is some(main) and may_move.has(main.value) {
+    covers(may_move, cleared)
+  }
+
+  claim stranded.is_complete_for(account, request, may_move)
 }

@@ -1,0 +1,160 @@
+// Turns each ground that's both permitted and true into a correction.
+import ./accounts { Account, GroupedAccount }
+import ./faults { numbers_at_fault }
+import ./grounds { Ground, Policy }
+import ./number_set { NumberSet, covers }
+import ./requests { Request }
+
+// Something that has to be put right. `numbers` are the ones that the ground's advice is about, and
+// `holds` are the requested numbers that can't move until it's followed.
+pub data Correction { ground: Ground, numbers: NumberSet, holds: NumberSet }
+
+// If the ground is permitted and true, there's a correction for it.
+pub spec fn is_dealt_with(
+  ground: Ground,
+  corrections: [Correction],
+  grouped: GroupedAccount,
+  request: Request,
+  policy: Policy,
+) -> Bool {
+  at_fault = numbers_at_fault(ground, grouped, request, policy.name_tolerance)
+  not policy.permits(ground) or at_fault.is_empty() or any correction in corrections {
+    correction.ground == ground and correction.numbers == at_fault
+  }
+}
+
+// Some correction names each number that the request leaves out of a group.
+pub spec fn names_all_left_out(
+  corrections: [Correction],
+  account: Account,
+  requested: NumberSet,
+) -> Bool {
+  every a: Int {
+    every b: Int {
+      if account.binds(a, b) and requested.has(a) and not requested.has(b) {
+        any correction in corrections { correction.numbers.has(b) }
+      }
+    }
+  }
+}
+
+spec fn holds_all_strangers(
+  corrections: [Correction],
+  account: Account,
+  requested: NumberSet,
+) -> Bool {
+  every n: Int {
+    if requested.has(n) and not account.numbers.has(n) {
+      any correction in corrections { correction.holds.has(n) }
+    }
+  }
+}
+
+// The corrections that the request needs as it's written, in the order of the grounds.
+pub fn find_corrections(
+  grouped: GroupedAccount,
+  request: Request,
+  policy: Policy,
+) -> List<Correction> {
+  claim every correction in result { correction.is_sound(grouped, request, policy) }
+  claim every ground: Ground { is_dealt_with(ground, result, grouped, request, policy) }
+  claim if policy.permits(:splits_group) {
+    names_all_left_out(result, grouped.account, request.numbers)
+  }
+
+  claim if policy.permits(:not_on_account) {
+    holds_all_strangers(result, grouped.account, request.numbers)
+  }
+
+  var found = List<Correction>()
+  for at, ground in Ground.all {
+    invariant every correction in found { correction.is_sound(grouped, request, policy) }
+    invariant every done in Ground.all[..at] {
+      is_dealt_with(done, found, grouped, request, policy)
+    }
+
+    invariant if policy.permits(:splits_group) and Ground.all[..at].has(:splits_group) {
+      names_all_left_out(found, grouped.account, request.numbers)
+    }
+
+    invariant if policy.permits(:not_on_account) and Ground.all[..at].has(:not_on_account) {
+      holds_all_strangers(found, grouped.account, request.numbers)
+    }
+
+    if not policy.permits(ground) { continue }
+    at_fault = numbers_at_fault(ground, grouped, request, policy.name_tolerance)
+    if not at_fault.is_empty() { found.push(Correction(ground, at_fault, grouped, request)) }
+  }
+
+  found
+}
+
+spec fn Correction.is_sound(
+  self,
+  grouped: GroupedAccount,
+  request: Request,
+  policy: Policy,
+) -> Bool {
+  policy.permits(@ground)
+    and @is_true(grouped, request, policy)
+    and @fits(grouped.account, request.numbers)
+    and (@ground != :strands_numbers or @keeps_main_number(grouped.account))
+}
+
+pub spec fn Correction.is_true(
+  self,
+  grouped: GroupedAccount,
+  request: Request,
+  policy: Policy,
+) -> Bool {
+  opaque
+
+  not @numbers.is_empty()
+    and @numbers == numbers_at_fault(@ground, grouped, request, policy.name_tolerance)
+}
+
+pub spec fn Correction.keeps_main_number(self, account: Account) -> Bool {
+  @ground == :strands_numbers
+    and account.main_number is some(main)
+    and every n: Int { @numbers.has(n) == (n == main.value) }
+}
+
+// It holds the requested numbers that are at fault, and those that are bound to one that's at fault
+// or held. It holds none that could be parted from all those at fault.
+pub spec fn Correction.fits(self, account: Account, requested: NumberSet) -> Bool {
+  covers(requested, @holds)
+    and (every n: Int {
+      if @numbers.has(n) and requested.has(n) { @holds.has(n) }
+    })
+    and (every a: Int {
+      every b: Int {
+        if account.binds(a, b) and requested.has(a) and (@numbers.has(b) or @holds.has(b)) {
+          @holds.has(a)
+        }
+      }
+    })
+    and every other: NumberSet {
+      if covers(other, @numbers) and account.is_kept_together_by(other) { covers(other, @holds) }
+    }
+}
+
+pub fn Correction.new(
+  ground: Ground,
+  numbers: NumberSet,
+  grouped: GroupedAccount,
+  request: Request,
+) -> Correction {
+  claim result.ground == ground,
+    result.numbers == numbers,
+    result.fits(grouped.account, request.numbers)
+
+  Correction { ground, numbers, holds: request.numbers.intersection(grouped.widen(numbers)) }
+}
+
+pub fn held_by(corrections: [Correction]) -> NumberSet {
+  claim every n: Int {
+    result.has(n) == any correction in corrections { correction.holds.has(n) }
+  }
+
+  NumberSet.union_of(corrections.map(correction => correction.holds))
+}
