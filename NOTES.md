@@ -13,3 +13,23 @@
 5. I'm told of every correction at once, and each held number has one.
 6. A refusal is upheld only where its ground is permitted and true. All the rest of it is reported as unsupported.
 7. Nothing is stranded without the answer saying so.
+
+## Other rules
+- "Exactly once" is about the lists of numbers that may move and that are held. Corrections and objections mention numbers again, to explain those lists.
+- A request isn't all or nothing. The numbers that no correction holds may move.
+- A business range may be cut anywhere outside its blocks. One that can be split in tens is recorded as blocks of ten.
+- Blocks and services that move together make one group if they share a number, and a fault in one number holds its whole group.
+- Corrections are for the request as it's written. Numbers that are added in answer to one may need corrections of their own.
+- A request for an unknown account gets only the correction `not_on_account`, since there's nothing else to compare it with.
+- A correction never shows the name or the postcode on record.
+- Stranding is reported even where it isn't a permitted ground, and then it holds nothing.
+- A service that stays behind is stranded even if all of the account's numbers move.
+- A held number counts as staying behind. So if `strands_numbers` is permitted and part of a whole account is held, the main number is held too.
+- A new main number has to be on the account and outside the request.
+- Case, spacing and punctuation never count in a name or a postcode. With no tolerance set, all else does.
+- A typo is one character added, dropped or replaced, so swapping two is two typos. If word order is ignored, the names may match as written or with their words in alphabetical order.
+- A name made only of ignored words keeps them. A blank name matches nothing, and a registry with a blank holder is refused.
+- Carriers, ids and an objection's ground are compared exactly. Releasing a service that the account doesn't have does nothing.
+- An objection to a number that wasn't requested is unsupported.
+- A registry is refused if it permits a ground that can't be tested, or repeats an account or an account's service. A request or an objection with an empty list of numbers is refused.
+- Both ends of a range have the same number of digits.
