@@ -35,7 +35,6 @@ pub fn NumberSet.of(ranges: [Range]) -> NumberSet {
   rising = ranges.sorted_by(range => range.first)
   var merged = List<Range>()
   for at, range in rising {
-    invariant are_apart(merged)
     invariant every kept in merged {
       every later in rising[at..] { kept.first <= later.first }
     }

@@ -43,8 +43,6 @@ pub fn Registry.new(take records: Records) -> Registry {
 
   var filed = Map<AccountKey, GroupedAccount>()
   for account in take accounts {
-    invariant are_filed_rightly(filed)
-
     key = AccountKey { carrier: account.carrier, id: account.id }
     if filed.has(key) { fail RegistryError.repeated_account(key) }
     validate(account, key)

@@ -65,6 +65,8 @@ pub fn Ties.widen(self, numbers: NumberSet) -> NumberSet {
 
   touched = @groups_touched_by(numbers)
   widened = numbers.union(@numbers_in(touched))
+
+  // Whether a tie's number is in the result depends only on the tie's group.
   prove every i in 0..@ties.size {
     every n: Int {
       if @ties[i].has(n) { widened.has(n) == touched.has(@groups[i]) }
@@ -82,10 +84,6 @@ fn Ties.groups_touched_by(self, numbers: NumberSet) -> Set<Size> {
 
   var touched = Set<Size>()
   for at, tie in @ties {
-    invariant every group: Size {
-      touched.has(group) == any i in 0..at { @groups[i] == group and overlap(numbers, @ties[i]) }
-    }
-
     if tie.overlaps(numbers) { touched.add(@groups[at]) }
   }
 

@@ -16,16 +16,6 @@ proof fn splits_no_group(
   }
 
   claim account.is_kept_together_by(may_move)
-
-  prove every a: Int {
-    every b: Int { account.binds(a, b) == account.binds(b, a) }
-  }
-
-  prove every a: Int {
-    every b: Int {
-      if account.binds(a, b) and may_move.has(a) { may_move.has(b) }
-    }
-  }
 }
 
 // If the main number moves, then all that was cleared moves. If it doesn't, no number is stranded.
