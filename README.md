@@ -68,14 +68,14 @@ Ranges are never spelled out, so their length costs nothing. Each request does l
 
 ## What's proved
 
-These hold for every ruling that `judge` returns.
+These hold for every ruling that `judge` returns. That the registry finds each account that it was given is only tested.
 
 - Each requested number either may move or is held, and is in exactly one range of those two lists. No other number is in either.
 - The numbers of a block, or of a service that moves together, on the named account all move or all stay.
 - Only numbers on the named account may move.
 - Every held number has a correction on a permitted ground, and the carrier's objections never change an outcome.
 - Every permitted ground that's found true gets a correction. If none is found true of a request for a known account, all of it may move. Finding whether a ground is true is only tested, apart from `not_on_account` and `splits_group`.
-- A correction holds only the numbers that it names, and those that must stay with them.
+- On a known account, a correction holds only the numbers that it names, and those that must stay with them.
 - Each unreleased service that the moving numbers would cut off is reported. So is each number that's left behind, once the account is found to lose its main number. Finding that is only tested.
 - An objection is upheld for just those of its numbers that a correction on the same permitted ground holds. All its other numbers are reported as unsupported.
 

@@ -40,6 +40,11 @@ pub fn decide(registry: Registry, request: Request) -> Decision {
     result.may_move.is_empty()
   }
 
+  // So the further claims on `for_account` hold here too.
+  claim if registry.find(request.carrier, request.account) is some(found) {
+    result == for_account(found, request, registry.policy)
+  }
+
   grouped =
     registry.find(request.carrier, request.account) else return for_unknown_account(request.numbers)
   for_account(grouped, request, registry.policy)
