@@ -1,9 +1,7 @@
 # Notes
 
 ## Open questions for the owner
-1. **What if the permitted list leaves out "not this customer's number" or "splits numbers that must stay together"?** Then the spec's rules collide: a stranger's number or half a block would have to move. For now such a registry is refused when it's loaded, so `not_on_account` and `splits_group` have to be listed.
-2. **Does a true, permitted ground hold a number if the carrier never raised it?** For now it does, since the spec has each request tested and asks for all needed corrections.
-3. **Who wins when two requests in one run ask for the same number?** For now each is judged alone, so both may be told that it can move. Only a transfer that the registry records as pending holds a number.
+None.
 
 ## Rules that must always hold
 1. Every number that I ask for gets exactly one outcome, even if my ranges overlap, and no other number gets one.
@@ -15,6 +13,9 @@
 7. Nothing is stranded without the answer saying so.
 
 ## Other rules
+- A registry that doesn't permit `not_on_account` and `splits_group` is refused when it's loaded. Otherwise a stranger's number or half a block would have to move.
+- A true, permitted ground holds a number whether or not the carrier raised it.
+- Each case is judged alone, so two requests for one number may both be told that it can move. Only a transfer that the registry records as pending holds a number.
 - "Exactly once" is about the lists of numbers that may move and that are held. Corrections and objections mention numbers again, to explain those lists.
 - A request isn't all or nothing. The numbers that no correction holds may move.
 - A business range may be cut anywhere outside its blocks. One that can be split in tens is recorded as blocks of ten.
