@@ -2,6 +2,7 @@
 import time
 import ./accounts { Account, Service }
 import ./grounds { Ground, Policy }
+import ./names { Tolerance }
 import ./number_set { NumberSet }
 import ./numbers { PhoneNumber, Range }
 import ./registry { Records, Registry }
@@ -39,6 +40,16 @@ pub fn lenient(account: Account) -> Registry {
   policy = Policy { permitted_grounds: [:not_on_account, :splits_group] }
   Registry(Records { policy, accounts: [account] })
 }
+
+// The example registry's.
+pub const example_tolerance = Tolerance {
+  max_typos: 1,
+  ignored_words: ["Ltd", "Limited", "Mr", "Ms"],
+  ignores_accents: true,
+  ignores_word_order: true,
+}
+
+pub const strict_tolerance = Tolerance { ignored_words: ["Mr", "Ltd", "PLC"] }
 
 pub const transfer_day = time.Date { year: 2027, month: 2, day: 1 }
 

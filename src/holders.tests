@@ -1,0 +1,54 @@
+// Whole rulings on a holder's name and postcode. Each request is for the one number of an account
+// with nothing else wrong, and the carrier objects on the ground in question.
+import ./accounts { Account }
+import ./grounds { Ground, Policy }
+import ./names { Tolerance }
+import ./objections { Objection }
+import ./registry { Records, Registry }
+import ./requests { Request }
+import ./rulings { Case, judge }
+import ./samples { ask, example_tolerance, set, strict_tolerance }
+
+type Outcome = moves | held
+
+fn outcome(ground: Ground, tolerance: Tolerance, account: Account, request: Request) -> Outcome {
+  policy = Policy { permitted_grounds: Ground.all, name_tolerance: tolerance }
+  registry = Registry(Records { policy, accounts: [account] })
+  ruling =
+    judge(registry, Case { id: "1", request, objections: [Objection { reason: ground.name }] })
+  corrected = ruling.decision.corrections.map(correction => correction.ground)
+  review = ruling.reviews[0]
+  if ruling.decision.may_move == request.numbers {
+    expect corrected.is_empty() and review.unsupported == request.numbers
+    :moves
+  } else {
+    expect corrected == [ground] and review.upheld == request.numbers
+    :held
+  }
+}
+
+fn home(holder: Text) -> Account {
+  Account { carrier: "Oldtel", id: "A1", holder, numbers: set("+170") }
+}
+
+fn name_outcome(tolerance: Tolerance, holder: Text, name: Text) -> Outcome {
+  outcome(:name_mismatch, tolerance, home(holder), Request { ..ask("+170"), name })
+}
+
+test "a typo in an ignored word is one typo" {
+  holder = "Harbour Dental Limited"
+  expect name_outcome(example_tolerance, holder, "Harbour Dental Limted") == :moves
+  expect name_outcome(example_tolerance, holder, "Harbor Dental Limted") == :held
+}
+
+test "spacing and punctuation beside an ignored word don't count" {
+  tolerance = each(example_tolerance, strict_tolerance)
+  expect name_outcome(tolerance, "Mr John Smith", each("Mr.John Smith", "MrJohn Smith")) == :moves
+  expect name_outcome(tolerance, "Acme Co Ltd", "Acme Co.Ltd") == :moves
+}
+
+test "a misspelled or run-together ignored word isn't dropped" {
+  expect name_outcome(example_tolerance, "Harbour Dental Ltd", "Harbour Dental Limted") == :held
+  expect name_outcome(strict_tolerance, "John Smith", "MrJohn Smith") == :held
+  expect name_outcome(strict_tolerance, "Acme Co", "Acme Coltd") == :held
+}
