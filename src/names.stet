@@ -23,6 +23,12 @@ pub fn Tolerance.matches(self, given: Str, recorded: Str) -> Bool {
     or (@ignores_word_order and @are_close(given_words.sorted(), recorded_words.sorted()))
 }
 
+pub proof fn ignoring_words_refuses_nobody(tolerance: Tolerance, given: Str, recorded: Str) {
+  claim if Tolerance { ..tolerance, ignored_words: [] }.matches(given, recorded) {
+    tolerance.matches(given, recorded)
+  }
+}
+
 // Only case, spacing and punctuation may differ.
 pub fn is_same_postcode(given: Str, recorded: Str) -> Bool {
   plain_words(given).join("") == plain_words(recorded).join("")

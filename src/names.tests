@@ -43,6 +43,43 @@ test "a blank name matches nothing, and one of signs only itself" {
   expect generous.matches("!!! ", "!!!")
 }
 
+// Generated names are made of a few words, so that they often have ignored ones.
+type Word = mr | ltd | co | ann | j | r
+type Words = List<Word> where 1 <= it.size <= 4
+type Typos = Int where 0 <= it <= 2
+data Rules { max_typos: Typos, ignored: List<Word>, ignores_accents: Bool, any_order: Bool }
+
+fn Rules.tolerance(self) -> Tolerance {
+  Tolerance {
+    max_typos: @max_typos,
+    ignored_words: @ignored.map(word => "{word.name}"),
+    ignores_accents: @ignores_accents,
+    ignores_word_order: @any_order,
+  }
+}
+
+fn spaced(words: [Word]) -> Text { words.map(word => word.name).join(" ") }
+
+test "one typo is allowed wherever it falls" (rules: Rules, words: Words) {
+  tolerance = Tolerance { ..rules.tolerance(), max_typos: 1 }
+  name = "Jo {spaced(words)}"
+  for at in 0..name.size {
+    for typed in ["", "x", " ", "x{name[at..at + 1]}"] {
+      expect tolerance.matches("{name[..at]}{typed}{name[at + 1..]}", name)
+    }
+  }
+}
+
+test "a name matches however it's cased, spaced or punctuated" (rules: Rules, words: Words) {
+  name = spaced(words)
+  for sign in ["", " ", ".", "'", "-", ", "] {
+    for at in 0..=name.size {
+      retyped = "{name[..at].replace(" ", sign)}{sign}{name[at..].upper_ascii()}"
+      expect rules.tolerance().matches(retyped, name) and rules.tolerance().matches(name, retyped)
+    }
+  }
+}
+
 test is_same_postcode {
   "sw1a1aa", "SW1A 1AA"  => true
   "00-950", "00950"      => true
