@@ -11,6 +11,8 @@ None.
 5. I'm told of every correction at once, and each held number has one.
 6. A refusal is upheld only where its ground is permitted and true. All the rest of it is reported as unsupported.
 7. Nothing is stranded without the answer saying so.
+8. A name that differs from the holder's only in case, spacing or punctuation is never a mismatch, if it has a letter or a digit.
+9. A name that would match with no ignored words also matches with any list of them.
 
 ## Other rules
 - A registry that doesn't permit `not_on_account` and `splits_group` is refused when it's loaded. Otherwise a stranger's number or half a block would have to move.

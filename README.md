@@ -48,6 +48,8 @@ The registry chooses its permitted grounds from these. It has to include the fir
 | `strands_service` | The number carries a service that stays behind, and the request doesn't release it |
 | `strands_numbers` | The main number would leave while others stay, and none of those is named as the new one |
 
+Two names match if they're within the tolerance with the ignored words dropped from both, or with those words kept in both. A misspelled or run-together ignored word isn't dropped, so "Dental Limted" differs from "Dental Ltd", and "MrJohn Smith" from "John Smith".
+
 ## Use the library
 
 Load a `Registry` once, and pass it to `judge` with each case. The library reads no files and no clock. In a file beside the others in src/:
@@ -78,6 +80,7 @@ These hold for every ruling that `judge` returns. That the registry finds each a
 - On a known account, a correction holds only the numbers that it names, and those that must stay with them.
 - Each unreleased service that the moving numbers would cut off is reported. So is each number that's left behind, once the account is found to lose its main number. Finding that is only tested.
 - An objection is upheld for just those of its numbers that a correction on the same permitted ground holds. All its other numbers are reported as unsupported.
+- A name that matches with no ignored words also matches with any list of them. Which names match in the first place is only tested.
 
 ## What's only tested, or checked at run time
 

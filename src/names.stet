@@ -11,16 +11,17 @@ pub data Tolerance {
 }
 
 pub fn Tolerance.matches(self, given: Str, recorded: Str) -> Bool {
-  given_words = @significant_words(given)
-  recorded_words = @significant_words(recorded)
+  given_words = @words_of(given)
+  recorded_words = @words_of(recorded)
 
   // Without this, a blank name would be within a few typos of any short one.
   if given_words.is_empty() or recorded_words.is_empty() {
     return not unicode.trim(given).is_empty() and unicode.trim(given) == unicode.trim(recorded)
   }
 
-  @are_close(given_words, recorded_words)
-    or (@ignores_word_order and @are_close(given_words.sorted(), recorded_words.sorted()))
+  // A typo or a missing space can hide an ignored word in one name, so they're also tried whole.
+  @words_match(given_words, recorded_words)
+    or @words_match(@significant(given_words), @significant(recorded_words))
 }
 
 pub proof fn ignoring_words_refuses_nobody(tolerance: Tolerance, given: Str, recorded: Str) {
@@ -35,9 +36,10 @@ pub fn is_same_postcode(given: Str, recorded: Str) -> Bool {
 }
 
 // A name that has only ignored words, such as "The Company", keeps them all.
-fn Tolerance.significant_words(self, name: Str) -> List<Text> {
+fn Tolerance.significant(self, words: List<Text>) -> List<Text> {
+  claim if @ignored_words.is_empty() { result == words }
+
   ignored = @ignored_words.flat_map(word => @words_of(word))
-  words = @words_of(name)
   significant = words.filter(word => not ignored.has(word))
   if significant.is_empty() { words } else { significant }
 }
@@ -48,6 +50,10 @@ fn Tolerance.words_of(self, name: Str) -> List<Text> {
   } else {
     plain_words(name)
   }
+}
+
+fn Tolerance.words_match(self, first: [Text], second: [Text]) -> Bool {
+  @are_close(first, second) or (@ignores_word_order and @are_close(first.sorted(), second.sorted()))
 }
 
 fn Tolerance.are_close(self, first: [Text], second: [Text]) -> Bool {
