@@ -52,3 +52,18 @@ test "a misspelled or run-together ignored word isn't dropped" {
   expect name_outcome(strict_tolerance, "John Smith", "MrJohn Smith") == :held
   expect name_outcome(strict_tolerance, "Acme Co", "Acme Coltd") == :held
 }
+
+test "a full stop may end an ignored word, or be inside one" {
+  expect name_outcome(strict_tolerance, "John Smith", "Mr.John Smith") == :moves
+  expect name_outcome(strict_tolerance, "Acme Co.Ltd", "Acme Co P.L.C.") == :moves
+  expect name_outcome(example_tolerance, "Mr.J.R.Hartley", "Hartley, J.R.") == :moves
+}
+
+test "a full-width stop is a full stop" {
+  expect name_outcome(strict_tolerance, "John Smith", "Mr\u{ff0e}John Smith") == :moves
+}
+
+test "a name's full stops are all taken as spaces or none is, and an ignored word's never are" {
+  expect name_outcome(strict_tolerance, "Acme", "Mr.Acme P.L.C.") == :held
+  expect name_outcome(Tolerance { ignored_words: ["P.L.C."] }, "Acme", "C Acme") == :held
+}
