@@ -80,6 +80,61 @@ test "a name matches however it's cased, spaced or punctuated" (rules: Rules, wo
   }
 }
 
+// A word, and the sign that follows it in each of two names. With none, that name lacks the word.
+data Part { word: Word, in_given: Sign?, in_recorded: Sign? }
+type Parts = List<Part> where it.size <= 4
+
+table Sign   | typed: Str {
+  stop       | "."
+  space      | " "
+  hyphen     | "-"
+  apostrophe | "'"
+  nothing    | ""
+}
+
+// A slow model of the README's rule, for names in lower-case ASCII that have a letter.
+fn Rules.model_matches(self, given: Str, recorded: Str) -> Bool {
+  for first in [model_words(given, ""), model_words(given, " ")] {
+    for second in [model_words(recorded, ""), model_words(recorded, " ")] {
+      for (a, b) in [(first, second), (@model_drop(first), @model_drop(second))] {
+        if model_is_near(a.join(""), b.join(""), @max_typos) { return true }
+        if @any_order and model_is_near(a.sorted().join(""), b.sorted().join(""), @max_typos) {
+          return true
+        }
+      }
+    }
+  }
+
+  false
+}
+
+fn model_words(name: Str, stop: Str) -> List<Text> {
+  name.replace(".", stop).replace("'", "").replace("-", " ").words().map(word => copy word)
+}
+
+fn Rules.model_drop(self, words: List<Text>) -> List<Text> {
+  rest = words.filter(word => not @ignored.any(ignored => ignored.name == word))
+  if rest.is_empty() { words } else { rest }
+}
+
+fn model_is_near(a: Str, b: Str, typos: Int) -> Bool {
+  if typos < 0 or a.is_empty() or b.is_empty() { return a.size + b.size <= typos }
+  model_is_near(a[1..], b[1..], if a[0] == b[0] { typos } else { typos - 1 })
+    or model_is_near(a[1..], b, typos - 1)
+    or model_is_near(a, b[1..], typos - 1)
+}
+
+test "names match just when the model says so" (rules: Rules, parts: Parts) {
+  given = parts.filter_map(part => part.in_given.map(sign => "{part.word.name}{sign.typed}"))
+  recorded = parts.filter_map(part => part.in_recorded.map(sign => "{part.word.name}{sign.typed}"))
+  if given.is_empty() or recorded.is_empty() { return }
+
+  holder = recorded.join("")
+  for name in [given.join(""), given.reversed().join("")] {
+    expect rules.tolerance().matches(name, holder) == rules.model_matches(name, holder)
+  }
+}
+
 test is_same_postcode {
   "sw1a1aa", "SW1A 1AA"  => true
   "00-950", "00950"      => true
