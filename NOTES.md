@@ -31,6 +31,7 @@ None.
 - A new main number has to be on the account and outside the request.
 - Case, spacing and punctuation never count in a name or a postcode. With no tolerance set, all else does.
 - A typo is one character added, dropped or replaced, so swapping two is two typos. If word order is ignored, the names may match as written or with their words in alphabetical order.
+- The policy's ignored words have one reading, with their full stops left out, so "P.L.C." is the word "PLC".
 - A name made only of ignored words keeps them. A blank name matches nothing, and a registry with a blank holder is refused.
 - Carriers, ids and an objection's ground are compared exactly. Releasing a service that the account doesn't have does nothing.
 - An objection to a number that wasn't requested is unsupported.

@@ -48,7 +48,7 @@ The registry chooses its permitted grounds from these. It has to include the fir
 | `strands_service` | The number carries a service that stays behind, and the request doesn't release it |
 | `strands_numbers` | The main number would leave while others stay, and none of those is named as the new one |
 
-Two names match if they're within the tolerance with the ignored words dropped from both, or with those words kept in both. A misspelled or run-together ignored word isn't dropped, so "Dental Limted" differs from "Dental Ltd", and "MrJohn Smith" from "John Smith".
+Two names match if they're within the tolerance with the ignored words dropped from both, or with those words kept in both. Each name may be read with its full stops left out, as in "P.L.C.", or with all of them taken as spaces, as in "Mr.John". Either reading of one may match either reading of the other. A misspelled or run-together ignored word isn't dropped, so "Dental Limted" differs from "Dental Ltd", and "MrJohn Smith" from "John Smith".
 
 ## Use the library
 
@@ -85,6 +85,7 @@ These hold for every ruling that `judge` returns. That the registry finds each a
 ## What's only tested, or checked at run time
 
 - Whole rulings are compared with a slow model on generated accounts and requests. That also covers when a main number is held, and that nothing is reported as stranded without cause.
-- Matching names and postcodes, reading the input and printing the rulings are tested.
+- Matching names is compared with a slow model too, on generated names and tolerances.
+- Matching postcodes, reading the input and printing the rulings are tested.
 - Each registry is checked as it's loaded: no number may be on two accounts, and an account's blocks and services may use only its own numbers. That check is tested, and it's what keeps a request from splitting another account's block.
 - test/large.sh runs the built program on 100,000 accounts and cases, with a range of 10^14 numbers and a chain of 50,000 blocks.

@@ -11,17 +11,8 @@ pub data Tolerance {
 }
 
 pub fn Tolerance.matches(self, given: Str, recorded: Str) -> Bool {
-  given_words = @words_of(given)
-  recorded_words = @words_of(recorded)
-
-  // Without this, a blank name would be within a few typos of any short one.
-  if given_words.is_empty() or recorded_words.is_empty() {
-    return not unicode.trim(given).is_empty() and unicode.trim(given) == unicode.trim(recorded)
-  }
-
-  // A typo or a missing space can hide an ignored word in one name, so they're also tried whole.
-  @words_match(given_words, recorded_words)
-    or @words_match(@significant(given_words), @significant(recorded_words))
+  recorded_readings = readings(recorded)
+  readings(given).any(first => recorded_readings.any(second => @matches_as_read(first, second)))
 }
 
 pub proof fn ignoring_words_refuses_nobody(tolerance: Tolerance, given: Str, recorded: Str) {
@@ -33,6 +24,26 @@ pub proof fn ignoring_words_refuses_nobody(tolerance: Tolerance, given: Str, rec
 // Only case, spacing and punctuation may differ.
 pub fn is_same_postcode(given: Str, recorded: Str) -> Bool {
   plain_words(given).join("") == plain_words(recorded).join("")
+}
+
+// A full stop may be inside a word, as in "P.L.C.", or end one, as in "Mr.John".
+fn readings(name: Str) -> List<Text> {
+  normal = unicode.nfkc(name)  // This turns other forms of full stop into the plain one.
+  if normal.has('.') { [name, normal.replace(".", " ")] } else { [name] }
+}
+
+fn Tolerance.matches_as_read(self, given: Str, recorded: Str) -> Bool {
+  given_words = @words_of(given)
+  recorded_words = @words_of(recorded)
+
+  // Without this, a blank name would be within a few typos of any short one.
+  if given_words.is_empty() or recorded_words.is_empty() {
+    return not unicode.trim(given).is_empty() and unicode.trim(given) == unicode.trim(recorded)
+  }
+
+  // A typo or a missing space can hide an ignored word in one name, so they're also tried whole.
+  @words_match(given_words, recorded_words)
+    or @words_match(@significant(given_words), @significant(recorded_words))
 }
 
 // A name that has only ignored words, such as "The Company", keeps them all.
