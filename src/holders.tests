@@ -67,3 +67,22 @@ test "a name's full stops are all taken as spaces or none is, and an ignored wor
   expect name_outcome(strict_tolerance, "Acme", "Mr.Acme P.L.C.") == :held
   expect name_outcome(Tolerance { ignored_words: ["P.L.C."] }, "Acme", "C Acme") == :held
 }
+
+test "Turkish capitals are only a matter of case" {
+  expect name_outcome(strict_tolerance, "Ali Yılmaz", each("ALİ YILMAZ", "ALI YILMAZ")) == :moves
+  expect name_outcome(strict_tolerance, "YILMAZ GROSSHANDEL", "Yılmaz-Großhandel") == :moves
+}
+
+test "a dotted i still differs from a dotless one in the same case" {
+  expect name_outcome(strict_tolerance, "Yılmaz", "Yilmaz") == :held
+  expect name_outcome(strict_tolerance, "İPEK", each("IPEK", "ıpek")) == :held
+}
+
+test "an accent that's typed for an apostrophe is punctuation" {
+  expect name_outcome(strict_tolerance, "Zoë O'Neil", "Zoë O´Neil") == :moves
+  expect name_outcome(strict_tolerance, "Zoë O'Neil", "Zoe O´Neil") == :held
+}
+
+test "a symbol that stands for a letter isn't punctuation" {
+  expect name_outcome(strict_tolerance, "Ⓐ Taxis", "Ⓑ Taxis") == :held
+}
