@@ -80,6 +80,40 @@ test "a name matches however it's cased, spaced or punctuated" (rules: Rules, wo
   }
 }
 
+fn chars_where(is_wanted: fn(Char) -> Bool) -> List<Char> {
+  var found = List<Char>()
+  for code in 0..=0x10ffff {
+    if Char.of(u32(code)) is some(c) and is_wanted(c) { found.push(c) }
+  }
+
+  found
+}
+
+fn is_sign_by_category(c: Char) -> Bool {
+  category = unicode.category(c)
+  c.is_space() or category.label.starts_with("P") or category == :modifier_symbol
+}
+
+test "no space, punctuation or lone accent in Unicode counts" {
+  tolerance = Tolerance { ignores_accents: each(false, true) }
+  for sign in chars_where(is_sign_by_category) {
+    expect tolerance.matches("a{sign}b", "ab") and tolerance.matches("ab", "a{sign}b")
+    expect is_same_postcode("N1{sign}9GU", "N1 9GU")
+  }
+}
+
+test "the case of no letter in Unicode counts" {
+  tolerance = Tolerance { ignores_accents: each(false, true) }
+  for c in chars_where(
+    c => unicode.is_lower(c) or unicode.is_upper(c) or unicode.lower_char(c) != c
+  ) {
+    name = "a{c}b"
+    for recased in [unicode.upper(name), unicode.lower(name)] {
+      expect tolerance.matches(recased, name) and tolerance.matches(name, recased)
+    }
+  }
+}
+
 // A word, and the sign that follows it in each of two names. With none, that name lacks the word.
 data Part { word: Word, in_given: Sign?, in_recorded: Sign? }
 type Parts = List<Part> where it.size <= 4
