@@ -85,7 +85,7 @@ These hold for every ruling that `judge` returns. That the registry finds each a
 ## What's only tested, or checked at run time
 
 - Whole rulings are compared with a slow model on generated accounts and requests. That also covers when a main number is held, and that nothing is reported as stranded without cause.
-- Matching names is compared with a slow model too, on generated names and tolerances.
+- Matching names is compared with a slow model too, on generated names and tolerances. That case, spacing and punctuation never count is tested on those names, and on each space, punctuation mark and cased letter in Unicode.
 - Matching postcodes, reading the input and printing the rulings are tested.
 - Each registry is checked as it's loaded: no number may be on two accounts, and an account's blocks and services may use only its own numbers. That check is tested, and it's what keeps a request from splitting another account's block.
 - test/large.sh runs the built program on 100,000 accounts and cases, with a range of 10^14 numbers and a chain of 50,000 blocks.

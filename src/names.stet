@@ -13,6 +13,7 @@ pub data Tolerance {
 pub fn Tolerance.matches(self, given: Str, recorded: Str) -> Bool {
   recorded_readings = readings(recorded)
   readings(given).any(first => recorded_readings.any(second => @matches_as_read(first, second)))
+    or has_same_letters(given, recorded)
 }
 
 pub proof fn ignoring_words_refuses_nobody(tolerance: Tolerance, given: Str, recorded: Str) {
@@ -23,7 +24,7 @@ pub proof fn ignoring_words_refuses_nobody(tolerance: Tolerance, given: Str, rec
 
 // Only case, spacing and punctuation may differ.
 pub fn is_same_postcode(given: Str, recorded: Str) -> Bool {
-  plain_words(given).join("") == plain_words(recorded).join("")
+  plain_words(given).join("") == plain_words(recorded).join("") or has_same_letters(given, recorded)
 }
 
 // A full stop may be inside a word, as in "P.L.C.", or end one, as in "Mr.John".
@@ -81,6 +82,45 @@ fn plain_words(text: Str) -> List<Text> {
 
   parts = unicode.split_where(joined, c => c.is_space() or unicode.is_punctuation_or_symbol(c))
   parts.filter(part => not part.is_empty()).map(part => copy part)
+}
+
+// Whether only case, spacing and punctuation differ. Comparing plain words can miss that, since
+// folding knows nothing of Turkish capitals, and normalizing turns a sign such as "´" into an
+// accent.
+fn has_same_letters(given: Str, recorded: Str) -> Bool {
+  first = letters(given)
+  second = letters(recorded)
+  if first.is_empty() or first.size != second.size { return false }
+  for at, c in first {
+    if not (c == second[at] or is_capital_of(c, second[at]) or is_capital_of(second[at], c)) {
+      return false
+    }
+  }
+
+  true
+}
+
+// All but the spacing and punctuation, in lower case. "I" and "İ" stay as they are, since their
+// lower case depends on the language.
+fn letters(text: Str) -> List<Char> {
+  kept = unicode.nfc(text).char_list().filter(c => not is_spacing_or_punctuation(c))
+  kept.flat_map(c => if c is 'I' | 'İ' {
+    [c]
+  } else {
+    unicode.nfkd(unicode.fold_full("{c}")).char_list()
+  })
+}
+
+fn is_capital_of(capital: Char, small: Char) -> Bool {
+  (capital, small) is ('I', 'i') | ('I', 'ı') | ('İ', 'i')
+}
+
+// Symbols count as punctuation, unless they stand for letters or digits, as "Ⓐ" does.
+fn is_spacing_or_punctuation(c: Char) -> Bool {
+  (c.is_space() or unicode.is_punctuation_or_symbol(c))
+    and not unicode.nfkc("{c}")
+      .char_list()
+      .any(part => unicode.is_letter(part) or unicode.is_digit(part))
 }
 
 // Whether the Levenshtein distance is at most `limit`. Only the cells within `limit` of the table's
