@@ -86,3 +86,19 @@ test "an accent that's typed for an apostrophe is punctuation" {
 test "a symbol that stands for a letter isn't punctuation" {
   expect name_outcome(strict_tolerance, "Ⓐ Taxis", "Ⓑ Taxis") == :held
 }
+
+fn postcode_outcome(recorded: Text, given: Text) -> Outcome {
+  account = Account { ..home("Acme Ltd"), postcode: recorded }
+  outcome(:postcode_mismatch, example_tolerance, account, Request {
+    ..ask("+170"),
+    postcode: given,
+  })
+}
+
+test "a blank postcode on record counts as none" {
+  expect postcode_outcome(each("", " ", "-"), each("N1 9GU", "")) == :moves
+}
+
+test "a blank postcode in a request doesn't match one on record" {
+  expect postcode_outcome("N1 9GU", each("", " ", "-")) == :held
+}
