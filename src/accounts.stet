@@ -1,6 +1,7 @@
 // What the registry has on record about one customer's account.
 import json { Json }
 import time
+import ./names { is_spacing_or_punctuation }
 import ./number_set { NumberSet, covers }
 import ./numbers { PhoneNumber, Range }
 import ./ties { Ties, keeps_all_whole }
@@ -35,6 +36,10 @@ pub fn Account.stray_numbers(self) -> NumberSet {
   for service in @services { mentioned.push(service.numbers) }
   if @main_number is some(main) { mentioned.push(NumberSet.single(main.value)) }
   NumberSet.union_of(mentioned).without(@numbers)
+}
+
+pub spec fn Account.has_postcode(self) -> Bool {
+  @postcode is some(recorded) and any c in recorded.char_list() { not is_spacing_or_punctuation(c) }
 }
 
 // Whether two numbers are in one block, or in one service that moves together.

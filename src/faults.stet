@@ -35,6 +35,9 @@ pub fn numbers_at_fault(
     result.is_empty()
   }
 
+  // Nobody is held for a postcode that the record doesn't have.
+  claim if ground == :postcode_mismatch and not grouped.account.has_postcode() { result.is_empty() }
+
   account = grouped.account
   match ground {
     :not_on_account => request.numbers.without(account.numbers)

@@ -16,6 +16,13 @@ data SmallService { link: Link, numbers: Ranges, is_released: Bool }
 type SmallServices = List<SmallService> where it.size <= 3
 type Grounds = List<Ground> where it.size <= 3
 
+table Postcode | recorded: Str? {
+  real         | "N1"
+  absent       | none
+  empty        | ""
+  signs        | " -."
+}
+
 // One account, one request for it and the policy. The account has every number that it mentions.
 data World {
   loose: Ranges,
@@ -23,6 +30,7 @@ data World {
   services: SmallServices,
   pending: Ranges,
   main: SmallStart?,
+  postcode: Postcode,
   asked: SomeRanges,
   asks_for_all: Bool,
   new_main: SmallStart?,
@@ -58,7 +66,7 @@ fn World.ruling(self) -> Ruling {
     carrier: "Oldtel",
     id: "A",
     holder: "Ann",
-    postcode: "N1",
+    postcode: @postcode.recorded,
     numbers: small_set(@owned()),
     main_number: @main.map(value => PhoneNumber { value }),
     blocks: @blocks.map(block => small_set([block]).ranges[0]),
@@ -141,6 +149,7 @@ fn World.at_fault(self, ground: Ground) -> List<Int> {
     :splits_group => @with_companions(asked).filter(n => not asked.has(n))
     :strands_service => asked.filter(n => @services.any(s => lists(s.numbers, n) and @strands(s)))
     :strands_numbers => asked.filter(n => @main == n and not @all_orphans().is_empty())
+    :postcode_mismatch => asked.filter(_ => @troubles.has(ground) and @postcode == :real)
     else => asked.filter(_ => @troubles.has(ground))
   }
 }

@@ -116,7 +116,7 @@ fn is_capital_of(capital: Char, small: Char) -> Bool {
 }
 
 // Symbols count as punctuation, unless they stand for letters or digits, as "Ⓐ" does.
-fn is_spacing_or_punctuation(c: Char) -> Bool {
+pub fn is_spacing_or_punctuation(c: Char) -> Bool {
   (c.is_space() or unicode.is_punctuation_or_symbol(c))
     and not unicode.nfkc("{c}")
       .char_list()
