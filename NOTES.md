@@ -13,6 +13,7 @@ None.
 7. Nothing is stranded without the answer saying so.
 8. A name that differs from the holder's only in case, spacing or punctuation is never a mismatch, if it has a letter or a digit.
 9. A name that would match with no ignored words also matches with any list of them.
+10. Nobody is held for a postcode that the record doesn't have.
 
 ## Other rules
 - A registry that doesn't permit `not_on_account` and `splits_group` is refused when it's loaded. Otherwise a stranger's number or half a block would have to move.

@@ -41,7 +41,7 @@ The registry chooses its permitted grounds from these. It has to include the fir
 | `not_on_account` | The number isn't on the named account, or the carrier has no such account |
 | `splits_group` | The request has only part of a block, or of a service that moves together |
 | `name_mismatch` | The name differs from the holder's by more than the tolerance |
-| `postcode_mismatch` | The account has a postcode, and the request doesn't give it |
+| `postcode_mismatch` | The account has a postcode, and the request doesn't give it. One that has only spacing and punctuation counts as none |
 | `account_closed`, `account_locked`, `unpaid_balance` | The account's record says so |
 | `under_contract` | The request's date is on or before `contract_ends` |
 | `transfer_pending` | The number is in the account's `pending` list |
@@ -81,6 +81,7 @@ These hold for every ruling that `judge` returns. That the registry finds each a
 - Each unreleased service that the moving numbers would cut off is reported. So is each number that's left behind, once the account is found to lose its main number. Finding that is only tested.
 - An objection is upheld for just those of its numbers that a correction on the same permitted ground holds. All its other numbers are reported as unsupported.
 - A name that matches with no ignored words also matches with any list of them. Which names match in the first place is only tested.
+- `postcode_mismatch` is never found true if the record has no postcode, or one of only spacing and punctuation. Which characters those are is only tested.
 
 ## What's only tested, or checked at run time
 

@@ -60,7 +60,9 @@ fn all_if(is_true: Bool, request: Request) -> NumberSet {
 }
 
 fn has_other_postcode(account: Account, request: Request) -> Bool {
-  account.postcode is some(recorded) and not names.is_same_postcode(request.postcode, recorded)
+  account.postcode is some(recorded)
+    and not recorded.char_list().all(names.is_spacing_or_punctuation)
+    and not names.is_same_postcode(request.postcode, recorded)
 }
 
 fn is_under_contract(account: Account, request: Request) -> Bool {

@@ -98,7 +98,7 @@ test "no space, punctuation or lone accent in Unicode counts" {
   tolerance = Tolerance { ignores_accents: each(false, true) }
   for sign in chars_where(is_sign_by_category) {
     expect tolerance.matches("a{sign}b", "ab") and tolerance.matches("ab", "a{sign}b")
-    expect is_same_postcode("N1{sign}9GU", "N1 9GU")
+    expect is_spacing_or_punctuation(sign) and is_same_postcode("N1{sign}9GU", "N1 9GU")
   }
 }
 
