@@ -60,6 +60,15 @@ pub spec fn Account.is_kept_together_by(self, numbers: NumberSet) -> Bool {
   }
 }
 
+// Whether `numbers` can't move without `number`, unless two that must stay together are parted.
+pub spec fn Account.drags_along(self, numbers: NumberSet, number: Int) -> Bool {
+  opaque
+
+  every moving: NumberSet {
+    if covers(moving, numbers) and @is_kept_together_by(moving) { moving.has(number) }
+  }
+}
+
 // An account whose groups have been worked out, once for all of its requests.
 pub type GroupedAccount { pub readonly account: Account, ties: Ties }
   claim are_ties_of(@account, @ties.ties)
@@ -85,6 +94,8 @@ pub fn GroupedAccount.widen(self, numbers: NumberSet) -> NumberSet {
   claim every other: NumberSet {
     if covers(other, numbers) and @account.is_kept_together_by(other) { covers(other, result) }
   }
+
+  claim every n: Int { result.has(n) == @account.drags_along(numbers, n) }
 
   @ties.widen(numbers)
 }

@@ -1,6 +1,6 @@
 // Turns each ground that's both permitted and true into a correction.
 import ./accounts { Account, GroupedAccount }
-import ./faults { numbers_at_fault }
+import ./faults { is_at_fault, numbers_at_fault }
 import ./grounds { Ground, Policy }
 import ./number_set { NumberSet, covers }
 import ./requests { Request }
@@ -9,17 +9,18 @@ import ./requests { Request }
 // `holds` are the requested numbers that can't move until it's followed.
 pub data Correction { ground: Ground, numbers: NumberSet, holds: NumberSet }
 
-// If the ground is permitted and true, there's a correction for it.
+// If the ground is permitted, a correction on it names each number that it's true of.
 pub spec fn is_dealt_with(
   ground: Ground,
   corrections: [Correction],
-  grouped: GroupedAccount,
+  account: Account,
   request: Request,
   policy: Policy,
 ) -> Bool {
-  at_fault = numbers_at_fault(ground, grouped, request, policy.name_tolerance)
-  not policy.permits(ground) or at_fault.is_empty() or any correction in corrections {
-    correction.ground == ground and correction.numbers == at_fault
+  every n: Int {
+    if policy.permits(ground) and is_at_fault(n, ground, account, request, policy.name_tolerance) {
+      any correction in corrections { correction.ground == ground and correction.numbers.has(n) }
+    }
   }
 }
 
@@ -57,7 +58,10 @@ pub fn find_corrections(
   policy: Policy,
 ) -> List<Correction> {
   claim every correction in result { correction.is_sound(grouped, request, policy) }
-  claim every ground: Ground { is_dealt_with(ground, result, grouped, request, policy) }
+  claim every ground: Ground {
+    is_dealt_with(ground, result, grouped.account, request, policy)
+  }
+
   claim if policy.permits(:splits_group) {
     names_all_left_out(result, grouped.account, request.numbers)
   }
@@ -70,7 +74,7 @@ pub fn find_corrections(
   for at, ground in Ground.all {
     invariant every correction in found { correction.is_sound(grouped, request, policy) }
     invariant every done in Ground.all[..at] {
-      is_dealt_with(done, found, grouped, request, policy)
+      is_dealt_with(done, found, grouped.account, request, policy)
     }
 
     invariant if policy.permits(:splits_group) and Ground.all[..at].has(:splits_group) {
@@ -96,21 +100,18 @@ spec fn Correction.is_sound(
   policy: Policy,
 ) -> Bool {
   policy.permits(@ground)
-    and @is_true(grouped, request, policy)
+    and @is_true(grouped.account, request, policy)
     and @fits(grouped.account, request.numbers)
     and (@ground != :strands_numbers or @keeps_main_number(grouped.account))
 }
 
-pub spec fn Correction.is_true(
-  self,
-  grouped: GroupedAccount,
-  request: Request,
-  policy: Policy,
-) -> Bool {
+// Its ground is true of some numbers, and it names just those.
+pub spec fn Correction.is_true(self, account: Account, request: Request, policy: Policy) -> Bool {
   opaque
 
-  not @numbers.is_empty()
-    and @numbers == numbers_at_fault(@ground, grouped, request, policy.name_tolerance)
+  not @numbers.is_empty() and every n: Int {
+    @numbers.has(n) == is_at_fault(n, @ground, account, request, policy.name_tolerance)
+  }
 }
 
 pub spec fn Correction.keeps_main_number(self, account: Account) -> Bool {

@@ -63,19 +63,19 @@ fn for_account(grouped: GroupedAccount, request: Request, policy: Policy) -> Dec
   claim grouped.account.is_kept_together_by(result.may_move)
   claim result.stranded.is_complete_for(grouped.account, request, result.may_move)
   claim every ground: Ground {
-    is_dealt_with(ground, result.corrections, grouped, request, policy)
+    is_dealt_with(ground, result.corrections, grouped.account, request, policy)
   }
 
   // No correction is invented, and none holds more than it has to.
   claim every correction in result.corrections {
     correction.fits(grouped.account, request.numbers)
-      and (correction.is_true(grouped, request, policy)
+      and (correction.is_true(grouped.account, request, policy)
         or correction.keeps_main_number(grouped.account))
   }
 
   // Everything moves unless some permitted ground is true of the request as it was written.
   claim result.held.is_empty()
-    or any correction in result.corrections { correction.is_true(grouped, request, policy) }
+    or any correction in result.corrections { correction.is_true(grouped.account, request, policy) }
 
   var corrections = find_corrections(grouped, request, policy)
   cleared = cleared_numbers(request.numbers, corrections)

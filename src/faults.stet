@@ -5,7 +5,42 @@ import ./grounds { Ground }
 import ./names { Tolerance }
 import ./number_set { NumberSet }
 import ./requests { Request }
-import ./stranding { needed_main_number, stranded_services }
+import ./stranding { is_cut_off, needed_main_number, stranded_services, strands_any_number }
+
+// Whether `ground` is true of `number`. This is README.md's table of grounds, one number at a time.
+pub spec fn is_at_fault(
+  number: Int,
+  ground: Ground,
+  account: Account,
+  request: Request,
+  tolerance: Tolerance,
+) -> Bool {
+  opaque
+
+  is_requested = request.numbers.has(number)
+  match ground {
+    :not_on_account => is_requested and not account.numbers.has(number)
+    :splits_group => not is_requested and account.drags_along(request.numbers, number)
+    :name_mismatch => is_requested and not tolerance.matches(request.name, account.holder)
+    :postcode_mismatch => is_requested
+      and account.has_postcode()
+      and account.postcode is some(recorded)
+      and not names.is_same_postcode(request.postcode, recorded)
+    :account_closed => is_requested and account.is_closed
+    :account_locked => is_requested and account.is_locked
+    :unpaid_balance => is_requested and account.is_in_arrears
+    :under_contract => is_requested
+      and account.contract_ends is some(last_day)
+      and not request.date.is_after(last_day)
+    :transfer_pending => is_requested and account.pending.has(number)
+    :strands_service => is_requested and any service in account.services {
+      service.numbers.has(number) and is_cut_off(service, request, request.numbers)
+    }
+    :strands_numbers => account.main_number is some(main)
+      and main.value == number
+      and strands_any_number(account, request, request.numbers)
+  }
+}
 
 // Returns the numbers that `ground` is true of. They're requested numbers, except for
 // `splits_group`, where they're the ones that the request leaves out.
@@ -15,6 +50,10 @@ pub fn numbers_at_fault(
   request: Request,
   tolerance: Tolerance,
 ) -> NumberSet {
+  claim every n: Int {
+    result.has(n) == is_at_fault(n, ground, grouped.account, request, tolerance)
+  }
+
   claim if ground == :not_on_account {
     every n: Int {
       result.has(n) == (request.numbers.has(n) and not grouped.account.numbers.has(n))

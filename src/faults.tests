@@ -1,3 +1,4 @@
+import time
 import ./samples { acme, ask, set, transfer_day }
 
 // Lists each ground that's true, with its numbers.
@@ -44,4 +45,12 @@ test "a contract binds on its last day, and not on the day after" {
     == ["under_contract +170"]
   expect faults(Account { ..acme(), contract_ends: transfer_day.plus_days(-1) }, ask("+170"))
     .is_empty()
+}
+
+test "a contract's last day is compared as a whole date" {
+  account = Account { ..acme(), contract_ends: time.Date { year: 2027, month: 2, day: 15 } }
+  earlier = time.Date.parse(each("2027-01-31", "2026-12-31", "0001-01-01")) else panic("no date")
+  later = time.Date.parse(each("2027-03-01", "2028-01-01", "9999-12-31")) else panic("no date")
+  expect faults(account, Request { ..ask("+170"), date: earlier }) == ["under_contract +170"]
+  expect faults(account, Request { ..ask("+170"), date: later }).is_empty()
 }

@@ -43,6 +43,8 @@ pub fn stranded_services(account: Account, request: Request) -> List<Service> {
     result.has(service) == is_cut_off(service, request, request.numbers)
   }
 
+  claim every service in result { account.services.has(service) }
+
   released = Set.of(request.released_services)
   account.services.filter(service => {
     service.link == :stays_behind
