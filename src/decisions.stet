@@ -1,11 +1,15 @@
 // Decides which numbers may move. The carrier's objections aren't an input, so they can't sway it.
 import ./accounts { Account, GroupedAccount }
 import ./corrections { Correction, find_corrections, held_by, is_dealt_with, names_all_left_out }
+import ./faults { is_at_fault }
 import ./grounds { Ground, Policy }
 import ./number_set { NumberSet, covers, overlap }
 import ./registry { Registry }
 import ./requests { Request }
-import ./stranding { Stranded, find_stranded, needed_main_number }
+import ./stranding {
+  Stranded, find_stranded, is_cut_off, is_orphaned, names_a_successor, needed_main_number,
+  strands_any_number,
+}
 
 part proofs/decisions
 
@@ -30,6 +34,24 @@ pub spec fn Decision.rests_on(self, policy: Policy) -> Bool {
     }
 }
 
+// Whether the number would move, if nothing were held for `strands_numbers`.
+pub spec fn Decision.clears(self, number: Int, requested: NumberSet) -> Bool {
+  requested.has(number) and every correction in @corrections {
+    correction.ground == :strands_numbers or not correction.holds.has(number)
+  }
+}
+
+// Whether the main number would leave `number` behind, either as the request is written or once the
+// other grounds have held their part of it.
+pub spec fn Decision.would_orphan(self, number: Int, account: Account, request: Request) -> Bool {
+  is_orphaned(number, account, request, request.numbers)
+    or (account.main_number is some(main)
+      and @clears(main.value, request.numbers)
+      and not names_a_successor(request, account)
+      and account.numbers.has(number)
+      and not @clears(number, request.numbers))
+}
+
 pub fn decide(registry: Registry, request: Request) -> Decision {
   claim result.divides(request.numbers), result.rests_on(registry.policy)
   claim if registry.find(request.carrier, request.account) is some(found) {
@@ -38,6 +60,8 @@ pub fn decide(registry: Registry, request: Request) -> Decision {
       and result.stranded.is_complete_for(found.account, request, result.may_move)
   } else {
     result.may_move.is_empty()
+      and result.stranded == Stranded {}
+      and result.corrections.map(correction => correction.ground) == [:not_on_account]
   }
 
   // So the further claims on `for_account` hold here too.
@@ -77,8 +101,32 @@ fn for_account(grouped: GroupedAccount, request: Request, policy: Policy) -> Dec
   claim result.held.is_empty()
     or any correction in result.corrections { correction.is_true(grouped.account, request, policy) }
 
+  // Nothing is reported as stranded without cause.
+  claim result.stranded.invents_no_service(grouped.account, request)
+  claim every n: Int {
+    result.stranded.numbers.has(n) == result.would_orphan(n, grouped.account, request)
+  }
+
+  // The main number is held for the sake of others whenever it must be, and only then.
+  claim (any correction in result.corrections { correction.ground == :strands_numbers })
+    == (policy.permits(:strands_numbers) and not result.stranded.numbers.is_empty())
+
+  // Where stranding is a permitted ground, what does move strands nothing.
+  claim if policy.permits(:strands_numbers) {
+    not strands_any_number(grouped.account, request, result.may_move)
+  }
+
+  claim if policy.permits(:strands_service) {
+    every service in grouped.account.services { not is_cut_off(service, request, result.may_move) }
+  }
+
   var corrections = find_corrections(grouped, request, policy)
   cleared = cleared_numbers(request.numbers, corrections)
+  proof holds_main_number_as_written(corrections, grouped.account, request, policy)
+  prove if corrections.is_empty() {
+    every n: Int { cleared.has(n) == request.numbers.has(n) }
+  }
+
   if main_number_correction(corrections, cleared, grouped, request, policy) is some(correction) {
     corrections.push(correction)
   }
@@ -88,6 +136,11 @@ fn for_account(grouped: GroupedAccount, request: Request, policy: Policy) -> Dec
   stranded = find_stranded(grouped.account, request, cleared)
   proof splits_no_group(may_move, corrections, grouped.account, request.numbers)
   proof strands_no_more(stranded, may_move, cleared, grouped.account, request)
+  proof cuts_off_no_service(may_move, corrections, grouped.account, request, policy)
+  proof strands_some_number(stranded, cleared, grouped.account, request)
+  prove (any correction in corrections { correction.ground == :strands_numbers })
+    == (policy.permits(:strands_numbers) and not stranded.numbers.is_empty())
+  proof orphans_no_number(may_move, corrections, stranded, grouped.account, request)
   Decision { may_move, held, corrections, stranded }
 }
 
@@ -118,6 +171,12 @@ fn main_number_correction(
       and correction.keeps_main_number(grouped.account)
       and correction.fits(grouped.account, request.numbers)
   }
+
+  claim (result is not none)
+    == (policy.permits(:strands_numbers)
+      and not earlier.is_empty()
+      and (every correction in earlier { correction.ground != :strands_numbers })
+      and strands_any_number(grouped.account, request, cleared))
 
   is_main_held = earlier.any(correction => correction.ground == :strands_numbers)
   if earlier.is_empty() or is_main_held or not policy.permits(:strands_numbers) { return none }

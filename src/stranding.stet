@@ -8,6 +8,38 @@ pub data Stranded {
   numbers: NumberSet = NumberSet.empty(),  // those that would be left without a main number
 }
 
+// Whether the service would stop if `leaving` left, and the request doesn't release it.
+pub spec fn is_cut_off(service: Service, request: Request, leaving: NumberSet) -> Bool {
+  service.link == :stays_behind
+    and overlap(service.numbers, leaving)
+    and not request.released_services.has(service.id)
+}
+
+// Whether `number` would stay on an account with no main number, if `leaving` left.
+pub spec fn is_orphaned(
+  number: Int,
+  account: Account,
+  request: Request,
+  leaving: NumberSet,
+) -> Bool {
+  account.main_number is some(main)
+    and leaving.has(main.value)
+    and not names_a_successor(request, account)
+    and account.numbers.has(number)
+    and not leaving.has(number)
+}
+
+// Whether the request names a new main number that's on the account and isn't asked for.
+pub spec fn names_a_successor(request: Request, account: Account) -> Bool {
+  request.new_main_number is some(successor)
+    and account.numbers.has(successor.value)
+    and not request.numbers.has(successor.value)
+}
+
+pub spec fn strands_any_number(account: Account, request: Request, leaving: NumberSet) -> Bool {
+  any n: Int { is_orphaned(n, account, request, leaving) }
+}
+
 // Whether it lists all that's stranded when `leaving` leaves.
 pub spec fn Stranded.is_complete_for(
   self,
@@ -19,16 +51,29 @@ pub spec fn Stranded.is_complete_for(
     if is_cut_off(service, request, leaving) { @services.has(service.id) }
   })
     and every n: Int {
-      if loses_main_number(account, request, leaving) and account.numbers.has(n) {
-        leaving.has(n) or @numbers.has(n)
-      }
+      if is_orphaned(n, account, request, leaving) { @numbers.has(n) }
     }
+}
+
+// Whether each service that it lists is one of the account's that the request would cut off.
+pub spec fn Stranded.invents_no_service(self, account: Account, request: Request) -> Bool {
+  every id in @services {
+    any service in account.services {
+      service.id == id and is_cut_off(service, request, request.numbers)
+    }
+  }
 }
 
 // What would be stranded by the whole request, or by just the part of it that's `cleared` to move.
 pub fn find_stranded(account: Account, request: Request, cleared: NumberSet) -> Stranded {
   claim result.is_complete_for(account, request, request.numbers)
   claim if covers(request.numbers, cleared) { result.is_complete_for(account, request, cleared) }
+  claim result.invents_no_service(account, request)
+  claim every n: Int {
+    result.numbers.has(n)
+      == (is_orphaned(n, account, request, request.numbers)
+        or is_orphaned(n, account, request, cleared))
+  }
 
   by_request = stranded_numbers(account, request, request.numbers)
   Stranded {
@@ -53,20 +98,9 @@ pub fn stranded_services(account: Account, request: Request) -> List<Service> {
   })
 }
 
-pub spec fn is_cut_off(service: Service, request: Request, leaving: NumberSet) -> Bool {
-  service.link == :stays_behind
-    and overlap(service.numbers, leaving)
-    and not request.released_services.has(service.id)
-}
-
 // The numbers that would stay on an account with no main number, if `leaving` left.
 fn stranded_numbers(account: Account, request: Request, leaving: NumberSet) -> NumberSet {
-  claim every n: Int {
-    result.has(n)
-      == (loses_main_number(account, request, leaving)
-        and account.numbers.has(n)
-        and not leaving.has(n))
-  }
+  claim every n: Int { result.has(n) == is_orphaned(n, account, request, leaving) }
 
   if loses_main_number(account, request, leaving) {
     account.numbers.without(leaving)
@@ -90,11 +124,6 @@ pub fn needed_main_number(account: Account, request: Request, leaving: NumberSet
   }
 
   NumberSet.empty()
-}
-
-// Whether some numbers stay, and have no main number.
-pub spec fn strands_any_number(account: Account, request: Request, leaving: NumberSet) -> Bool {
-  loses_main_number(account, request, leaving) and not covers(leaving, account.numbers)
 }
 
 fn loses_main_number(account: Account, request: Request, leaving: NumberSet) -> Bool {

@@ -33,3 +33,91 @@ proof fn strands_no_more(
 
   claim stranded.is_complete_for(account, request, may_move)
 }
+
+proof fn holds_main_number_as_written(
+  corrections: [Correction],
+  account: Account,
+  request: Request,
+  policy: Policy,
+) {
+  require is_dealt_with(:strands_numbers, corrections, account, request, policy)
+  require every correction in corrections {
+    policy.permits(correction.ground) and correction.is_true(account, request, policy)
+  }
+
+  claim (any correction in corrections { correction.ground == :strands_numbers })
+    == (policy.permits(:strands_numbers) and strands_any_number(account, request, request.numbers))
+
+  if account.main_number is some(main) {
+    prove is_at_fault(main.value, :strands_numbers, account, request, policy.name_tolerance)
+      == strands_any_number(account, request, request.numbers)
+  }
+}
+
+proof fn strands_some_number(
+  stranded: Stranded,
+  cleared: NumberSet,
+  account: Account,
+  request: Request,
+) {
+  require every n: Int {
+    stranded.numbers.has(n)
+      == (is_orphaned(n, account, request, request.numbers)
+        or is_orphaned(n, account, request, cleared))
+  }
+
+  claim (not stranded.numbers.is_empty())
+    == (strands_any_number(account, request, request.numbers)
+      or strands_any_number(account, request, cleared))
+}
+
+// Either the main number is held, or nothing is reported, and the report is complete.
+proof fn orphans_no_number(
+  may_move: NumberSet,
+  corrections: [Correction],
+  stranded: Stranded,
+  account: Account,
+  request: Request,
+) {
+  require stranded.is_complete_for(account, request, may_move)
+  require every correction in corrections {
+    correction.fits(account, request.numbers)
+      and (correction.ground != :strands_numbers or correction.keeps_main_number(account))
+  }
+
+  require every n: Int {
+    may_move.has(n)
+      == (request.numbers.has(n) and not any correction in corrections { correction.holds.has(n) })
+  }
+
+  claim if stranded.numbers.is_empty()
+      or any correction in corrections { correction.ground == :strands_numbers } {
+    not strands_any_number(account, request, may_move)
+  }
+}
+
+// Each requested number of a service that would be cut off is at fault, and so it's held.
+proof fn cuts_off_no_service(
+  may_move: NumberSet,
+  corrections: [Correction],
+  account: Account,
+  request: Request,
+  policy: Policy,
+) {
+  require is_dealt_with(:strands_service, corrections, account, request, policy)
+  require every correction in corrections { correction.fits(account, request.numbers) }
+  require every n: Int {
+    may_move.has(n)
+      == (request.numbers.has(n) and not any correction in corrections { correction.holds.has(n) })
+  }
+
+  claim if policy.permits(:strands_service) {
+    every service in account.services { not is_cut_off(service, request, may_move) }
+  }
+
+  prove every n: Int {
+    if policy.permits(:strands_service) and may_move.has(n) {
+      not is_at_fault(n, :strands_service, account, request, policy.name_tolerance)
+    }
+  }
+}
