@@ -2,7 +2,7 @@
 import json { Json }
 import ./corrections { held_by }
 import ./decisions { Decision }
-import ./grounds { Policy }
+import ./grounds { Ground, Policy }
 import ./number_set { NumberSet, SomeNumbers }
 
 // `reason` is the name of a ground, or whatever else the carrier said. Without `numbers`, it's an
@@ -23,7 +23,8 @@ pub spec fn is_supported(reason: Str, number: Int, decision: Decision, policy: P
   }
 }
 
-// Whether it upholds just the supported part of the objection, and calls all the rest unsupported.
+// Whether it says rightly if the reason is permitted, upholds just the supported part of the
+// objection, and calls all the rest unsupported.
 pub spec fn Review.is_fair_to(
   self,
   objection: Objection,
@@ -32,10 +33,13 @@ pub spec fn Review.is_fair_to(
   policy: Policy,
 ) -> Bool {
   refused = objection.numbers else requested
-  @reason == objection.reason and every n: Int {
-    @upheld.has(n) == (refused.has(n) and is_supported(@reason, n, decision, policy))
-      and @unsupported.has(n) == (refused.has(n) and not @upheld.has(n))
-  }
+  @reason == objection.reason
+    and @is_permitted
+      == (Ground.from_name(objection.reason) is some(ground) and policy.permits(ground))
+    and every n: Int {
+      @upheld.has(n) == (refused.has(n) and is_supported(@reason, n, decision, policy))
+        and @unsupported.has(n) == (refused.has(n) and not @upheld.has(n))
+    }
 }
 
 pub fn review(

@@ -16,10 +16,13 @@ pub Ruling is Json
 pub fn judge(registry: Registry, case: Case) -> Ruling {
   // The outcome is the same whatever the carrier says.
   claim result.decision == decide(registry, case.request)
-  claim result.reviews.size == case.objections.size
+  claim result.id == case.id, result.reviews.size == case.objections.size
   claim every i, objection in case.objections {
     result.reviews[i].is_fair_to(objection, case.request.numbers, result.decision, registry.policy)
   }
+
+  // No objection is both upheld and said not to be permitted.
+  claim every review in result.reviews { review.is_permitted or review.upheld.is_empty() }
 
   decision = decide(registry, case.request)
   reviews = case.objections.map(
