@@ -35,6 +35,21 @@ pub type RegistryError =
 pub fn Registry.new(take records: Records) -> Registry {
   claim if succeeds { result.policy == (old records).policy }
 
+  // Each account that was given is found, just as it was given, and no other is.
+  claim if succeeds {
+    every account in (old records).accounts {
+      result.find(account.carrier, account.id) is some(found) and found.account == account
+    }
+  }
+
+  claim if succeeds {
+    every carrier: Text {
+      every id: Text {
+        if result.find(carrier, id) is some(found) { (old records).accounts.has(found.account) }
+      }
+    }
+  }
+
   Records { policy, accounts } = take records
   if not policy.has_essential_grounds() { fail RegistryError.essential_ground_missing }
   if first_shared_number(accounts) is some(number) {
@@ -42,7 +57,16 @@ pub fn Registry.new(take records: Records) -> Registry {
   }
 
   var filed = Map<AccountKey, GroupedAccount>()
-  for account in take accounts {
+  spec given = accounts
+  for at, account in take accounts {
+    invariant are_filed_rightly(filed)
+    invariant every done in given[..at] {
+      filed.get(AccountKey { carrier: done.carrier, id: done.id }) is some(found)
+        and found.account == done
+    }
+
+    invariant every _, grouped in filed { given[..at].has(grouped.account) }
+
     key = AccountKey { carrier: account.carrier, id: account.id }
     if filed.has(key) { fail RegistryError.repeated_account(key) }
     validate(account, key)
