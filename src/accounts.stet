@@ -32,10 +32,19 @@ pub Account is Json
 
 // The numbers that a part of the record mentions, but that aren't on the account.
 pub fn Account.stray_numbers(self) -> NumberSet {
+  claim every n: Int { result.has(n) == (@mentions(n) and not @numbers.has(n)) }
+
   var mentioned: List<NumberSet> = [NumberSet.of(@blocks), @pending]
   for service in @services { mentioned.push(service.numbers) }
   if @main_number is some(main) { mentioned.push(NumberSet.single(main.value)) }
   NumberSet.union_of(mentioned).without(@numbers)
+}
+
+pub spec fn Account.mentions(self, number: Int) -> Bool {
+  (any block in @blocks { block.has(number) })
+    or (any service in @services { service.numbers.has(number) })
+    or @pending.has(number)
+    or (@main_number is some(main) and main.value == number)
 }
 
 pub spec fn Account.has_postcode(self) -> Bool {

@@ -4,8 +4,10 @@ import json { Json }
 import unicode
 import ./accounts { Account, GroupedAccount }
 import ./grounds { Policy }
-import ./number_set { NumberSet }
-import ./numbers { PhoneNumber }
+import ./number_set { NumberSet, lists_each_number_once, overlap }
+import ./numbers { PhoneNumber, Range }
+
+part proofs/registry
 
 // What the registry supplies.
 pub data Records { policy: Policy, accounts: List<Account> }
@@ -24,6 +26,39 @@ spec fn are_filed_rightly(accounts: Map<AccountKey, GroupedAccount>) -> Bool {
   }
 }
 
+// Whether the records are ones that the registry has to accept.
+pub spec fn Records.are_consistent(self) -> Bool {
+  @policy.permitted_grounds.has(:not_on_account)
+    and @policy.permitted_grounds.has(:splits_group)
+    and share_no_number(@accounts)
+    and are_listed_once(@accounts)
+    and every account in @accounts { is_well_formed(account) }
+}
+
+pub spec fn share_no_number(accounts: [Account]) -> Bool {
+  opaque
+
+  every n: Int { accounts.count(account => account.numbers.has(n)) <= 1 }
+}
+
+pub spec fn are_listed_once(accounts: [Account]) -> Bool {
+  every j in 0..accounts.size {
+    every i in 0..j {
+      accounts[i].carrier != accounts[j].carrier or accounts[i].id != accounts[j].id
+    }
+  }
+}
+
+pub spec fn is_well_formed(account: Account) -> Bool {
+  opaque
+
+  not unicode.trim(account.holder).is_empty()
+    and (every j in 0..account.services.size {
+      every i in 0..j { account.services[i].id != account.services[j].id }
+    })
+    and every n: Int { not account.mentions(n) or account.numbers.has(n) }
+}
+
 pub type RegistryError =
   | essential_ground_missing
   | number_on_two_accounts(PhoneNumber)
@@ -33,6 +68,7 @@ pub type RegistryError =
   | stray_numbers(AccountKey, NumberSet)
 
 pub fn Registry.new(take records: Records) -> Registry {
+  claim succeeds == (old records).are_consistent()
   claim if succeeds { result.policy == (old records).policy }
 
   // Each account that was given is found, just as it was given, and no other is.
@@ -60,6 +96,8 @@ pub fn Registry.new(take records: Records) -> Registry {
   spec given = accounts
   for at, account in take accounts {
     invariant are_filed_rightly(filed)
+    invariant are_listed_once(given[..at])
+    invariant every done in given[..at] { is_well_formed(done) }
     invariant every done in given[..at] {
       filed.get(AccountKey { carrier: done.carrier, id: done.id }) is some(found)
         and found.account == done
@@ -83,6 +121,8 @@ pub fn Registry.find(self, carrier: Str, id: Str) -> read GroupedAccount? {
 }
 
 fn validate(account: Account, key: AccountKey) {
+  claim succeeds == is_well_formed(account)
+
   if unicode.trim(account.holder).is_empty() { fail RegistryError.blank_holder(key) }
 
   var service_ids = Set<Text>()
@@ -96,10 +136,36 @@ fn validate(account: Account, key: AccountKey) {
 
 // One account's own ranges never overlap, so any two that do belong to different accounts.
 fn first_shared_number(accounts: [Account]) -> PhoneNumber? {
+  claim (result is none) == share_no_number(accounts)
+  claim if result is some(shared) {
+    accounts.count(account => account.numbers.has(shared.value)) >= 2
+  }
+
   var ranges = accounts.flat_map(account => account.numbers.ranges)
+  prove every n: Int {
+    ranges.count(range => range.has(n)) == accounts.count(account => account.numbers.has(n))
+  } by {
+    counts_accounts_by_ranges(accounts, n)
+  }
+
   ranges.sort_by(range => range.first)
+  prove every n: Int {
+    ranges.count(range => range.has(n)) == accounts.count(account => account.numbers.has(n))
+  }
+
   for at in 1..ranges.size {
-    if ranges[at].first <= ranges[at - 1].last { return PhoneNumber { value: ranges[at].first } }
+    invariant every j in 0..min(at, ranges.size) {
+      every i in 0..j { ranges[i].last < ranges[j].first }
+    }
+
+    if ranges[at].first <= ranges[at - 1].last {
+      proof counts_both(ranges, at - 1, at, ranges[at].first)
+      return PhoneNumber { value: ranges[at].first }
+    }
+  }
+
+  prove every n: Int { ranges.count(range => range.has(n)) <= 1 } by {
+    counts_at_most_one(ranges, n)
   }
 
   none

@@ -25,11 +25,18 @@ test "a policy has to permit both essential grounds" {
   left_out = each(Ground.not_on_account, Ground.splits_group)
   policy = Policy { permitted_grounds: Ground.all.filter(ground => ground != left_out) }
   expect Registry(Records { policy, accounts: [] }) fails :essential_ground_missing
+  expect "{RegistryError.essential_ground_missing}"
+    == "the permitted grounds must include not_on_account and splits_group"
 }
 
 test "no number is on two accounts" {
   expect complaint([bob("Newtel", "B", "+199..+205"), acme()]) == "+199 is on two accounts"
   expect complaint([acme(), bob("Oldtel", "B", "+50 +150")]) == "+150 is on two accounts"
+}
+
+test "accounts may have neighboring or alternating numbers" {
+  other = bob("Newtel", "B", each("+99 +200", "+1..+9 +200..+299"))
+  expect complaint([acme(), other]) == "accepted" and complaint([other, acme()]) == "accepted"
 }
 
 test "no account is listed twice" {
