@@ -4,7 +4,7 @@ import ./corrections { Correction, find_corrections, held_by, is_dealt_with, nam
 import ./faults { is_at_fault }
 import ./grounds { Ground, Policy }
 import ./number_set { NumberSet, covers, overlap }
-import ./registry { Registry }
+import ./registry { Registry, leaves_others_alone }
 import ./requests { Request }
 import ./stranding {
   Stranded, find_stranded, is_cut_off, is_orphaned, names_a_successor, needed_main_number,
@@ -64,6 +64,17 @@ pub fn decide(registry: Registry, request: Request) -> Decision {
       and result.corrections.map(correction => correction.ground) == [:not_on_account]
   }
 
+  // No group is parted anywhere in the registry, and only the named account loses a number.
+  claim every carrier: Text {
+    every id: Text {
+      if registry.find(carrier, id) is some(found) {
+        found.account.is_kept_together_by(result.may_move)
+          and ((carrier == request.carrier and id == request.account)
+            or not overlap(found.account.numbers, result.may_move))
+      }
+    }
+  }
+
   // So the further claims on `for_account` hold here too.
   claim if registry.find(request.carrier, request.account) is some(found) {
     result == for_account(found, request, registry.policy)
@@ -71,7 +82,9 @@ pub fn decide(registry: Registry, request: Request) -> Decision {
 
   grouped =
     registry.find(request.carrier, request.account) else return for_unknown_account(request.numbers)
-  for_account(grouped, request, registry.policy)
+  decision = for_account(grouped, request, registry.policy)
+  proof leaves_others_alone(registry, request.carrier, request.account, decision.may_move)
+  decision
 }
 
 fn for_unknown_account(requested: NumberSet) -> Decision {

@@ -8,7 +8,7 @@ import ./registry { Records, Registry }
 import ./requests { Request }
 import ./objections { Objection }
 import ./rulings { Case, Ruling, judge }
-import ./samples { SmallRange, SmallStart, lists, small_numbers, small_set, transfer_day }
+import ./samples { SmallRange, SmallStart, ask, lists, small_numbers, small_set, transfer_day }
 
 type Ranges = List<SmallRange> where it.size <= 3
 type SomeRanges = List<SmallRange> where 1 <= it.size <= 4
@@ -188,5 +188,38 @@ test "a whole ruling agrees with the model" (world: World) {
     expect reviews[at].is_permitted == world.permitted().has(ground)
     expect members(reviews[at].upheld) == upheld
     expect members(reviews[at].unsupported) == asked.filter(n => not upheld.has(n))
+  }
+}
+
+// With so few carriers and ids, two accounts often have one or both in common.
+type Label = x | y
+data Customer { carrier: Label, id: Label, numbers: Ranges }
+type Customers = List<Customer> where it.size <= 3
+
+fn Customer.has_key(self, carrier: Label, id: Label) -> Bool { @carrier == carrier and @id == id }
+
+fn Customer.account(self) -> Account {
+  Account { carrier: @carrier.name, id: @id.name, holder: "Ann", numbers: small_set(@numbers) }
+}
+
+test "among several accounts, each holder can move their own numbers and no others" (
+  customers: Customers,
+) {
+  is_consistent = small_numbers.all(n => customers.count(c => lists(c.numbers, n)) <= 1)
+    and customers.all(c => customers.count(other => other.has_key(c.carrier, c.id)) == 1)
+  policy = Policy { permitted_grounds: Ground.all }
+  registry = Registry(Records { policy, accounts: customers.map(c => c.account()) }) catch _ {
+    expect not is_consistent
+    return
+  }
+
+  expect is_consistent
+  for carrier in Label.all {
+    for id in Label.all {
+      request = Request { ..ask("+10..+39"), carrier: carrier.name, account: id.name, name: "Ann" }
+      owned = customers.filter(c => c.has_key(carrier, id)).flat_map(c => c.numbers)
+      expect members(judge(registry, Case { id: "1", request }).decision.may_move)
+        == spell_out(owned)
+    }
   }
 }

@@ -4,7 +4,7 @@ import json { Json }
 import unicode
 import ./accounts { Account, GroupedAccount }
 import ./grounds { Policy }
-import ./number_set { NumberSet, lists_each_number_once, overlap }
+import ./number_set { NumberSet, covers, lists_each_number_once, overlap }
 import ./numbers { PhoneNumber, Range }
 
 part proofs/registry
@@ -18,11 +18,22 @@ pub data AccountKey { carrier: Text, id: Text }
 
 pub type Registry { pub readonly policy: Policy, accounts: Map<AccountKey, GroupedAccount> }
   claim @policy.has_essential_grounds()
-  claim are_filed_rightly(@accounts)
+  claim are_filed_rightly(@accounts), are_separate(@accounts)
 
 spec fn are_filed_rightly(accounts: Map<AccountKey, GroupedAccount>) -> Bool {
   every key, grouped in accounts {
     grouped.account.carrier == key.carrier and grouped.account.id == key.id
+  }
+}
+
+// No number is on two accounts, and no account's record mentions a number that it doesn't have.
+spec fn are_separate(accounts: Map<AccountKey, GroupedAccount>) -> Bool {
+  opaque
+
+  every key, grouped in accounts {
+    is_well_formed(grouped.account) and every other_key, other in accounts {
+      key == other_key or not overlap(grouped.account.numbers, other.account.numbers)
+    }
   }
 }
 
@@ -111,6 +122,7 @@ pub fn Registry.new(take records: Records) -> Registry {
     filed[key] = GroupedAccount(account)
   }
 
+  proof files_separately(filed, given)
   Registry { policy, accounts: filed }
 }
 
@@ -118,6 +130,20 @@ pub fn Registry.find(self, carrier: Str, id: Str) -> read GroupedAccount? {
   claim if result is some(found) { found.account.carrier == carrier and found.account.id == id }
 
   @accounts.get(AccountKey { carrier, id })
+}
+
+// Moving numbers of one account takes nothing from another, and parts none of the other's groups.
+pub proof fn leaves_others_alone(registry: Registry, carrier: Str, id: Str, moving: NumberSet) {
+  require registry.find(carrier, id) is some(found) and covers(found.account.numbers, moving)
+
+  claim every other_carrier: Text {
+    every other_id: Text {
+      if registry.find(other_carrier, other_id) is some(other)
+          and (other_carrier != carrier or other_id != id) {
+        not overlap(other.account.numbers, moving) and other.account.is_kept_together_by(moving)
+      }
+    }
+  }
 }
 
 fn validate(account: Account, key: AccountKey) {
