@@ -1,6 +1,7 @@
 // Compares what a customer wrote with an account's name and postcode.
 import text_search
 import unicode
+import ./typos { is_within_edits }
 
 // How far a name may differ from the one on record. Case, spacing and punctuation never count.
 pub data Tolerance {
@@ -121,26 +122,4 @@ pub fn is_spacing_or_punctuation(c: Char) -> Bool {
     and not unicode.nfkc("{c}")
       .char_list()
       .any(part => unicode.is_letter(part) or unicode.is_digit(part))
-}
-
-// Whether the Levenshtein distance is at most `limit`. Only the cells within `limit` of the table's
-// diagonal can matter, so the time is linear in the names' length.
-fn is_within_edits(first: [Char], second: [Char], limit: Size) -> Bool {
-  if (first.size - second.size).abs() > limit { return false }
-
-  // `row[j]` is the distance from the part of `first` that's been read to `second[..j]`, or else
-  // both are above the limit.
-  var row = List.filled_by(second.size + 1, j => Int(j))
-  for i, c in first {
-    start = max(0, i - limit)
-    var diagonal = row[start]
-    row[start] = i + 1
-    for j in start..min(second.size, i + limit + 1) {
-      replaced = if c == second[j] { diagonal } else { diagonal + 1 }
-      diagonal = row[j + 1]
-      row[j + 1] = min(replaced, min(row[j], diagonal) + 1)
-    }
-  }
-
-  row[second.size] <= limit
 }
