@@ -32,7 +32,7 @@ None.
 - A new main number has to be on the account and outside the request.
 - Case, spacing and punctuation never count in a name or a postcode. With no tolerance set, all else does.
 - Symbols count as punctuation, unless they stand for letters or digits, as "Ⓐ" does.
-- Where nothing else differs, "I" is the capital of both "i" and "ı", "İ" is the capital of "i", and an accent that stands alone, as in "O´Neil", is punctuation. Beside a typo, a dropped word or a changed order, these may count as typos unless accents are ignored.
+- Where nothing else differs, "I" is the capital of both "i" and "ı", with or without an accent, "İ" is the capital of "i", with or without a separate dot, and an accent that stands alone, as in "O´Neil", is punctuation. Beside a typo, a dropped word or a changed order, these may count as typos unless accents are ignored.
 - A typo is one character added, dropped or replaced, so swapping two is two typos. If word order is ignored, the names may match as written or with their words in alphabetical order.
 - The policy's ignored words have one reading, with their full stops left out, so "P.L.C." is the word "PLC".
 - A name made only of ignored words keeps them. A blank name matches nothing, and a registry with a blank holder is refused.

@@ -73,9 +73,17 @@ test "Turkish capitals are only a matter of case" {
   expect name_outcome(strict_tolerance, "YILMAZ GROSSHANDEL", "Yılmaz-Großhandel") == :moves
 }
 
+test "case doesn't count in an i that has a separate dot or accent" {
+  // Most software writes the lower case of "İ" as an "i" and a separate dot.
+  expect name_outcome(strict_tolerance, "i\u{307}pek yılmaz", "İPEK YILMAZ") == :moves
+  expect name_outcome(strict_tolerance, "i\u{307}pek çelik", "İPEK ÇELİK") == :moves
+  expect name_outcome(strict_tolerance, "Martı\u{301}nez", "MARTÍNEZ") == :moves
+}
+
 test "a dotted i still differs from a dotless one in the same case" {
   expect name_outcome(strict_tolerance, "Yılmaz", "Yilmaz") == :held
   expect name_outcome(strict_tolerance, "İPEK", each("IPEK", "ıpek")) == :held
+  expect name_outcome(strict_tolerance, "ipek", "i\u{307}pek") == :held
 }
 
 test "an accent that's typed for an apostrophe is punctuation" {

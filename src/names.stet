@@ -91,29 +91,36 @@ fn plain_words(text: Str) -> List<Text> {
 fn has_same_letters(given: Str, recorded: Str) -> Bool {
   first = letters(given)
   second = letters(recorded)
-  if first.is_empty() or first.size != second.size { return false }
-  for at, c in first {
-    if not (c == second[at] or is_capital_of(c, second[at]) or is_capital_of(second[at], c)) {
+  var i = 0, j = 0
+  while i < first.size or j < second.size {
+    if i < first.size and j < second.size and is_same_letter(first[i], second[j]) {
+      (i, j) = (i + 1, j + 1)
+    } else if is_dot_of_capital_i(first, i, second, j) {
+      i += 1
+    } else if is_dot_of_capital_i(second, j, first, i) {
+      j += 1
+    } else {
       return false
     }
   }
 
-  true
+  not first.is_empty()
 }
 
-// All but the spacing and punctuation, in lower case. "I" and "İ" stay as they are, since their
-// lower case depends on the language.
+// All but the spacing and punctuation, with each accent after its letter. Case is kept, since the
+// lower case of "I" depends on the language. Only the sharp s is still two letters in another case.
 fn letters(text: Str) -> List<Char> {
   kept = unicode.nfc(text).char_list().filter(c => not is_spacing_or_punctuation(c))
-  kept.flat_map(c => if c is 'I' | 'İ' {
-    [c]
-  } else {
-    unicode.nfkd(unicode.fold_full("{c}")).char_list()
-  })
+  unicode.nfkd(Text.from_chars(kept)).replace("ß", "ss").replace("ẞ", "SS").char_list()
 }
 
-fn is_capital_of(capital: Char, small: Char) -> Bool {
-  (capital, small) is ('I', 'i') | ('I', 'ı') | ('İ', 'i')
+fn is_same_letter(a: Char, b: Char) -> Bool {
+  unicode.fold_char(a) == unicode.fold_char(b) or (a, b) is ('I', 'ı') | ('ı', 'I')
+}
+
+// Whether `capitals[at]` is the dot of an "İ", whose "I" was just paired with an "i" in `other`.
+fn is_dot_of_capital_i(capitals: [Char], at: Int, other: [Char], other_at: Int) -> Bool {
+  capitals.get(at) == '\u{307}' and capitals.get(at - 1) == 'I' and other.get(other_at - 1) == 'i'
 }
 
 // Symbols count as punctuation, unless they stand for letters or digits, as "Ⓐ" does.

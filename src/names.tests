@@ -110,6 +110,7 @@ test "the case of no letter in Unicode counts" {
     name = "a{c}b"
     for recased in [unicode.upper(name), unicode.lower(name)] {
       expect tolerance.matches(recased, name) and tolerance.matches(name, recased)
+      expect tolerance.matches("{recased}´I", "{name}ı")
     }
   }
 }
@@ -174,4 +175,38 @@ test is_same_postcode {
   "00-950", "00950"      => true
   "SW1A 1AB", "SW1A 1AA" => false
   "", "SW1A 1AA"         => false
+}
+
+// Characters whose case or normal form is awkward. Each is fine alone, so these tests mix them.
+table Awkward      | small: Str | capital: Str {
+  plain            | "b"        | "B"
+  dotted_i         | "i"        | "I"
+  turkish_i        | "i"        | "İ"
+  dotless_i        | "ı"        | "I"
+  lowered_dot      | "i\u{307}" | "İ"
+  accented_i       | "í"        | "Í"
+  accented_dotless | "ı\u{301}" | "Í"
+  sharp_s          | "ß"        | "SS"
+  large_sharp_s    | "ss"       | "ẞ"
+  final_sigma      | "ς"        | "Σ"
+  iota_below       | "ᾳ"        | "ΑΙ"
+  ligature         | "ﬁ"        | "FI"
+  two_accents      | "ǰ\u{323}" | "J\u{323}\u{30c}"
+  circled          | "ⓐ"        | "Ⓐ"
+  digit            | "7"        | "7"
+  stop             | "."        | ""
+  lone_accent      | "´"        | "'"
+  crossed_sign     | "≠"        | " "
+}
+
+test "any three awkward characters match in the other case" {
+  for a in Awkward.all {
+    for b in Awkward.all {
+      for c in Awkward.all {
+        given = "x{a.small}{b.capital}{c.small}"
+        recorded = "X{a.capital}{b.small}{c.capital}"
+        expect exact.matches(given, recorded) and is_same_postcode(recorded, given)
+      }
+    }
+  }
 }
