@@ -1,6 +1,9 @@
 // Compares what a customer wrote with an account's name and postcode.
 import text_search
 import unicode
+import ./name_rules {
+  are_one_letter, are_written_alike, differ_only_in_case, is_sign, letters_of, pairs_up,
+}
 import ./typos { is_within_edits }
 
 // How far a name may differ from the one on record. Case, spacing and punctuation never count.
@@ -21,6 +24,15 @@ pub proof fn ignoring_words_refuses_nobody(tolerance: Tolerance, given: Str, rec
   claim if Tolerance { ..tolerance, ignored_words: [] }.matches(given, recorded) {
     tolerance.matches(given, recorded)
   }
+}
+
+pub proof fn case_and_signs_never_count(tolerance: Tolerance, given: Str, recorded: Str) {
+  require letters_of(given).size == letters_of(recorded).size > 0
+  require every at, letter in letters_of(given) { are_one_letter(letter, letters_of(recorded)[at]) }
+
+  claim tolerance.matches(given, recorded), is_same_postcode(given, recorded)
+
+  pairs_up(letters_of(given), letters_of(recorded), 0)
 }
 
 // Only case, spacing and punctuation may differ.
@@ -89,10 +101,15 @@ fn plain_words(text: Str) -> List<Text> {
 // folding knows nothing of Turkish capitals, and normalizing turns a sign such as "´" into an
 // accent.
 fn has_same_letters(given: Str, recorded: Str) -> Bool {
+  claim result == are_written_alike(given, recorded)
+
   first = letters(given)
   second = letters(recorded)
   var i = 0, j = 0
   while i < first.size or j < second.size {
+    invariant 0 <= i <= first.size, 0 <= j <= second.size
+    invariant differ_only_in_case(first, second, i, j) == differ_only_in_case(first, second, 0, 0)
+
     if i < first.size and j < second.size and is_same_letter(first[i], second[j]) {
       (i, j) = (i + 1, j + 1)
     } else if is_dot_of_capital_i(first, i, second, j) {
@@ -110,6 +127,8 @@ fn has_same_letters(given: Str, recorded: Str) -> Bool {
 // All but the spacing and punctuation, with each accent after its letter. Case is kept, since the
 // lower case of "I" depends on the language. Only the sharp s is still two letters in another case.
 fn letters(text: Str) -> List<Char> {
+  claim result == letters_of(text)
+
   kept = unicode.nfc(text).char_list().filter(c => not is_spacing_or_punctuation(c))
   unicode.nfkd(Text.from_chars(kept)).replace("ß", "ss").replace("ẞ", "SS").char_list()
 }
@@ -125,6 +144,8 @@ fn is_dot_of_capital_i(capitals: [Char], at: Int, other: [Char], other_at: Int) 
 
 // Symbols count as punctuation, unless they stand for letters or digits, as "Ⓐ" does.
 pub fn is_spacing_or_punctuation(c: Char) -> Bool {
+  claim result == is_sign(c)
+
   (c.is_space() or unicode.is_punctuation_or_symbol(c))
     and not unicode.nfkc("{c}")
       .char_list()
