@@ -14,6 +14,9 @@ pub data Tolerance {
   ignores_word_order: Bool = false,
 }
 
+// A word is kept as its characters, since those are what typos are counted in.
+type Word = List<Char>
+
 pub fn Tolerance.matches(self, given: Str, recorded: Str) -> Bool {
   recorded_readings = readings(recorded)
   readings(given).any(first => recorded_readings.any(second => @matches_as_read(first, second)))
@@ -37,7 +40,8 @@ pub proof fn case_and_signs_never_count(tolerance: Tolerance, given: Str, record
 
 // Only case, spacing and punctuation may differ.
 pub fn is_same_postcode(given: Str, recorded: Str) -> Bool {
-  plain_words(given).join("") == plain_words(recorded).join("") or has_same_letters(given, recorded)
+  plain_words(given).flatten() == plain_words(recorded).flatten()
+    or has_same_letters(given, recorded)
 }
 
 // A full stop may be inside a word, as in "P.L.C.", or end one, as in "Mr.John".
@@ -61,7 +65,7 @@ fn Tolerance.matches_as_read(self, given: Str, recorded: Str) -> Bool {
 }
 
 // A name that has only ignored words, such as "The Company", keeps them all.
-fn Tolerance.significant(self, words: List<Text>) -> List<Text> {
+fn Tolerance.significant(self, words: List<Word>) -> List<Word> {
   claim if @ignored_words.is_empty() { result == words }
 
   ignored = @ignored_words.flat_map(word => @words_of(word))
@@ -69,7 +73,7 @@ fn Tolerance.significant(self, words: List<Text>) -> List<Text> {
   if significant.is_empty() { words } else { significant }
 }
 
-fn Tolerance.words_of(self, name: Str) -> List<Text> {
+fn Tolerance.words_of(self, name: Str) -> List<Word> {
   if @ignores_accents {
     plain_words(text_search.fold(unicode.nfkc(name)))
   } else {
@@ -77,23 +81,20 @@ fn Tolerance.words_of(self, name: Str) -> List<Text> {
   }
 }
 
-fn Tolerance.words_match(self, first: [Text], second: [Text]) -> Bool {
+fn Tolerance.words_match(self, first: [Word], second: [Word]) -> Bool {
   @are_close(first, second) or (@ignores_word_order and @are_close(first.sorted(), second.sorted()))
 }
 
-fn Tolerance.are_close(self, first: [Text], second: [Text]) -> Bool {
-  is_within_edits(first.join("").char_list(), second.join("").char_list(), @max_typos)
+fn Tolerance.are_close(self, first: [Word], second: [Word]) -> Bool {
+  is_within_edits(first.flatten(), second.flatten(), @max_typos)
 }
 
 // The words in lower case, without punctuation. A full stop or an apostrophe doesn't end a word, so
 // that "P.L.C." and "O'Neil" are each one.
-fn plain_words(text: Str) -> List<Text> {
-  var joined = ""
-  for c in unicode.nfkc(unicode.fold_full(unicode.nfkc(text))).chars {
-    if c is not '.' | '\'' | '’' { joined.push_char(c) }
-  }
-
-  parts = unicode.split_where(joined, c => c.is_space() or unicode.is_punctuation_or_symbol(c))
+fn plain_words(text: Str) -> List<Word> {
+  folded = unicode.nfkc(unicode.fold_full(unicode.nfkc(text))).char_list()
+  joined = folded.filter(c => c is not '.' | '\'' | '’')
+  parts = joined.split_where(c => c.is_space() or unicode.is_punctuation_or_symbol(c))
   parts.filter(part => not part.is_empty()).map(part => copy part)
 }
 

@@ -44,10 +44,10 @@ test "a blank name matches nothing, and one of signs only itself" {
 }
 
 // Generated names are made of a few words, so that they often have ignored ones.
-type Word = mr | ltd | co | ann | j | r
-type Words = List<Word> where 1 <= it.size <= 4
+type SampleWord = mr | ltd | co | ann | j | r
+type Words = List<SampleWord> where 1 <= it.size <= 4
 type Typos = Int where 0 <= it <= 2
-data Rules { max_typos: Typos, ignored: List<Word>, ignores_accents: Bool, any_order: Bool }
+data Rules { max_typos: Typos, ignored: List<SampleWord>, ignores_accents: Bool, any_order: Bool }
 
 fn Rules.tolerance(self) -> Tolerance {
   Tolerance {
@@ -58,7 +58,7 @@ fn Rules.tolerance(self) -> Tolerance {
   }
 }
 
-fn spaced(words: [Word]) -> Text { words.map(word => word.name).join(" ") }
+fn spaced(words: [SampleWord]) -> Text { words.map(word => word.name).join(" ") }
 
 test "one typo is allowed wherever it falls" (rules: Rules, words: Words) {
   tolerance = Tolerance { ..rules.tolerance(), max_typos: 1 }
@@ -116,7 +116,7 @@ test "the case of no letter in Unicode counts" {
 }
 
 // A word, and the sign that follows it in each of two names. With none, that name lacks the word.
-data Part { word: Word, in_given: Sign?, in_recorded: Sign? }
+data Part { word: SampleWord, in_given: Sign?, in_recorded: Sign? }
 type Parts = List<Part> where it.size <= 4
 
 table Sign   | typed: Str {
