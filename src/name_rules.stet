@@ -1,6 +1,93 @@
 // Says when two names or postcodes count as the same. Only claims use this, and it calls none of
 // the code in names.stet, so that a slip there can't change it too.
+import text_search
 import unicode
+import ./names { Tolerance }
+import ./typos { typos_between }
+
+// README.md's rule for names.
+pub spec fn is_same_name(given: Str, recorded: Str, tolerance: Tolerance) -> Bool {
+  opaque
+
+  are_written_alike(given, recorded)
+    or are_same_as_read(given, recorded, tolerance)
+    or are_same_as_read(given, with_stops_as_spaces(recorded), tolerance)
+    or are_same_as_read(with_stops_as_spaces(given), recorded, tolerance)
+    or are_same_as_read(with_stops_as_spaces(given), with_stops_as_spaces(recorded), tolerance)
+}
+
+pub spec fn with_stops_as_spaces(name: Str) -> Str {
+  if unicode.nfkc(name).has('.') { unicode.nfkc(name).replace(".", " ") } else { name }
+}
+
+// A name that has no words matches only itself, and a blank one matches nothing.
+pub spec fn are_same_as_read(given: Str, recorded: Str, tolerance: Tolerance) -> Bool {
+  opaque
+
+  first = name_words(given, tolerance)
+  second = name_words(recorded, tolerance)
+  if first.size == 0 or second.size == 0 {
+    unicode.trim(given).size > 0 and unicode.trim(given) == unicode.trim(recorded)
+  } else {
+    are_within(first, second, tolerance)
+      or are_within(
+        without_ignored(first, tolerance),
+        without_ignored(second, tolerance),
+        tolerance,
+      )
+  }
+}
+
+pub spec fn are_within(first: [List<Char>], second: [List<Char>], tolerance: Tolerance) -> Bool {
+  opaque
+
+  typos_between(run_together(first), run_together(second)) <= tolerance.max_typos
+    or (tolerance.ignores_word_order
+      and typos_between(run_together(alphabetical(first)), run_together(alphabetical(second)))
+        <= tolerance.max_typos)
+}
+
+pub spec fn alphabetical(words: [List<Char>]) -> [List<Char>] {
+  claim is_permutation(result, words)
+  claim every i in 1..result.size { result[i - 1] <= result[i] }
+
+  last = words.last() else return []
+  earlier = alphabetical(words[..words.size - 1])
+  at = earlier.find_where(word => last < word) else earlier.size
+  earlier[..at] + [last] + earlier[at..]
+}
+
+pub spec fn run_together(words: [List<Char>]) -> [Char] { words.flat_map(word => word) }
+
+pub spec fn without_ignored(words: [List<Char>], tolerance: Tolerance) -> [List<Char>] {
+  opaque
+
+  rest = words.filter(word => not is_ignored(word, tolerance))
+  if rest.size == 0 { words } else { rest }
+}
+
+pub spec fn is_ignored(word: List<Char>, tolerance: Tolerance) -> Bool {
+  any entry in tolerance.ignored_words { name_words(entry, tolerance).has(word) }
+}
+
+pub spec fn name_words(name: Str, tolerance: Tolerance) -> [List<Char>] {
+  if tolerance.ignores_accents {
+    words_in(text_search.fold(unicode.nfkc(name)))
+  } else {
+    words_in(name)
+  }
+}
+
+// Any space, punctuation or symbol ends a word, apart from a full stop or an apostrophe.
+pub spec fn words_in(text: Str) -> [List<Char>] {
+  opaque
+
+  unicode.nfkc(unicode.fold_full(unicode.nfkc(text)))
+    .char_list()
+    .filter(c => c != '.' and c != '\'' and c != '’')
+    .split_where(c => c.is_space() or unicode.is_punctuation_or_symbol(c))
+    .filter(word => word.size > 0)
+}
 
 // A symbol that stands for a letter or a digit isn't a sign.
 pub spec fn is_sign(c: Char) -> Bool {

@@ -2,7 +2,9 @@
 import text_search
 import unicode
 import ./name_rules {
-  are_one_letter, are_written_alike, differ_only_in_case, is_sign, letters_of, pairs_up,
+  alphabetical, are_one_letter, are_same_as_read, are_within, are_written_alike,
+  differ_only_in_case, is_ignored, is_same_name, is_sign, letters_of, name_words, pairs_up,
+  with_stops_as_spaces, without_ignored, words_in,
 }
 import ./typos { is_within_edits }
 
@@ -18,6 +20,8 @@ pub data Tolerance {
 type Word = List<Char>
 
 pub fn Tolerance.matches(self, given: Str, recorded: Str) -> Bool {
+  claim result == is_same_name(given, recorded, self)
+
   recorded_readings = readings(recorded)
   readings(given).any(first => recorded_readings.any(second => @matches_as_read(first, second)))
     or has_same_letters(given, recorded)
@@ -46,11 +50,17 @@ pub fn is_same_postcode(given: Str, recorded: Str) -> Bool {
 
 // A full stop may be inside a word, as in "P.L.C.", or end one, as in "Mr.John".
 fn readings(name: Str) -> List<Text> {
+  claim 1 <= result.size <= 2,
+    result[0] == name,
+    result[result.size - 1] == with_stops_as_spaces(name)
+
   normal = unicode.nfkc(name)  // This turns other forms of full stop into the plain one.
   if normal.has('.') { [name, normal.replace(".", " ")] } else { [name] }
 }
 
 fn Tolerance.matches_as_read(self, given: Str, recorded: Str) -> Bool {
+  claim result == are_same_as_read(given, recorded, self)
+
   given_words = @words_of(given)
   recorded_words = @words_of(recorded)
 
@@ -66,14 +76,19 @@ fn Tolerance.matches_as_read(self, given: Str, recorded: Str) -> Bool {
 
 // A name that has only ignored words, such as "The Company", keeps them all.
 fn Tolerance.significant(self, words: List<Word>) -> List<Word> {
+  claim result == without_ignored(words, self)
   claim if @ignored_words.is_empty() { result == words }
 
   ignored = @ignored_words.flat_map(word => @words_of(word))
+  prove every word in words { ignored.has(word) == is_ignored(word, self) }
   significant = words.filter(word => not ignored.has(word))
+  prove significant == words.filter(word => not is_ignored(word, self))
   if significant.is_empty() { words } else { significant }
 }
 
 fn Tolerance.words_of(self, name: Str) -> List<Word> {
+  claim result == name_words(name, self)
+
   if @ignores_accents {
     plain_words(text_search.fold(unicode.nfkc(name)))
   } else {
@@ -82,7 +97,18 @@ fn Tolerance.words_of(self, name: Str) -> List<Word> {
 }
 
 fn Tolerance.words_match(self, first: [Word], second: [Word]) -> Bool {
-  @are_close(first, second) or (@ignores_word_order and @are_close(first.sorted(), second.sorted()))
+  claim result == are_within(first, second, self)
+
+  @are_close(first, second)
+    or (@ignores_word_order and @are_close(in_order(first), in_order(second)))
+}
+
+fn in_order(words: [Word]) -> List<Word> {
+  claim result == alphabetical(words)
+
+  sorted = words.sorted()
+  proof permutation_sorted(sorted, alphabetical(words), (a, b) => a < b)
+  sorted
 }
 
 fn Tolerance.are_close(self, first: [Word], second: [Word]) -> Bool {
@@ -92,6 +118,8 @@ fn Tolerance.are_close(self, first: [Word], second: [Word]) -> Bool {
 // The words in lower case, without punctuation. A full stop or an apostrophe doesn't end a word, so
 // that "P.L.C." and "O'Neil" are each one.
 fn plain_words(text: Str) -> List<Word> {
+  claim result == words_in(text)
+
   folded = unicode.nfkc(unicode.fold_full(unicode.nfkc(text))).char_list()
   joined = folded.filter(c => c is not '.' | '\'' | '’')
   parts = joined.split_where(c => c.is_space() or unicode.is_punctuation_or_symbol(c))
