@@ -1,7 +1,7 @@
 // What the registry has on record about one customer's account.
 import json { Json }
 import time
-import ./names { is_spacing_or_punctuation }
+import ./name_rules { is_sign }
 import ./number_set { NumberSet, covers }
 import ./numbers { PhoneNumber, Range }
 import ./ties { Ties, keeps_all_whole }
@@ -48,7 +48,7 @@ pub spec fn Account.mentions(self, number: Int) -> Bool {
 }
 
 pub spec fn Account.has_postcode(self) -> Bool {
-  @postcode is some(recorded) and any c in recorded.char_list() { not is_spacing_or_punctuation(c) }
+  @postcode is some(recorded) and any c in recorded.char_list() { not is_sign(c) }
 }
 
 // Whether two numbers are in one block, or in one service that moves together.

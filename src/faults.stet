@@ -2,6 +2,7 @@
 // part here.
 import ./accounts { Account, GroupedAccount }
 import ./grounds { Ground }
+import ./name_rules { is_right_postcode, is_same_name }
 import ./names { Tolerance }
 import ./number_set { NumberSet }
 import ./requests { Request }
@@ -21,11 +22,11 @@ pub spec fn is_at_fault(
   match ground {
     :not_on_account => is_requested and not account.numbers.has(number)
     :splits_group => not is_requested and account.drags_along(request.numbers, number)
-    :name_mismatch => is_requested and not tolerance.matches(request.name, account.holder)
+    :name_mismatch => is_requested and not is_same_name(request.name, account.holder, tolerance)
     :postcode_mismatch => is_requested
       and account.has_postcode()
       and account.postcode is some(recorded)
-      and not names.is_same_postcode(request.postcode, recorded)
+      and not is_right_postcode(request.postcode, recorded)
     :account_closed => is_requested and account.is_closed
     :account_locked => is_requested and account.is_locked
     :unpaid_balance => is_requested and account.is_in_arrears

@@ -16,6 +16,14 @@ pub spec fn is_same_name(given: Str, recorded: Str, tolerance: Tolerance) -> Boo
     or are_same_as_read(with_stops_as_spaces(given), with_stops_as_spaces(recorded), tolerance)
 }
 
+// No tolerance applies to a postcode.
+pub spec fn is_right_postcode(given: Str, recorded: Str) -> Bool {
+  opaque
+
+  are_written_alike(given, recorded)
+    or run_together(words_in(given)) == run_together(words_in(recorded))
+}
+
 pub spec fn with_stops_as_spaces(name: Str) -> Str {
   if unicode.nfkc(name).has('.') { unicode.nfkc(name).replace(".", " ") } else { name }
 }

@@ -3,8 +3,8 @@ import text_search
 import unicode
 import ./name_rules {
   alphabetical, are_one_letter, are_same_as_read, are_within, are_written_alike,
-  differ_only_in_case, is_ignored, is_same_name, is_sign, letters_of, name_words, pairs_up,
-  with_stops_as_spaces, without_ignored, words_in,
+  differ_only_in_case, is_ignored, is_right_postcode, is_same_name, is_sign, letters_of, name_words,
+  pairs_up, with_stops_as_spaces, without_ignored, words_in,
 }
 import ./typos { is_within_edits }
 
@@ -44,6 +44,8 @@ pub proof fn case_and_signs_never_count(tolerance: Tolerance, given: Str, record
 
 // Only case, spacing and punctuation may differ.
 pub fn is_same_postcode(given: Str, recorded: Str) -> Bool {
+  claim result == is_right_postcode(given, recorded)
+
   plain_words(given).flatten() == plain_words(recorded).flatten()
     or has_same_letters(given, recorded)
 }
