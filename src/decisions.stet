@@ -60,8 +60,11 @@ pub fn decide(registry: Registry, request: Request) -> Decision {
       and result.stranded.is_complete_for(found.account, request, result.may_move)
   } else {
     result.may_move.is_empty()
-      and result.stranded == Stranded {}
-      and result.corrections.map(correction => correction.ground) == [:not_on_account]
+      and result.stranded.services.is_empty()
+      and result.stranded.numbers.is_empty()
+      and result.corrections == [
+        Correction { ground: :not_on_account, numbers: request.numbers, holds: request.numbers },
+      ]
   }
 
   // No group is parted anywhere in the registry, and only the named account loses a number.

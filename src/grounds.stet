@@ -18,9 +18,16 @@ pub table Ground    | advice: Str {
 
 pub data Policy { permitted_grounds: List<Ground>, name_tolerance: Tolerance = Tolerance {} }
 
-pub fn Policy.permits(self, ground: Ground) -> Bool { @permitted_grounds.has(ground) }
+pub fn Policy.permits(self, ground: Ground) -> Bool {
+  claim result == any listed in @permitted_grounds { listed == ground }
+
+  @permitted_grounds.has(ground)
+}
 
 // Without these two grounds, nothing could stop a stranger's number or half a block from moving.
 pub fn Policy.has_essential_grounds(self) -> Bool {
+  claim result
+    == (@permitted_grounds.has(:not_on_account) and @permitted_grounds.has(:splits_group))
+
   @permits(:not_on_account) and @permits(:splits_group)
 }

@@ -74,7 +74,11 @@ pub fn NumberSet.union_of(sets: [NumberSet]) -> NumberSet {
   NumberSet.of(ranges)
 }
 
-pub fn NumberSet.has(self, number: Int) -> Bool { @ranges.any(range => range.has(number)) }
+pub fn NumberSet.has(self, number: Int) -> Bool {
+  claim result == is_listed(@ranges, number)
+
+  @ranges.any(range => range.has(number))
+}
 
 pub fn NumberSet.is_empty(self) -> Bool {
   claim result == every n: Int { not @has(n) }

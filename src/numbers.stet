@@ -10,7 +10,11 @@ pub data PhoneNumber { value: Number }
 // The numbers from `first` to `last`, including both.
 pub data Range { first: Number, last: Number } where first <= last
 
-pub fn Range.has(self, number: Int) -> Bool { @first <= number <= @last }
+pub fn Range.has(self, number: Int) -> Bool {
+  claim result == (number >= @first and number < @last + 1)
+
+  @first <= number <= @last
+}
 
 // Reads a number such as "+442079460000".
 fn parse_number(text: Str) -> Number? {
