@@ -3,7 +3,9 @@
 import text_search
 import unicode
 import ./names { Tolerance }
-import ./typos { typos_between }
+import ./typos { strange_characters_are_typos, typos_between }
+
+part proofs/name_rules
 
 // README.md's rule for names.
 pub spec fn is_same_name(given: Str, recorded: Str, tolerance: Tolerance) -> Bool {
@@ -22,6 +24,15 @@ pub spec fn is_right_postcode(given: Str, recorded: Str) -> Bool {
 
   are_written_alike(given, recorded)
     or run_together(words_in(given)) == run_together(words_in(recorded))
+}
+
+// Both names have words and neither has a full stop, and they aren't simply written alike.
+pub spec fn are_read_as_words(given: Str, recorded: Str, tolerance: Tolerance) -> Bool {
+  name_words(given, tolerance).size > 0
+    and name_words(recorded, tolerance).size > 0
+    and not unicode.nfkc(given).has('.')
+    and not unicode.nfkc(recorded).has('.')
+    and not are_written_alike(given, recorded)
 }
 
 pub spec fn with_stops_as_spaces(name: Str) -> Str {
@@ -147,16 +158,6 @@ pub spec fn are_one_letter(a: Char, b: Char) -> Bool {
   unicode.fold_char(a) == unicode.fold_char(b) or (a == 'I' and b == 'ı') or (a == 'ı' and b == 'I')
 }
 
-pub proof fn pairs_up(first: [Char], second: [Char], from: Int) {
-  require 0 <= from <= first.size == second.size
-  require every at, letter in first { are_one_letter(letter, second[at]) }
-
-  claim differ_only_in_case(first, second, from, from)
-  decreases first.size - from
-
-  if from < first.size { pairs_up(first, second, from + 1) }
-}
-
 // The letters with their case folded, and without the i's and dots that depend on the language.
 pub spec fn outline(letters: [Char]) -> [Char] {
   doubtful = [unicode.fold_char('I'), unicode.fold_char('ı'), unicode.fold_char('\u{307}')]
@@ -170,23 +171,4 @@ pub proof fn alike_means_same_outline(first: Str, second: Str) {
   }
 
   keeps_outline(letters_of(first), letters_of(second), 0, 0)
-}
-
-proof fn keeps_outline(first: [Char], second: [Char], i: Int, j: Int) {
-  require 0 <= i <= first.size, 0 <= j <= second.size
-  decreases first.size + second.size - i - j
-
-  claim if differ_only_in_case(first, second, i, j) { outline(first[i..]) == outline(second[j..]) }
-
-  if i < first.size {
-    prove outline(first[i..]) == outline([first[i]]) + outline(first[i + 1..])
-    keeps_outline(first, second, i + 1, j)
-  }
-
-  if j < second.size {
-    prove outline(second[j..]) == outline([second[j]]) + outline(second[j + 1..])
-    keeps_outline(first, second, i, j + 1)
-  }
-
-  if i < first.size and j < second.size { keeps_outline(first, second, i + 1, j + 1) }
 }

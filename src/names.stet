@@ -4,9 +4,10 @@ import unicode
 import ./name_rules {
   alphabetical, are_one_letter, are_same_as_read, are_within, are_written_alike,
   differ_only_in_case, is_ignored, is_right_postcode, is_same_name, is_sign, letters_of, name_words,
-  pairs_up, with_stops_as_spaces, without_ignored, words_in,
+  are_read_as_words, limits_strange_characters, pairs_up, run_together, with_stops_as_spaces,
+  without_ignored, words_in,
 }
-import ./typos { is_within_edits }
+import ./typos { is_within_edits, no_typos_means_equal }
 
 // How far a name may differ from the one on record. Case, spacing and punctuation never count.
 pub data Tolerance {
@@ -40,6 +41,33 @@ pub proof fn case_and_signs_never_count(tolerance: Tolerance, given: Str, record
   claim tolerance.matches(given, recorded), is_same_postcode(given, recorded)
 
   pairs_up(letters_of(given), letters_of(recorded), 0)
+}
+
+// Nobody passes for the holder with more strange characters than the typos that are allowed,
+// whichever words are ignored and in whatever order they're put.
+pub proof fn strangers_are_refused(tolerance: Tolerance, given: Str, recorded: Str) {
+  require are_read_as_words(given, recorded, tolerance)
+
+  spec holder = run_together(name_words(recorded, tolerance))
+  spec typed = run_together(without_ignored(name_words(given, tolerance), tolerance))
+  claim if typed.count(c => not holder.has(c)) > tolerance.max_typos {
+    not tolerance.matches(given, recorded)
+  }
+
+  limits_strange_characters(
+    name_words(given, tolerance),
+    name_words(recorded, tolerance),
+    tolerance,
+  )
+}
+
+pub proof fn no_tolerance_means_same_characters(given: Str, recorded: Str) {
+  require are_read_as_words(given, recorded, Tolerance {})
+
+  claim Tolerance {}.matches(given, recorded)
+    == (run_together(words_in(given)) == run_together(words_in(recorded)))
+
+  no_typos_means_equal(run_together(words_in(given)), run_together(words_in(recorded)))
 }
 
 // Only case, spacing and punctuation may differ.

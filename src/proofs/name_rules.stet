@@ -1,0 +1,89 @@
+part of name_rules
+
+pub proof fn pairs_up(first: [Char], second: [Char], from: Int) {
+  require 0 <= from <= first.size == second.size
+  require every at, letter in first { are_one_letter(letter, second[at]) }
+
+  claim differ_only_in_case(first, second, from, from)
+  decreases first.size - from
+
+  if from < first.size { pairs_up(first, second, from + 1) }
+}
+
+proof fn keeps_outline(first: [Char], second: [Char], i: Int, j: Int) {
+  require 0 <= i <= first.size, 0 <= j <= second.size
+  decreases first.size + second.size - i - j
+
+  claim if differ_only_in_case(first, second, i, j) { outline(first[i..]) == outline(second[j..]) }
+
+  if i < first.size {
+    prove outline(first[i..]) == outline([first[i]]) + outline(first[i + 1..])
+    keeps_outline(first, second, i + 1, j)
+  }
+
+  if j < second.size {
+    prove outline(second[j..]) == outline([second[j]]) + outline(second[j + 1..])
+    keeps_outline(first, second, i, j + 1)
+  }
+
+  if i < first.size and j < second.size { keeps_outline(first, second, i + 1, j + 1) }
+}
+
+pub proof fn limits_strange_characters(
+  first: [List<Char>],
+  second: [List<Char>],
+  tolerance: Tolerance,
+) {
+  spec holder = run_together(second)
+  spec kept = without_ignored(first, tolerance)
+  claim if are_within(first, second, tolerance)
+      or are_within(kept, without_ignored(second, tolerance), tolerance) {
+    run_together(kept).count(c => not holder.has(c)) <= tolerance.max_typos
+  }
+
+  counts_by_word(kept, holder)
+  prove strange_count(kept, holder) <= strange_count(first, holder)
+  limits_within(first, second, holder, tolerance)
+  limits_within(kept, without_ignored(second, tolerance), holder, tolerance)
+}
+
+spec fn strange_count(words: [List<Char>], known: [Char]) -> Int {
+  words.sum(word => word.count(c => not known.has(c)))
+}
+
+proof fn limits_within(
+  first: [List<Char>],
+  second: [List<Char>],
+  known: [Char],
+  tolerance: Tolerance,
+) {
+  require every word in second {
+    every c in word { known.has(c) }
+  }
+
+  claim if are_within(first, second, tolerance) {
+    strange_count(first, known) <= tolerance.max_typos
+  }
+
+  counts_as_typos(first, second, known)
+  counts_as_typos(alphabetical(first), alphabetical(second), known)
+  prove strange_count(alphabetical(first), known) == strange_count(first, known)
+}
+
+proof fn counts_as_typos(first: [List<Char>], second: [List<Char>], known: [Char]) {
+  require every word in second {
+    every c in word { known.has(c) }
+  }
+
+  claim strange_count(first, known) <= typos_between(run_together(first), run_together(second))
+
+  counts_by_word(first, known)
+  strange_characters_are_typos(run_together(first), run_together(second))
+  prove every c in run_together(second) { known.has(c) }
+  prove run_together(first).count(c => not known.has(c))
+    <= run_together(first).count(c => not run_together(second).has(c))
+}
+
+proof fn counts_by_word(words: [List<Char>], known: [Char]) {
+  claim run_together(words).count(c => not known.has(c)) == strange_count(words, known)
+}
