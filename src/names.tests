@@ -115,6 +115,13 @@ test "the case of no letter in Unicode counts" {
   }
 }
 
+test "every letter and digit in Unicode counts, and is enough to make a name" {
+  for c in chars_where(c => unicode.is_letter(c) or unicode.is_digit(c)) {
+    expect not exact.matches("7{c}7", "77") and not is_same_postcode("7{c}7", "77")
+    expect has_same_letters("{c}", "-{c} ")
+  }
+}
+
 // A word, and the sign that follows it in each of two names. With none, that name lacks the word.
 data Part { word: SampleWord, in_given: Sign?, in_recorded: Sign? }
 type Parts = List<Part> where it.size <= 4
