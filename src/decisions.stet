@@ -1,7 +1,6 @@
 // Decides which numbers may move. The carrier's objections aren't an input, so they can't sway it.
 import ./accounts { Account, GroupedAccount }
 import ./corrections { Correction, find_corrections, held_by, is_dealt_with, names_all_left_out }
-import ./faults { is_at_fault }
 import ./grounds { Ground, Policy }
 import ./number_set { NumberSet, covers, overlap }
 import ./registry { Registry, leaves_others_alone }
@@ -139,9 +138,6 @@ fn for_account(grouped: GroupedAccount, request: Request, policy: Policy) -> Dec
   var corrections = find_corrections(grouped, request, policy)
   cleared = cleared_numbers(request.numbers, corrections)
   proof holds_main_number_as_written(corrections, grouped.account, request, policy)
-  prove if corrections.is_empty() {
-    every n: Int { cleared.has(n) == request.numbers.has(n) }
-  }
 
   if main_number_correction(corrections, cleared, grouped, request, policy) is some(correction) {
     corrections.push(correction)
@@ -153,7 +149,6 @@ fn for_account(grouped: GroupedAccount, request: Request, policy: Policy) -> Dec
   proof splits_no_group(may_move, corrections, grouped.account, request.numbers)
   proof strands_no_more(stranded, may_move, cleared, grouped.account, request)
   proof cuts_off_no_service(may_move, corrections, grouped.account, request, policy)
-  proof strands_some_number(stranded, cleared, grouped.account, request)
   prove (any correction in corrections { correction.ground == :strands_numbers })
     == (policy.permits(:strands_numbers) and not stranded.numbers.is_empty())
   proof orphans_no_number(may_move, corrections, stranded, grouped.account, request)

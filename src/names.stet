@@ -166,7 +166,6 @@ fn has_same_letters(given: Str, recorded: Str) -> Bool {
   second = letters(recorded)
   var i = 0, j = 0
   while i < first.size or j < second.size {
-    invariant 0 <= i <= first.size, 0 <= j <= second.size
     invariant differ_only_in_case(first, second, i, j) == differ_only_in_case(first, second, 0, 0)
 
     if i < first.size and j < second.size and is_same_letter(first[i], second[j]) {

@@ -106,9 +106,7 @@ pub fn Registry.new(take records: Records) -> Registry {
   var filed = Map<AccountKey, GroupedAccount>()
   spec given = accounts
   for at, account in take accounts {
-    invariant are_filed_rightly(filed)
     invariant are_listed_once(given[..at])
-    invariant every done in given[..at] { is_well_formed(done) }
     invariant every done in given[..at] {
       filed.get(AccountKey { carrier: done.carrier, id: done.id }) is some(found)
         and found.account == done
@@ -175,11 +173,9 @@ fn first_shared_number(accounts: [Account]) -> PhoneNumber? {
   }
 
   ranges.sort_by(range => range.first)
-  prove every n: Int {
-    ranges.count(range => range.has(n)) == accounts.count(account => account.numbers.has(n))
-  }
 
   for at in 1..ranges.size {
+    // It's enough to compare neighbors, since the ranges so far rise without overlapping.
     invariant every j in 0..min(at, ranges.size) {
       every i in 0..j { ranges[i].last < ranges[j].first }
     }

@@ -35,7 +35,6 @@ pub fn is_within_edits(first: [Char], second: [Char], limit: Size) -> Bool {
   // both are above the limit.
   var row = List.filled_by(second.size + 1, j => Int(j))
   for i, c in first {
-    invariant row.size == second.size + 1
     invariant every k in max(0, i - limit)..row.size {
       stands_for(row[k], prefix_distance(first, second, i, k), limit)
     }
@@ -44,8 +43,9 @@ pub fn is_within_edits(first: [Char], second: [Char], limit: Size) -> Bool {
     var diagonal = row[start]
     row[start] = i + 1
     for j in start..min(second.size, i + limit + 1) {
-      invariant row.size == second.size + 1
       invariant stands_for(diagonal, prefix_distance(first, second, i, j), limit)
+
+      // The cells up to `j` are already the next row's.
       invariant every k in start..row.size {
         stands_for(row[k], prefix_distance(first, second, if k <= j { i + 1 } else { i }, k), limit)
       }

@@ -47,28 +47,6 @@ proof fn holds_main_number_as_written(
 
   claim (any correction in corrections { correction.ground == :strands_numbers })
     == (policy.permits(:strands_numbers) and strands_any_number(account, request, request.numbers))
-
-  if account.main_number is some(main) {
-    prove is_at_fault(main.value, :strands_numbers, account, request, policy.name_tolerance)
-      == strands_any_number(account, request, request.numbers)
-  }
-}
-
-proof fn strands_some_number(
-  stranded: Stranded,
-  cleared: NumberSet,
-  account: Account,
-  request: Request,
-) {
-  require every n: Int {
-    stranded.numbers.has(n)
-      == (is_orphaned(n, account, request, request.numbers)
-        or is_orphaned(n, account, request, cleared))
-  }
-
-  claim (not stranded.numbers.is_empty())
-    == (strands_any_number(account, request, request.numbers)
-      or strands_any_number(account, request, cleared))
 }
 
 // Either the main number is held, or nothing is reported, and the report is complete.
@@ -113,11 +91,5 @@ proof fn cuts_off_no_service(
 
   claim if policy.permits(:strands_service) {
     every service in account.services { not is_cut_off(service, request, may_move) }
-  }
-
-  prove every n: Int {
-    if policy.permits(:strands_service) and may_move.has(n) {
-      not is_at_fault(n, :strands_service, account, request, policy.name_tolerance)
-    }
   }
 }

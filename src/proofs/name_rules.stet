@@ -42,7 +42,6 @@ pub proof fn limits_strange_characters(
   }
 
   counts_by_word(kept, holder)
-  prove strange_count(kept, holder) <= strange_count(first, holder)
   limits_within(first, second, holder, tolerance)
   limits_within(kept, without_ignored(second, tolerance), holder, tolerance)
 }
@@ -67,7 +66,6 @@ proof fn limits_within(
 
   counts_as_typos(first, second, known)
   counts_as_typos(alphabetical(first), alphabetical(second), known)
-  prove strange_count(alphabetical(first), known) == strange_count(first, known)
 }
 
 proof fn counts_as_typos(first: [List<Char>], second: [List<Char>], known: [Char]) {
@@ -79,9 +77,6 @@ proof fn counts_as_typos(first: [List<Char>], second: [List<Char>], known: [Char
 
   counts_by_word(first, known)
   strange_characters_are_typos(run_together(first), run_together(second))
-  prove every c in run_together(second) { known.has(c) }
-  prove run_together(first).count(c => not known.has(c))
-    <= run_together(first).count(c => not run_together(second).has(c))
 }
 
 proof fn counts_by_word(words: [List<Char>], known: [Char]) {

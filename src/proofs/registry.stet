@@ -30,22 +30,4 @@ proof fn files_separately(filed: Map<AccountKey, GroupedAccount>, given: [Accoun
   require every _, grouped in filed { given.has(grouped.account) }
 
   claim are_separate(filed)
-
-  prove every j in 0..given.size {
-    every i in 0..j { not overlap(given[i].numbers, given[j].numbers) }
-  } by {
-    share_none(given, i, j)
-  }
-}
-
-proof fn share_none(accounts: [Account], i: Int, j: Int) {
-  require share_no_number(accounts), 0 <= i < j < accounts.size
-
-  claim not overlap(accounts[i].numbers, accounts[j].numbers)
-
-  prove every n: Int {
-    if accounts[i].numbers.has(n) and accounts[j].numbers.has(n) {
-      accounts.count(account => account.numbers.has(n)) >= 2
-    }
-  }
 }
