@@ -120,10 +120,13 @@ pub spec fn Correction.keeps_main_number(self, account: Account) -> Bool {
     and every n: Int { @numbers.has(n) == (n == main.value) }
 }
 
-// It holds the requested numbers that are at fault, and those that are bound to one that's at fault
-// or held. It holds none that could be parted from all those at fault.
+// It holds just the requested numbers that can't be parted from those at fault. So it holds any
+// that's at fault itself, or bound to one that's at fault or held.
 pub spec fn Correction.fits(self, account: Account, requested: NumberSet) -> Bool {
   covers(requested, @holds)
+    and (every n: Int {
+      @holds.has(n) == (requested.has(n) and account.drags_along(@numbers, n))
+    })
     and (every n: Int {
       if @numbers.has(n) and requested.has(n) { @holds.has(n) }
     })

@@ -116,7 +116,8 @@ fn for_account(grouped: GroupedAccount, request: Request, policy: Policy) -> Dec
   claim result.held.is_empty()
     or any correction in result.corrections { correction.is_true(grouped.account, request, policy) }
 
-  // Nothing is reported as stranded without cause.
+  // All that the request would strand is reported, even if it's held, and nothing without cause.
+  claim result.stranded.is_complete_for(grouped.account, request, request.numbers)
   claim result.stranded.invents_no_service(grouped.account, request)
   claim every n: Int {
     result.stranded.numbers.has(n) == result.would_orphan(n, grouped.account, request)

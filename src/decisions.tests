@@ -20,6 +20,12 @@ test "a fault in one number holds all that must stay with it" {
   expect decision.may_move == set("+130..+149 +151..+159")
 }
 
+test "a fault holds a number that's tied to it only through one that wasn't asked for" {
+  account = Account { ..acme(), pending: set("+150") }
+  pending = decide(strict(account), ask("+120 +150")).corrections[0]
+  expect pending.ground == :transfer_pending and pending.holds == set("+120 +150")
+}
+
 test "every correction is listed at once" {
   request = Request { ..ask("+119 +200"), name: "Apex", postcode: "" }
   expect decide(strict(acme()), request).corrections.map(correction => correction.ground)

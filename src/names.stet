@@ -2,9 +2,9 @@
 import text_search
 import unicode
 import ./name_rules {
-  alphabetical, are_one_letter, are_same_as_read, are_within, are_written_alike,
-  differ_only_in_case, is_ignored, is_right_postcode, is_same_name, is_sign, letters_of, name_words,
-  are_read_as_words, limits_strange_characters, pairs_up, run_together, with_stops_as_spaces,
+  alphabetical, are_one_letter, are_read_as_words, are_same_as_read, are_within, are_written_alike,
+  differ_only_in_case, is_ignored, is_right_postcode, is_same_name, is_sign, letters_of,
+  limits_strange_characters, name_words, pairs_up, run_together, with_stops_as_spaces,
   without_ignored, words_in,
 }
 import ./typos { is_within_edits, no_typos_means_equal }
