@@ -70,23 +70,44 @@ Ranges are never spelled out, so their length costs nothing. Each request does l
 
 ## What's proved
 
-These hold for every ruling that `judge` returns. That the registry finds each account that it was given is only tested.
+The proofs cover the library, from `Records` and a `Case` to the `Ruling`, for every call that returns. They take the standard library as given, including its dates and its Unicode functions.
 
+**The registry**
+- Records are accepted just when they permit the two essential grounds, put no number on two accounts, list no account twice, and give each account a holder, no repeated service and no block, service, pending or main number from outside it.
+- A loaded registry finds each account that it was given, unchanged, and no other.
+
+**Which numbers move**
 - Each requested number either may move or is held, and is in exactly one range of those two lists. No other number is in either.
-- The numbers of a block, or of a service that moves together, on the named account all move or all stay.
-- Only numbers on the named account may move.
+- The numbers of a block, or of a service that moves together, all move or all stay, on every account in the registry.
+- Only numbers on the named account may move. For an unknown account, all are held by one `not_on_account` correction.
 - Every held number has a correction on a permitted ground, and the carrier's objections never change an outcome.
-- Every permitted ground that's found true gets a correction. If none is found true of a request for a known account, all of it may move. Finding whether a ground is true is only tested, apart from `not_on_account` and `splits_group`.
-- On a known account, a correction holds only the numbers that it names, and those that must stay with them.
-- Each unreleased service that the moving numbers would cut off is reported. So is each number that's left behind, once the account is found to lose its main number. Finding that is only tested.
-- An objection is upheld for just those of its numbers that a correction on the same permitted ground holds. All its other numbers are reported as unsupported.
-- A name that matches with no ignored words also matches with any list of them. Which names match in the first place is only tested.
-- `postcode_mismatch` is never found true if the record has no postcode, or one of only spacing and punctuation. Which characters those are is only tested.
+
+**Grounds, on a known account**
+- Each permitted ground that's true, as the table above defines it, gets a correction that names just the numbers that it's true of. If none is true, all of the request may move.
+- The only other correction is for a main number that would strand numbers which other grounds hold.
+- A correction holds just the requested numbers that it names, and those that must stay with them.
+- `postcode_mismatch` is never true if the record has no postcode, or one of only spacing and punctuation.
+
+**Stranding**
+- A service is reported just when the request would cut it off without releasing it.
+- A number is reported just when the main number would leave it behind with no new one, either as the request is written or once the other grounds have held their part.
+- `strands_numbers` holds the main number just when that ground is permitted and such a number exists.
+- Where `strands_service` is permitted, what may move cuts off no unreleased service. Where `strands_numbers` is, it leaves no number without a main number.
+
+**Objections**
+- An objection is called permitted just when its reason names a permitted ground.
+- It's upheld for just those of its numbers that a correction on the same permitted ground holds. All its other numbers are reported as unsupported.
+
+**Names and postcodes**
+- They match just when the rules in [src/name_rules.stet](src/name_rules.stet) say so, and typos are counted as the edit distance. Those rules follow the same steps as the code, so the claims below check them from the customer's side.
+- Two names or postcodes match under any tolerance if, with their spacing and punctuation removed, they're not empty and pair up letter for letter apart from case.
+- A name that matches with no ignored words also matches with any list of them.
+- Take two names that have words and no full stop, and that differ in more than case, spacing and punctuation. They don't match if the given one, outside its ignored words, has more characters that the holder's lacks altogether than there are typos allowed. With no tolerance, they match only if their words have the same characters in the same order, once case and form are folded.
 
 ## What's only tested, or checked at run time
 
-- Whole rulings are compared with a slow model on generated accounts and requests. That also covers when a main number is held, and that nothing is reported as stranded without cause.
-- Matching names is compared with a slow model too, on generated names and tolerances. That case, spacing and punctuation never count is tested on those names, and on each space, punctuation mark and cased letter in Unicode.
-- Matching postcodes, reading the input and printing the rulings are tested.
-- Each registry is checked as it's loaded: no number may be on two accounts, and an account's blocks and services may use only its own numbers. That check is tested, and it's what keeps a request from splitting another account's block.
+- The proofs don't say which characters Unicode makes letters, punctuation or each other's capitals. So tests try each space, punctuation mark, letter and digit in Unicode, and mixtures of awkward ones such as "İ", "ß" and "´". That "İ" matches "i", and that accents are ignored when the policy says so, rests on tests too.
+- Reading the JSON, numbers and ranges, printing the rulings, and the exit codes are only tested. So is which fault is reported for a refused registry.
+- Nothing proves that a call ends without a panic. The few indexes and sums that the compiler couldn't prove safe are checked at run time.
+- As a check on the claims themselves, whole rulings, registries of several accounts and name matching are compared with slow models on generated input.
 - test/large.sh runs the built program on 100,000 accounts and cases, with a range of 10^14 numbers and a chain of 50,000 blocks.
