@@ -1,4 +1,5 @@
 import ./accounts { Account }
+import ./numbers { PhoneNumber }
 import ./samples { acme, ask, lenient, set, strict }
 
 test "overlapping ranges are answered once" {
@@ -75,4 +76,21 @@ test "a held number is among those that taking the main number would strand" {
   decision = decide(strict(account), request)
   expect decision.stranded.numbers == set("+198..+199")
   expect decision.corrections.count(correction => correction.ground == :strands_numbers) == 1
+}
+
+test "a number that another transfer is taking away can't be the main number of those that stay" {
+  account = Account { ..acme(), pending: set("+101") }
+  request = Request { ..ask("+100"), new_main_number: PhoneNumber { value: 101 } }
+  refused = decide(strict(account), request)
+  expect refused.held == set("+100") and refused.stranded.numbers == set("+102..+199")
+
+  allowed = decide(lenient(account), request)
+  expect allowed.may_move == set("+100") and allowed.stranded.numbers == set("+102..+199")
+}
+
+test "a pending number can be the main number of those that are pending too" {
+  account = Account { ..acme(), pending: set("+101..+199") }
+  request = Request { ..ask("+100"), new_main_number: PhoneNumber { value: 101 } }
+  decision = decide(strict(account), request)
+  expect decision.may_move == set("+100") and decision.stranded.numbers.is_empty()
 }
