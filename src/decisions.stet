@@ -51,6 +51,11 @@ pub spec fn Decision.would_orphan(self, number: Int, account: Account, request: 
       and not @clears(number, request.numbers))
 }
 
+// Whether the account still has `number` once this transfer and the pending ones are done.
+spec fn Decision.leaves(self, number: Int, account: Account) -> Bool {
+  account.numbers.has(number) and not @may_move.has(number) and not account.pending.has(number)
+}
+
 pub fn decide(registry: Registry, request: Request) -> Decision {
   claim result.divides(request.numbers), result.rests_on(registry.policy)
   claim if registry.find(request.carrier, request.account) is some(found) {
@@ -121,6 +126,15 @@ fn for_account(grouped: GroupedAccount, request: Request, policy: Policy) -> Dec
   claim result.stranded.invents_no_service(grouped.account, request)
   claim every n: Int {
     result.stranded.numbers.has(n) == result.would_orphan(n, grouped.account, request)
+  }
+
+  // If the main number moves, each number that's left in the end has a new one, or is reported.
+  claim if grouped.account.main_number is some(main) and result.may_move.has(main.value) {
+    every n: Int {
+      if result.leaves(n, grouped.account) and not result.stranded.numbers.has(n) {
+        request.new_main_number is some(next) and result.leaves(next.value, grouped.account)
+      }
+    }
   }
 
   // The main number is held for the sake of others whenever it must be, and only then.
