@@ -29,7 +29,7 @@ None.
 - Stranding is reported even where it isn't a permitted ground, and then it holds nothing.
 - A service that stays behind is stranded even if all of the account's numbers move.
 - A held number counts as staying behind. So if `strands_numbers` is permitted and part of a whole account is held, the main number is held too.
-- A new main number has to be on the account and outside the request.
+- A new main number has to be on the account and outside the request. One that's pending counts only for the numbers that are pending too.
 - Case, spacing and punctuation never count in a name or a postcode. With no tolerance set, all else does.
 - Symbols count as punctuation, unless they stand for letters or digits, as "Ⓐ" does.
 - Where nothing else differs, "I" is the capital of both "i" and "ı", with or without an accent, "İ" is the capital of "i", with or without a separate dot, and an accent that stands alone, as in "O´Neil", is punctuation. Beside a typo, a dropped word or a changed order, these may count as typos unless accents are ignored.

@@ -46,7 +46,7 @@ The registry chooses its permitted grounds from these. It has to include the fir
 | `under_contract` | The request's date is on or before `contract_ends` |
 | `transfer_pending` | The number is in the account's `pending` list |
 | `strands_service` | The number carries a service that stays behind, and the request doesn't release it |
-| `strands_numbers` | The main number would leave while others stay, and none of those is named as the new one |
+| `strands_numbers` | The main number would leave while others stay, and none of those is named as the new one. A pending number can be that only for other pending ones |
 
 Two names match if they're within the tolerance with the ignored words dropped from both, or with those words kept in both. Each name may be read with its full stops left out, as in "P.L.C.", or with all of them taken as spaces, as in "Mr.John". Either reading of one may match either reading of the other. A misspelled or run-together ignored word isn't dropped, so "Dental Limted" differs from "Dental Ltd", and "MrJohn Smith" from "John Smith".
 
@@ -91,6 +91,7 @@ The proofs cover the library, from `Records` and a `Case` to the `Ruling`, for e
 **Stranding**
 - A service is reported just when the request would cut it off without releasing it.
 - A number is reported just when the main number would leave it behind with no new one, either as the request is written or once the other grounds have held their part.
+- If the main number may move, each number that's left once the pending transfers are done too is either reported, or has a new main number that's also left.
 - `strands_numbers` holds the main number just when that ground is permitted and such a number exists.
 - Where `strands_service` is permitted, what may move cuts off no unreleased service. Where `strands_numbers` is, it leaves no number without a main number.
 

@@ -6,7 +6,7 @@ import ./number_set { NumberSet, covers, overlap }
 import ./registry { Registry, leaves_others_alone }
 import ./requests { Request }
 import ./stranding {
-  Stranded, find_stranded, is_cut_off, is_orphaned, names_a_successor, needed_main_number,
+  Stranded, find_stranded, has_a_successor, is_cut_off, is_orphaned, needed_main_number,
   strands_any_number,
 }
 
@@ -46,7 +46,7 @@ pub spec fn Decision.would_orphan(self, number: Int, account: Account, request: 
   is_orphaned(number, account, request, request.numbers)
     or (account.main_number is some(main)
       and @clears(main.value, request.numbers)
-      and not names_a_successor(request, account)
+      and not has_a_successor(number, account, request)
       and account.numbers.has(number)
       and not @clears(number, request.numbers))
 }

@@ -130,8 +130,13 @@ fn World.strands(self, service: SmallService) -> Bool {
 
 fn World.orphans(self, leaving: [Int]) -> List<Int> {
   main = @main else return []
-  has_successor = @new_main is some(n) and lists(@owned(), n) and not lists(@requested(), n)
-  spell_out(@owned()).filter(n => leaving.has(main) and not has_successor and not leaving.has(n))
+  spell_out(@owned()).filter(n => leaving.has(main) and not @has_new_main(n) and not leaving.has(n))
+}
+
+fn World.has_new_main(self, number: Int) -> Bool {
+  next = @new_main else return false
+  leaves_sooner = lists(@pending, next) and not lists(@pending, number)
+  lists(@owned(), next) and not lists(@requested(), next) and not leaves_sooner
 }
 
 // The requested numbers that pass every test but the one for the main number.

@@ -1,6 +1,7 @@
 // Finds what moving part of an account would leave behind in a broken state.
 import ./accounts { Account, Service }
 import ./number_set { NumberSet, covers, overlap }
+import ./numbers { PhoneNumber }
 import ./requests { Request }
 
 pub data Stranded {
@@ -24,16 +25,17 @@ pub spec fn is_orphaned(
 ) -> Bool {
   account.main_number is some(main)
     and leaving.has(main.value)
-    and not names_a_successor(request, account)
+    and not has_a_successor(number, account, request)
     and account.numbers.has(number)
     and not leaving.has(number)
 }
 
-// Whether the request names a new main number that's on the account and isn't asked for.
-pub spec fn names_a_successor(request: Request, account: Account) -> Bool {
+// Whether the request names a new main number that stays on the account for as long as `number`.
+pub spec fn has_a_successor(number: Int, account: Account, request: Request) -> Bool {
   request.new_main_number is some(successor)
     and account.numbers.has(successor.value)
     and not request.numbers.has(successor.value)
+    and (account.pending.has(number) or not account.pending.has(successor.value))
 }
 
 pub spec fn strands_any_number(account: Account, request: Request, leaving: NumberSet) -> Bool {
@@ -102,8 +104,13 @@ pub fn stranded_services(account: Account, request: Request) -> List<Service> {
 fn stranded_numbers(account: Account, request: Request, leaving: NumberSet) -> NumberSet {
   claim every n: Int { result.has(n) == is_orphaned(n, account, request, leaving) }
 
-  if loses_main_number(account, request, leaving) {
-    account.numbers.without(leaving)
+  main = account.main_number else return NumberSet.empty()
+  if not leaving.has(main.value) { return NumberSet.empty() }
+  successor = new_main_number(account, request) else return account.numbers.without(leaving)
+
+  // One that another transfer is taking away will only do for numbers that are going too.
+  if account.pending.has(successor.value) {
+    account.numbers.without(leaving).without(account.pending)
   } else {
     NumberSet.empty()
   }
@@ -126,15 +133,12 @@ pub fn needed_main_number(account: Account, request: Request, leaving: NumberSet
   NumberSet.empty()
 }
 
-fn loses_main_number(account: Account, request: Request, leaving: NumberSet) -> Bool {
-  account.main_number is some(main)
-    and leaving.has(main.value)
-    and not has_new_main_number(account, request)
-}
-
 // A new main number has to be one that stays, however much of the request goes ahead.
-fn has_new_main_number(account: Account, request: Request) -> Bool {
-  request.new_main_number is some(number)
-    and account.numbers.has(number.value)
-    and not request.numbers.has(number.value)
+fn new_main_number(account: Account, request: Request) -> PhoneNumber? {
+  named = try request.new_main_number
+  if account.numbers.has(named.value) and not request.numbers.has(named.value) {
+    named
+  } else {
+    none
+  }
 }
