@@ -53,6 +53,14 @@ test "a misspelled or run-together ignored word isn't dropped" {
   expect name_outcome(strict_tolerance, "Acme Co", "Acme Coltd") == :held
 }
 
+test "part of an ignored entry isn't dropped by itself" {
+  firms = Tolerance { ignored_words: ["A/S", "Public Limited Company"] }
+  expect name_outcome(firms, "A. Hansen", each("S. Hansen", "Hansen A/S")) == :held
+  expect name_outcome(firms, "Acme Public Relations", "Acme Relations") == :held
+  expect name_outcome(firms, "Hansen A/S", each("Hansen", "Hansen Public Limited Company"))
+    == :moves
+}
+
 test "a full stop may end an ignored word, or be inside one" {
   expect name_outcome(strict_tolerance, "John Smith", "Mr.John Smith") == :moves
   expect name_outcome(strict_tolerance, "Acme Co.Ltd", "Acme Co P.L.C.") == :moves
