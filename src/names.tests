@@ -80,6 +80,24 @@ test "a name matches however it's cased, spaced or punctuated" (rules: Rules, wo
   }
 }
 
+type Phrase = List<SampleWord> where 2 <= it.size <= 3
+
+test "an ignored phrase is dropped where a name has all of it, and nowhere else" (
+  rules: Rules,
+  phrase: Phrase,
+  words: Words,
+) {
+  entry = spaced(phrase).replace(" ", each(" ", "/", " & "))
+  plain = rules.tolerance()
+  ignoring = Tolerance { ..plain, ignored_words: plain.ignored_words + [entry] }
+  expect ignoring.matches("Jo {entry} Lee", "Jo Lee")
+
+  name = "Jo {spaced(words)} Lee"
+  if not name.contains(" {spaced(phrase)} ") {
+    expect ignoring.matches(name, "Jo Lee") == plain.matches(name, "Jo Lee")
+  }
+}
+
 fn chars_where(is_wanted: fn(Char) -> Bool) -> List<Char> {
   var found = List<Char>()
   for code in 0..=0x10ffff {
