@@ -35,6 +35,7 @@ None.
 - Where nothing else differs, "I" is the capital of both "i" and "ı", with or without an accent, "İ" is the capital of "i", with or without a separate dot, and an accent that stands alone, as in "O´Neil", is punctuation. Beside a typo, a dropped word or a changed order, these may count as typos unless accents are ignored.
 - A typo is one character added, dropped or replaced, so swapping two is two typos. If word order is ignored, the names may match as written or with their words in alphabetical order.
 - The policy's ignored words have one reading, with their full stops left out, so "P.L.C." is the word "PLC".
+- An ignored entry of several words, such as "A/S" or "Public Limited Company", is dropped only where a name has all of them in a row. To drop one of them alone, list it alone.
 - A name made only of ignored words keeps them. A blank name matches nothing, and a registry with a blank holder is refused.
 - Carriers, ids and an objection's ground are compared exactly. Releasing a service that the account doesn't have does nothing.
 - An objection to a number that wasn't requested is unsupported.

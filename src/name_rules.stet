@@ -81,12 +81,32 @@ pub spec fn run_together(words: [List<Char>]) -> [Char] { words.flat_map(word =>
 pub spec fn without_ignored(words: [List<Char>], tolerance: Tolerance) -> [List<Char>] {
   opaque
 
-  rest = words.filter(word => not is_ignored(word, tolerance))
+  rest = kept_before(words.size, words, tolerance)
   if rest.size == 0 { words } else { rest }
 }
 
-pub spec fn is_ignored(word: List<Char>, tolerance: Tolerance) -> Bool {
-  any entry in tolerance.ignored_words { name_words(entry, tolerance).has(word) }
+// Those of `words[..end]` that aren't ignored.
+pub spec fn kept_before(end: Int, words: [List<Char>], tolerance: Tolerance) -> [List<Char>] {
+  require 0 <= end <= words.size
+  claim every word in result { words.has(word) }
+  claim if tolerance.ignored_words.size == 0 { result == words[..end] }
+  decreases end
+
+  if end == 0 { return [] }
+  earlier = kept_before(end - 1, words, tolerance)
+  if is_ignored(end - 1, words, tolerance) { earlier } else { earlier + [words[end - 1]] }
+}
+
+spec fn is_ignored(at: Int, words: [List<Char>], tolerance: Tolerance) -> Bool {
+  any entry in tolerance.ignored_words { is_part_of(name_words(entry, tolerance), at, words) }
+}
+
+// Whether the name has all of the phrase in a row, with `words[at]` as one of its words.
+pub spec fn is_part_of(phrase: [List<Char>], at: Int, words: [List<Char>]) -> Bool {
+  any start in 0..words.size {
+    end = start + phrase.size
+    start <= at < end <= words.size and words[start..end] == phrase
+  }
 }
 
 pub spec fn name_words(name: Str, tolerance: Tolerance) -> [List<Char>] {

@@ -3,8 +3,8 @@ import text_search
 import unicode
 import ./name_rules {
   alphabetical, are_one_letter, are_read_as_words, are_same_as_read, are_within, are_written_alike,
-  differ_only_in_case, is_ignored, is_right_postcode, is_same_name, is_sign, letters_of,
-  limits_strange_characters, name_words, pairs_up, run_together, with_stops_as_spaces,
+  differ_only_in_case, is_part_of, is_right_postcode, is_same_name, is_sign, kept_before,
+  letters_of, limits_strange_characters, name_words, pairs_up, run_together, with_stops_as_spaces,
   without_ignored, words_in,
 }
 import ./typos { is_within_edits, no_typos_means_equal }
@@ -12,7 +12,7 @@ import ./typos { is_within_edits, no_typos_means_equal }
 // How far a name may differ from the one on record. Case, spacing and punctuation never count.
 pub data Tolerance {
   max_typos: Size = 0,             // characters added, dropped or replaced, in the whole name
-  ignored_words: List<Text> = [],  // such as "Ltd" or "Mrs"
+  ignored_words: List<Text> = [],  // such as "Ltd" or "Mrs", or a phrase such as "A/S"
   ignores_accents: Bool = false,
   ignores_word_order: Bool = false,
 }
@@ -109,11 +109,25 @@ fn Tolerance.significant(self, words: List<Word>) -> List<Word> {
   claim result == without_ignored(words, self)
   claim if @ignored_words.is_empty() { result == words }
 
-  ignored = @ignored_words.flat_map(word => @words_of(word))
-  prove every word in words { ignored.has(word) == is_ignored(word, self) }
-  significant = words.filter(word => not ignored.has(word))
-  prove significant == words.filter(word => not is_ignored(word, self))
+  phrases = @ignored_words.map(entry => @words_of(entry))
+  var significant = List<Word>()
+  for at, word in words {
+    invariant significant == kept_before(at, words, self)
+
+    if not phrases.any(phrase => is_in_phrase(at, words, phrase)) { significant.push(word) }
+  }
+
   if significant.is_empty() { words } else { significant }
+}
+
+fn is_in_phrase(at: Size, words: [Word], phrase: [Word]) -> Bool {
+  claim result == is_part_of(phrase, at, words)
+
+  for start in max(0, at + 1 - phrase.size)..min(at + 1, words.size) {
+    if words[start..].starts_with(phrase) { return true }
+  }
+
+  false
 }
 
 fn Tolerance.words_of(self, name: Str) -> List<Word> {

@@ -42,12 +42,22 @@ pub proof fn limits_strange_characters(
   }
 
   counts_by_word(kept, holder)
+  keeps_no_more_strange(first.size, first, holder, tolerance)
   limits_within(first, second, holder, tolerance)
   limits_within(kept, without_ignored(second, tolerance), holder, tolerance)
 }
 
 spec fn strange_count(words: [List<Char>], known: [Char]) -> Int {
   words.sum(word => word.count(c => not known.has(c)))
+}
+
+proof fn keeps_no_more_strange(end: Int, words: [List<Char>], known: [Char], tolerance: Tolerance) {
+  require 0 <= end <= words.size
+  claim strange_count(kept_before(end, words, tolerance), known)
+    <= strange_count(words[..end], known)
+  decreases end
+
+  if end > 0 { keeps_no_more_strange(end - 1, words, known, tolerance) }
 }
 
 proof fn limits_within(
