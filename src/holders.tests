@@ -67,6 +67,15 @@ test "a full stop may end an ignored word, or be inside one" {
   expect name_outcome(example_tolerance, "Mr.J.R.Hartley", "Hartley, J.R.") == :moves
 }
 
+test "with the surname first, spacing still doesn't count and a typo is still one typo" {
+  expect name_outcome(example_tolerance, "John McDonald", "Mc Donald, John") == :moves
+  expect name_outcome(example_tolerance, "Jan van der Berg", "Vanderberg, Jan") == :moves
+  expect name_outcome(example_tolerance, "Zoë O'Neil", "O´Neil, Ms Zoe") == :moves
+  expect name_outcome(example_tolerance, "Erik Karlsson", "Carlsson, Erik") == :moves
+  expect name_outcome(example_tolerance, "Erik Karlsson", "Carlson, Erik") == :held
+  expect name_outcome(strict_tolerance, "John McDonald", "Mc Donald, John") == :held
+}
+
 test "a full-width stop is a full stop" {
   expect name_outcome(strict_tolerance, "John Smith", "Mr\u{ff0e}John Smith") == :moves
 }
