@@ -80,6 +80,26 @@ test "a name matches however it's cased, spaced or punctuated" (rules: Rules, wo
   }
 }
 
+test "with the surname first, any spacing and any one typo are still allowed" (
+  rules: Rules,
+  forenames: Words,
+  surnames: Words,
+) {
+  no_typos = Tolerance { ..rules.tolerance(), max_typos: 0, ignores_word_order: true }
+  one_typo = Tolerance { ..no_typos, max_typos: 1 }
+  name = "Jo {spaced(forenames)} {spaced(surnames)}"
+  turned = "{spaced(surnames)}, Jo {spaced(forenames)}"
+  for at in 0..turned.size {
+    respaced = "{turned[..at].replace(" ", "")} {turned[at..]}"
+    expect no_typos.matches(respaced, name) and no_typos.matches(name, respaced)
+
+    for typed in ["", "x", "x{turned[at..at + 1]}"] {
+      mistyped = "{turned[..at]}{typed}{turned[at + 1..]}"
+      expect one_typo.matches(mistyped, name) and one_typo.matches(name, mistyped)
+    }
+  }
+}
+
 type Phrase = List<SampleWord> where 2 <= it.size <= 3
 
 test "an ignored phrase is dropped where a name has all of it, and nowhere else" (
