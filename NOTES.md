@@ -33,7 +33,8 @@ None.
 - Case, spacing and punctuation never count in a name or a postcode. With no tolerance set, all else does.
 - Symbols count as punctuation, unless they stand for letters or digits, as "Ⓐ" does.
 - Where nothing else differs, "I" is the capital of both "i" and "ı", with or without an accent, "İ" is the capital of "i", with or without a separate dot, and an accent that stands alone, as in "O´Neil", is punctuation. Beside a typo, a dropped word or a changed order, these may count as typos unless accents are ignored.
-- A typo is one character added, dropped or replaced, so swapping two is two typos. If word order is ignored, the names may match as written or with their words in alphabetical order.
+- A typo is one character added, dropped or replaced, so swapping two is two typos.
+- If word order is ignored, the names may match as written, with their words in alphabetical order, or with the first words of either moved to its end, as "Smith, John" becomes "John Smith".
 - The policy's ignored words have one reading, with their full stops left out, so "P.L.C." is the word "PLC".
 - An ignored entry of several words, such as "A/S" or "Public Limited Company", is dropped only where a name has all of them in a row. To drop one of them alone, list it alone.
 - A name made only of ignored words keeps them. A blank name matches nothing, and a registry with a blank holder is refused.

@@ -60,10 +60,31 @@ pub spec fn are_same_as_read(given: Str, recorded: Str, tolerance: Tolerance) ->
 pub spec fn are_within(first: [List<Char>], second: [List<Char>], tolerance: Tolerance) -> Bool {
   opaque
 
-  typos_between(run_together(first), run_together(second)) <= tolerance.max_typos
+  typos_in(first, second) <= tolerance.max_typos
     or (tolerance.ignores_word_order
-      and typos_between(run_together(alphabetical(first)), run_together(alphabetical(second)))
-        <= tolerance.max_typos)
+      and (typos_in(alphabetical(first), alphabetical(second)) <= tolerance.max_typos
+        or are_within_when_turned(first, second, tolerance)))
+}
+
+pub spec fn are_within_when_turned(
+  first: [List<Char>],
+  second: [List<Char>],
+  tolerance: Tolerance,
+) -> Bool {
+  (any cut in 1..first.size { typos_in(turned(first, cut), second) <= tolerance.max_typos })
+    or any cut in 1..second.size { typos_in(first, turned(second, cut)) <= tolerance.max_typos }
+}
+
+spec fn typos_in(first: [List<Char>], second: [List<Char>]) -> Int {
+  typos_between(run_together(first), run_together(second))
+}
+
+// The name with its first `cut` words moved to its end.
+spec fn turned(words: [List<Char>], cut: Int) -> [List<Char>] {
+  require 0 <= cut <= words.size
+  claim is_permutation(result, words), run_together(result).size == run_together(words).size
+
+  words[cut..] + words[..cut]
 }
 
 pub spec fn alphabetical(words: [List<Char>]) -> [List<Char>] {

@@ -2,10 +2,10 @@
 import text_search
 import unicode
 import ./name_rules {
-  alphabetical, are_one_letter, are_read_as_words, are_same_as_read, are_within, are_written_alike,
-  differ_only_in_case, is_part_of, is_right_postcode, is_same_name, is_sign, kept_before,
-  letters_of, limits_strange_characters, name_words, pairs_up, run_together, with_stops_as_spaces,
-  without_ignored, words_in,
+  alphabetical, are_one_letter, are_read_as_words, are_same_as_read, are_within,
+  are_within_when_turned, are_written_alike, differ_only_in_case, is_part_of, is_right_postcode,
+  is_same_name, is_sign, keeps_match, kept_before, letters_of, limits_strange_characters,
+  name_words, pairs_up, run_together, with_stops_as_spaces, without_ignored, words_in,
 }
 import ./typos { is_within_edits, no_typos_means_equal }
 
@@ -32,6 +32,11 @@ pub proof fn ignoring_words_refuses_nobody(tolerance: Tolerance, given: Str, rec
   claim if Tolerance { ..tolerance, ignored_words: [] }.matches(given, recorded) {
     tolerance.matches(given, recorded)
   }
+
+  keeps_match(given, recorded, tolerance)
+  keeps_match(given, with_stops_as_spaces(recorded), tolerance)
+  keeps_match(with_stops_as_spaces(given), recorded, tolerance)
+  keeps_match(with_stops_as_spaces(given), with_stops_as_spaces(recorded), tolerance)
 }
 
 pub proof fn case_and_signs_never_count(tolerance: Tolerance, given: Str, recorded: Str) {
@@ -143,8 +148,29 @@ fn Tolerance.words_of(self, name: Str) -> List<Word> {
 fn Tolerance.words_match(self, first: [Word], second: [Word]) -> Bool {
   claim result == are_within(first, second, self)
 
-  @are_close(first, second)
-    or (@ignores_word_order and @are_close(in_order(first), in_order(second)))
+  if @are_close(first, second) { return true }
+
+  // Sorting undoes any order, but only while no space or typo changes where a word sorts.
+  @ignores_word_order
+    and (@are_close(in_order(first), in_order(second)) or @are_close_when_turned(first, second))
+}
+
+// Tries each name with its first words moved to its end, as "Smith, John" becomes "John Smith".
+fn Tolerance.are_close_when_turned(self, first: [Word], second: [Word]) -> Bool {
+  claim result == are_within_when_turned(first, second, self)
+
+  // Turning keeps the length. Without this test, a very long name would be copied for each word.
+  if (first.flatten().size - second.flatten().size).abs() > @max_typos { return false }
+
+  for cut in 1..first.size {
+    if @are_close(first[cut..] + first[..cut], second) { return true }
+  }
+
+  for cut in 1..second.size {
+    if @are_close(first, second[cut..] + second[..cut]) { return true }
+  }
+
+  false
 }
 
 fn in_order(words: [Word]) -> List<Word> {

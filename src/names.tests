@@ -178,14 +178,23 @@ fn Rules.model_matches(self, given: Str, recorded: Str) -> Bool {
     for second in [model_words(recorded, ""), model_words(recorded, " ")] {
       for (a, b) in [(first, second), (@model_drop(first), @model_drop(second))] {
         if model_is_near(a.join(""), b.join(""), @max_typos) { return true }
-        if @any_order and model_is_near(a.sorted().join(""), b.sorted().join(""), @max_typos) {
-          return true
-        }
+        if @any_order and @model_matches_reordered(a, b) { return true }
       }
     }
   }
 
   false
+}
+
+fn Rules.model_matches_reordered(self, a: List<Text>, b: List<Text>) -> Bool {
+  model_is_near(a.sorted().join(""), b.sorted().join(""), @max_typos)
+    or model_turns(a).any(turn => model_is_near(turn, b.join(""), @max_typos))
+    or model_turns(b).any(turn => model_is_near(a.join(""), turn, @max_typos))
+}
+
+// The name run together, starting from each of its words and going round.
+fn model_turns(words: List<Text>) -> List<Text> {
+  List.filled_by(words.size, start => (words + words)[start..start + words.size].join(""))
 }
 
 fn model_words(name: Str, stop: Str) -> List<Text> {

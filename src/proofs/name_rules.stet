@@ -29,6 +29,16 @@ proof fn keeps_outline(first: [Char], second: [Char], i: Int, j: Int) {
   if i < first.size and j < second.size { keeps_outline(first, second, i + 1, j + 1) }
 }
 
+pub proof fn keeps_match(given: Str, recorded: Str, tolerance: Tolerance) {
+  spec plain = Tolerance { ..tolerance, ignored_words: [] }
+  claim if are_same_as_read(given, recorded, plain) { are_same_as_read(given, recorded, tolerance) }
+
+  spec first = name_words(given, tolerance)
+  spec second = name_words(recorded, tolerance)
+  prove without_ignored(first, plain) == first and without_ignored(second, plain) == second
+  prove are_within(first, second, plain) == are_within(first, second, tolerance)
+}
+
 pub proof fn limits_strange_characters(
   first: [List<Char>],
   second: [List<Char>],
@@ -76,6 +86,17 @@ proof fn limits_within(
 
   counts_as_typos(first, second, known)
   counts_as_typos(alphabetical(first), alphabetical(second), known)
+  prove every cut in 1..first.size {
+    strange_count(first, known) <= typos_in(turned(first, cut), second)
+  } by {
+    counts_as_typos(turned(first, cut), second, known)
+  }
+
+  prove every cut in 1..second.size {
+    strange_count(first, known) <= typos_in(first, turned(second, cut))
+  } by {
+    counts_as_typos(first, turned(second, cut), known)
+  }
 }
 
 proof fn counts_as_typos(first: [List<Char>], second: [List<Char>], known: [Char]) {
