@@ -108,6 +108,18 @@ test "an accent that's typed for an apostrophe is punctuation" {
   expect name_outcome(strict_tolerance, "Zoë O'Neil", "Zoe O´Neil") == :held
 }
 
+test "an apostrophe is punctuation, even the one that Unicode calls a letter" {
+  expect name_outcome(strict_tolerance, "Мар'яна Коваль", "Мар\u{2bc}яна Коваль") == :moves
+  expect name_outcome(strict_tolerance, "Ms Ka\u{2bb}iulani", "Ka'iulani") == :moves
+}
+
+test "spacing that can't be seen doesn't count" {
+  expect name_outcome(strict_tolerance, "علی زاده", "علی\u{200c}زاده") == :moves
+  expect name_outcome(strict_tolerance, "Lüdenscheidt", "Mr Lüden\u{ad}scheidt") == :moves
+  expect name_outcome(example_tolerance, "John Smith", "\u{202a}John Smith\u{202c}") == :moves
+  expect postcode_outcome(each("N1 9GU", "\u{200b}"), "N1 9GU\u{200e}") == :moves
+}
+
 test "a symbol that stands for a letter isn't punctuation" {
   expect name_outcome(strict_tolerance, "Ⓐ Taxis", "Ⓑ Taxis") == :held
 }
