@@ -1,3 +1,5 @@
+import ./samples { example_tolerance }
+
 const exact = Tolerance {}
 
 test "case, spacing and punctuation never count" {
@@ -137,6 +139,20 @@ test "no space, punctuation or lone accent in Unicode counts" {
   for sign in chars_where(is_sign_by_category) {
     expect tolerance.matches("a{sign}b", "ab") and tolerance.matches("ab", "a{sign}b")
     expect is_spacing_or_punctuation(sign) and is_same_postcode("N1{sign}9GU", "N1 9GU")
+  }
+}
+
+const apostrophes = ['\'', '\u{2019}', '\u{2bb}', '\u{2bc}']
+
+test "no apostrophe or invisible character in Unicode counts, even beside other differences" {
+  tolerance = Tolerance { ..example_tolerance, ignores_accents: each(false, true) }
+  for c in chars_where(
+    c => apostrophes.has(c) or (unicode.is_default_ignorable(c) and not unicode.is_letter(c))
+  ) {
+    expect tolerance.matches("{c}O{c}Neill, M{c}s Zoe{c}", "Zoe O'Neil")
+    expect tolerance.matches("Zoe O'Neil", "{c}O{c}Neill, M{c}s Zoe{c}")
+    expect exact.matches("Y{c}ILMAZ", "Yılmaz") and not tolerance.matches("{c}", "X")
+    expect is_spacing_or_punctuation(c) and is_same_postcode("N1{c}9GU", "N1 9GU")
   }
 }
 
