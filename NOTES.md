@@ -32,6 +32,7 @@ None.
 - A new main number has to be on the account and outside the request. One that's pending counts only for the numbers that are pending too.
 - Case, spacing and punctuation never count in a name or a postcode. With no tolerance set, all else does.
 - Symbols count as punctuation, unless they stand for letters or digits, as "Ⓐ" does.
+- Invisible characters, such as a soft hyphen, a zero-width space or a direction mark, count as punctuation that doesn't end a word. So do the apostrophes U+02BB and U+02BC, which Unicode calls letters.
 - Where nothing else differs, "I" is the capital of both "i" and "ı", with or without an accent, "İ" is the capital of "i", with or without a separate dot, and an accent that stands alone, as in "O´Neil", is punctuation. Beside a typo, a dropped word or a changed order, these may count as typos unless accents are ignored.
 - A typo is one character added, dropped or replaced, so swapping two is two typos.
 - If word order is ignored, the names may match as written, with their words in alphabetical order, or with the first words of either moved to its end, as "Smith, John" becomes "John Smith".

@@ -110,7 +110,7 @@ test "an accent that's typed for an apostrophe is punctuation" {
 
 test "an apostrophe is punctuation, even the one that Unicode calls a letter" {
   expect name_outcome(strict_tolerance, "Мар'яна Коваль", "Мар\u{2bc}яна Коваль") == :moves
-  expect name_outcome(strict_tolerance, "Ms Ka\u{2bb}iulani", "Ka'iulani") == :moves
+  expect name_outcome(strict_tolerance, "Mr Ka\u{2bb}iulani", "Ka'iulani") == :moves
 }
 
 test "spacing that can't be seen doesn't count" {

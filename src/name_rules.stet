@@ -138,25 +138,34 @@ pub spec fn name_words(name: Str, tolerance: Tolerance) -> [List<Char>] {
   }
 }
 
-// Any space, punctuation or symbol ends a word, apart from a full stop or an apostrophe.
+// Any space, punctuation or symbol ends a word, apart from those that may be inside one.
 pub spec fn words_in(text: Str) -> [List<Char>] {
   opaque
 
   unicode.nfkc(unicode.fold_full(unicode.nfkc(text)))
     .char_list()
-    .filter(c => c != '.' and c != '\'' and c != '’')
+    .filter(c => not is_inside_words(c))
     .split_where(c => c.is_space() or unicode.is_punctuation_or_symbol(c))
     .filter(word => word.size > 0)
+}
+
+// A full stop, an apostrophe, or a character that isn't seen, such as a soft hyphen.
+pub spec fn is_inside_words(c: Char) -> Bool {
+  opaque
+
+  ['.', '\'', '’', '\u{2bb}', '\u{2bc}'].has(c)
+    or (unicode.is_default_ignorable(c) and not unicode.is_letter(c))
 }
 
 // A symbol that stands for a letter or a digit isn't a sign.
 pub spec fn is_sign(c: Char) -> Bool {
   opaque
 
-  (c.is_space() or unicode.is_punctuation_or_symbol(c))
-    and every part in unicode.nfkc("{c}").char_list() {
-      not unicode.is_letter(part) and not unicode.is_digit(part)
-    }
+  is_inside_words(c)
+    or ((c.is_space() or unicode.is_punctuation_or_symbol(c))
+      and every part in unicode.nfkc("{c}").char_list() {
+        not unicode.is_letter(part) and not unicode.is_digit(part)
+      })
 }
 
 // What's left of a text without its signs, with each accent apart and the sharp s spelled out.
@@ -164,7 +173,11 @@ pub spec fn letters_of(text: Str) -> [Char] {
   opaque
 
   kept = unicode.nfc(text).char_list().filter(c => not is_sign(c))
-  unicode.nfkd(Text.from_chars(kept)).replace("ß", "ss").replace("ẞ", "SS").char_list()
+  unicode.nfkd(Text.from_chars(kept))
+    .replace("ß", "ss")
+    .replace("ẞ", "SS")
+    .char_list()
+    .filter(c => not is_inside_words(c))
 }
 
 // Whether both have letters, and only case, spacing and punctuation differ.

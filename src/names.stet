@@ -3,9 +3,10 @@ import text_search
 import unicode
 import ./name_rules {
   alphabetical, are_one_letter, are_read_as_words, are_same_as_read, are_within,
-  are_within_when_turned, are_written_alike, differ_only_in_case, is_part_of, is_right_postcode,
-  is_same_name, is_sign, keeps_match, kept_before, letters_of, limits_strange_characters,
-  name_words, pairs_up, run_together, with_stops_as_spaces, without_ignored, words_in,
+  are_within_when_turned, are_written_alike, differ_only_in_case, is_inside_words, is_part_of,
+  is_right_postcode, is_same_name, is_sign, keeps_match, kept_before, letters_of,
+  limits_strange_characters, name_words, pairs_up, run_together, with_stops_as_spaces,
+  without_ignored, words_in,
 }
 import ./typos { is_within_edits, no_typos_means_equal }
 
@@ -185,15 +186,23 @@ fn Tolerance.are_close(self, first: [Word], second: [Word]) -> Bool {
   is_within_edits(first.flatten(), second.flatten(), @max_typos)
 }
 
-// The words in lower case, without punctuation. A full stop or an apostrophe doesn't end a word, so
-// that "P.L.C." and "O'Neil" are each one.
+// The words in lower case, without punctuation.
 fn plain_words(text: Str) -> List<Word> {
   claim result == words_in(text)
 
   folded = unicode.nfkc(unicode.fold_full(unicode.nfkc(text))).char_list()
-  joined = folded.filter(c => c is not '.' | '\'' | '’')
+  joined = folded.filter(c => not is_skipped(c))
   parts = joined.split_where(c => c.is_space() or unicode.is_punctuation_or_symbol(c))
   parts.filter(part => not part.is_empty()).map(part => copy part)
+}
+
+// A full stop, an apostrophe or an invisible character doesn't end a word, so that "P.L.C." and
+// "O'Neil" are each one. Unicode files two apostrophes as letters, though people type "'" for them.
+fn is_skipped(c: Char) -> Bool {
+  claim result == is_inside_words(c)
+
+  c is '.' | '\'' | '’' | '\u{2bb}' | '\u{2bc}'
+    or (unicode.is_default_ignorable(c) and not unicode.is_letter(c))
 }
 
 // Whether only case, spacing and punctuation differ. Comparing plain words can miss that, since
@@ -228,7 +237,8 @@ fn letters(text: Str) -> List<Char> {
   claim result == letters_of(text)
 
   kept = unicode.nfc(text).char_list().filter(c => not is_spacing_or_punctuation(c))
-  unicode.nfkd(Text.from_chars(kept)).replace("ß", "ss").replace("ẞ", "SS").char_list()
+  spelled_out = unicode.nfkd(Text.from_chars(kept)).replace("ß", "ss").replace("ẞ", "SS")
+  spelled_out.char_list().filter(c => not is_skipped(c))  // "ŉ" has an apostrophe inside it.
 }
 
 fn is_same_letter(a: Char, b: Char) -> Bool {
@@ -243,6 +253,8 @@ fn is_dot_of_capital_i(capitals: [Char], at: Int, other: [Char], other_at: Int) 
 // Symbols count as punctuation, unless they stand for letters or digits, as "Ⓐ" does.
 pub fn is_spacing_or_punctuation(c: Char) -> Bool {
   claim result == is_sign(c)
+
+  if is_skipped(c) { return true }
 
   (c.is_space() or unicode.is_punctuation_or_symbol(c))
     and not unicode.nfkc("{c}")

@@ -170,7 +170,9 @@ test "the case of no letter in Unicode counts" {
 }
 
 test "every letter and digit in Unicode counts, and is enough to make a name" {
-  for c in chars_where(c => unicode.is_letter(c) or unicode.is_digit(c)) {
+  for c in chars_where(
+    c => (unicode.is_letter(c) or unicode.is_digit(c)) and not apostrophes.has(c)
+  ) {
     expect not exact.matches("7{c}7", "77") and not is_same_postcode("7{c}7", "77")
     expect has_same_letters("{c}", "-{c} ")
   }
