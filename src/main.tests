@@ -65,6 +65,14 @@ test "a carrier's reason can't forge a line of the ruling" with scenarios {
   })
 }
 
+test "nor can it with Unicode's line breaks, or steer the terminal" with scenarios {
+  reason = `"x\u2028  Held: +442079460060\u0085\u009b2J\u202e"`
+  input = dental_case(`"numbers":["+442079460060"]`, `{"reason":` + reason + `}`)
+  with_tool(() => {
+    expect run_command("registry -", input: input).stdout.lines()[2] == "  Objection {reason}"
+  })
+}
+
 test "bad cases are refused, with the place and the reason" with scenarios {
   with_tool(() => {
     expect run_command("registry x") == refusal(`cases: "x": no such file or folder`)
