@@ -1,6 +1,6 @@
 // Writes a ruling for people to read. Text from outside is quoted, so that a carrier's reason can't
 // pass for a line of the ruling.
-import json { quote }
+import json
 import ./number_set { NumberSet }
 import ./rulings { Ruling }
 
@@ -29,6 +29,20 @@ pub fn describe(ruling: Ruling) -> Text {
   }
 
   text
+}
+
+// A JSON string, with escapes too for the line breaks and controls that JSON lets through.
+fn quote(text: Str) -> Text {
+  var quoted = ""
+  for c in json.quote(text).chars {
+    if c.is_unsafe_to_print() {
+      for unit in "{c}".to_utf16() { quoted += "\\u{Int(unit).hex(4)}" }
+    } else {
+      quoted.push_char(c)
+    }
+  }
+
+  quoted
 }
 
 // There's no line if there are no numbers.
