@@ -21,6 +21,11 @@ test "a set is a list of ranges in JSON" {
   expect json.encode(set("+20 +10..+15")) == `["+10..+15","+20"]`
 }
 
+test "neighbors of different lengths aren't written as one range" {
+  expect "{set("+990..+999 +1000")}" == "+990..+999, +1000"
+  expect json.encode(set("+990..+999 +1000")) == `["+990..+999","+1000"]`
+}
+
 test "each operation lists the right numbers, once" (a: List<SmallRange>, b: List<SmallRange>) {
   either = NumberSet.union_of([small_set(a), small_set(b)])
   both = small_set(a).intersection(small_set(b))
