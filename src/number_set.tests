@@ -26,6 +26,12 @@ test "neighbors of different lengths aren't written as one range" {
   expect json.encode(set("+990..+999 +1000")) == `["+990..+999","+1000"]`
 }
 
+test "a set is read back as it's written, across any lengths" (ranges: List<Range>) {
+  numbers = NumberSet.of(ranges)
+  expect json.decode<NumberSet>(json.encode(numbers)) == numbers
+  expect set("{numbers}".replace(",", "")) == numbers
+}
+
 test "each operation lists the right numbers, once" (a: List<SmallRange>, b: List<SmallRange>) {
   either = NumberSet.union_of([small_set(a), small_set(b)])
   both = small_set(a).intersection(small_set(b))
