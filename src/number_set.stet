@@ -151,11 +151,13 @@ pub proof fn lists_each_number_once(set: NumberSet, number: Int) {
   claim set.ranges.count(range => range.has(number)) == if set.has(number) { 1 } else { 0 }
 }
 
+fn NumberSet.as_written(self) -> List<Range> { @ranges.flat_map(range => range.split_by_length()) }
+
 pub NumberSet is Shown {
-  fn text(self) -> Text { @ranges.map(range => "{range}").join(", ") }
+  fn text(self) -> Text { @as_written().map(range => "{range}").join(", ") }
 }
 
 pub NumberSet is StandIn {
-  fn stand_in(self) -> List<Range> { copy @ranges }
+  fn stand_in(self) -> List<Range> { @as_written() }
   fn from_stand_in(take ranges: List<Range>) -> NumberSet? { NumberSet.of(ranges) }
 }

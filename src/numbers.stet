@@ -16,6 +16,22 @@ pub fn Range.has(self, number: Int) -> Bool {
   @first <= number <= @last
 }
 
+// Cuts the range where its numbers gain a digit, since a written range has numbers of one length.
+pub fn Range.split_by_length(self) -> List<Range> {
+  var parts = List<Range>(), first = @first, next_length_starts = 10
+  while next_length_starts <= @last {
+    if first < next_length_starts {
+      parts.push(Range { first, last: next_length_starts - 1 })
+      first = next_length_starts
+    }
+
+    next_length_starts *= 10
+  }
+
+  parts.push(Range { first, last: @last })
+  parts
+}
+
 // Reads a number such as "+442079460000".
 fn parse_number(text: Str) -> Number? {
   digits = try text.strip_prefix("+")
