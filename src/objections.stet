@@ -1,6 +1,5 @@
 // Compares the old carrier's objections with the facts.
 import json { Json }
-import ./corrections { held_by }
 import ./decisions { Decision }
 import ./grounds { Ground, Policy }
 import ./number_set { NumberSet, SomeNumbers }
@@ -51,12 +50,26 @@ pub fn review(
   claim if decision.rests_on(policy) { result.is_fair_to(objection, requested, decision, policy) }
 
   refused = objection.numbers else requested
-  matching = decision.corrections.filter(correction => correction.ground.name == objection.reason)
-  supported = held_by(matching)
+
+  // The work is kept to the objection's own numbers, since there may be one for each held number.
+  var unsupported = refused
+  for at, correction in decision.corrections {
+    invariant every n: Int {
+      unsupported.has(n)
+        == (refused.has(n) and not any done in decision.corrections[..at] {
+          done.ground.name == objection.reason and done.holds.has(n)
+        })
+    }
+
+    if correction.ground.name == objection.reason {
+      unsupported = unsupported.without(correction.holds)
+    }
+  }
+
   Review {
     reason: objection.reason,
     is_permitted: policy.permitted_grounds.any(ground => ground.name == objection.reason),
-    upheld: refused.intersection(supported),
-    unsupported: refused.without(supported),
+    upheld: refused.without(unsupported),
+    unsupported,
   }
 }
