@@ -119,7 +119,19 @@ pub fn NumberSet.intersection(self, other: NumberSet) -> NumberSet {
 pub fn NumberSet.overlaps(self, other: NumberSet) -> Bool {
   claim result == overlap(self, other)
 
-  not @intersection(other).is_empty()
+  @ranges.any(range => other.reaches_into(range))
+}
+
+fn NumberSet.reaches_into(self, span: Range) -> Bool {
+  claim result == any n: Int { span.has(n) and @has(n) }
+
+  at = @ranges.partition_point(range => range.last < span.first)
+  range = @ranges.get(at) else return false
+  prove if range.first <= span.last {
+    span.has(max(range.first, span.first)) and @has(max(range.first, span.first))
+  }
+
+  range.first <= span.last
 }
 
 // The parts of `span` that aren't in this set.

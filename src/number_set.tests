@@ -36,6 +36,7 @@ test "each operation lists the right numbers, once" (a: List<SmallRange>, b: Lis
   either = NumberSet.union_of([small_set(a), small_set(b)])
   both = small_set(a).intersection(small_set(b))
   only_a = small_set(a).without(small_set(b))
+  expect small_set(a).overlaps(small_set(b)) == small_numbers.any(n => lists(a, n) and lists(b, n))
   for n in small_numbers {
     expect times_listed(either, n) == if lists(a, n) or lists(b, n) { 1 } else { 0 }
     expect times_listed(both, n) == if lists(a, n) and lists(b, n) { 1 } else { 0 }
