@@ -1,7 +1,12 @@
 # Notes
 
 ## Open questions for the owner
-None.
+1. **Should initials that spell an ignored word be dropped?** With "Mr" and "Ms" ignored, "M.R. Patel" passes for "M.S. Patel", since both are read as "P.L.C." is. The alternative is to drop a dotted form only if the policy lists it with its stops.
+2. **Should corrections look ahead?** Someone who asks for one number of a block is told to ask for the rest, and only then learns that one of those carries an alarm or is pending. The alternative is to report the faults of the whole group at once.
+3. **Who reads a ruling?** A request with the wrong name is still told of the account's arrears, its stranded services and, if it asks for the main number, all of its other numbers. If customers see rulings, those could be withheld until the name and postcode match.
+4. **Should more differences in a name be allowed together?** A rightful holder is still held for a typo in a first letter when three or more words are shuffled ("An Ban Nguyen" for "Nguyen Van An"), and for Turkish capitals beside a title when accents count ("MR ALİ YILMAZ" for "Ali Yılmaz"). Trying every order would need a limit on a name's words. Ignoring accents settles the second.
+5. **Should a carrier's reason be read loosely?** "Name mismatch" is reported as not a permitted ground, since only `name_mismatch` is. The numbers are held or not all the same.
+6. **Will one account have tens of thousands of blocks or services, and as many requests in one run?** 20,000 of each take up to 5 seconds, and twice as many take four times as long. An index for each account would end that.
 
 ## Rules that must always hold
 1. Every number that I ask for gets exactly one outcome, even if my ranges overlap, and no other number gets one.
@@ -29,7 +34,7 @@ None.
 - Stranding is reported even where it isn't a permitted ground, and then it holds nothing.
 - A service that stays behind is stranded even if all of the account's numbers move.
 - A held number counts as staying behind. So if `strands_numbers` is permitted and part of a whole account is held, the main number is held too.
-- A new main number has to be on the account and outside the request. One that's pending counts only for the numbers that are pending too.
+- A new main number has to be on the account and outside the request.
 - Case, spacing and punctuation never count in a name or a postcode. With no tolerance set, all else does.
 - Symbols count as punctuation, unless they stand for letters or digits, as "Ⓐ" does.
 - Invisible characters, such as a soft hyphen, a zero-width space or a direction mark, count as punctuation that doesn't end a word. So do the apostrophes U+02BB and U+02BC, which Unicode calls letters.
@@ -37,9 +42,9 @@ None.
 - A typo is one character added, dropped or replaced, so swapping two is two typos.
 - If word order is ignored, the names may match as written, with their words in alphabetical order, or with the first words of either moved to its end, as "Smith, John" becomes "John Smith".
 - The policy's ignored words have one reading, with their full stops left out, so "P.L.C." is the word "PLC".
-- An ignored entry of several words, such as "A/S" or "Public Limited Company", is dropped only where a name has all of them in a row. To drop one of them alone, list it alone.
+- An ignored entry of several words, such as "Public Limited Company", needs all of them in a row. To drop one of them alone, list it alone.
 - A name made only of ignored words keeps them. A blank name matches nothing, and a registry with a blank holder is refused.
 - Carriers, ids and an objection's ground are compared exactly. Releasing a service that the account doesn't have does nothing.
 - An objection to a number that wasn't requested is unsupported.
 - A registry is refused if it permits a ground that can't be tested, or repeats an account or an account's service. A request or an objection with an empty list of numbers is refused.
-- Both ends of a range have the same number of digits.
+- Both ends of a range have the same number of digits, in a ruling too.
