@@ -34,6 +34,7 @@ pub proof fn ignoring_words_refuses_nobody(tolerance: Tolerance, given: Str, rec
     tolerance.matches(given, recorded)
   }
 
+  // Whichever readings of the two names matched, they still do.
   keeps_match(given, recorded, tolerance)
   keeps_match(given, with_stops_as_spaces(recorded), tolerance)
   keeps_match(with_stops_as_spaces(given), recorded, tolerance)

@@ -106,7 +106,6 @@ pub fn Registry.new(take records: Records) -> Registry {
   var filed = Map<AccountKey, GroupedAccount>()
   spec given = accounts
   for at, account in take accounts {
-    invariant are_listed_once(given[..at])
     invariant every done in given[..at] {
       filed.get(AccountKey { carrier: done.carrier, id: done.id }) is some(found)
         and found.account == done

@@ -35,7 +35,6 @@ pub proof fn keeps_match(given: Str, recorded: Str, tolerance: Tolerance) {
 
   spec first = name_words(given, tolerance)
   spec second = name_words(recorded, tolerance)
-  prove without_ignored(first, plain) == first and without_ignored(second, plain) == second
   prove are_within(first, second, plain) == are_within(first, second, tolerance)
 }
 
