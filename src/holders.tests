@@ -67,6 +67,41 @@ test "a full stop may end an ignored word, or be inside one" {
   expect name_outcome(example_tolerance, "Mr.J.R.Hartley", "Hartley, J.R.") == :moves
 }
 
+fn ignoring_titles_and(suffix: Text) -> Tolerance {
+  Tolerance { ignored_words: ["Mr", "Ms", "Dr", "Ltd", suffix] }
+}
+
+test "initials with stops between them aren't taken for a title" {
+  titles = ignoring_titles_and("PLC")
+  relative = each("M.R. Patel", "D.R. Patel", "Mr Patel", "Patel")
+  expect name_outcome(titles, "M.S. Patel", relative) == :held
+  expect name_outcome(titles, "John Smith", "D.R. John Smith") == :held
+}
+
+test "a holder with such initials may still respace them, or add a title" {
+  name = each("MS Patel", "m. s. patel", "Dr M.S. Patel")
+  expect name_outcome(ignoring_titles_and("PLC"), "M.S. Patel", name) == :moves
+}
+
+test "a stop at the end of a title makes no difference" {
+  name = each("Mr. John Smith", "Mr.John Smith")
+  expect name_outcome(ignoring_titles_and("PLC"), "John Smith", name) == :moves
+}
+
+test "a dotted form is dropped only if the policy lists it with stops" {
+  plain = ignoring_titles_and("PLC")
+  expect name_outcome(plain, "Acme", "Acme P.L.C.") == :held
+  expect name_outcome(plain, "Acme Co.Ltd", "Acme Co P.L.C.") == :held
+  expect name_outcome(plain, "Acme PLC", "Acme P.L.C.") == :moves
+
+  name = each("Acme P.L.C.", "Acme P.L.C", "Acme PLC")
+  expect name_outcome(ignoring_titles_and("P.L.C."), "Acme", name) == :moves
+}
+
+test "initials without stops are still taken for a title" {
+  expect name_outcome(ignoring_titles_and("PLC"), "Mr Patel", "MS Patel") == :moves
+}
+
 test "with the surname first, spacing still doesn't count and a typo is still one typo" {
   expect name_outcome(example_tolerance, "John McDonald", "Mc Donald, John") == :moves
   expect name_outcome(example_tolerance, "Jan van der Berg", "Vanderberg, Jan") == :moves
