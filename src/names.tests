@@ -49,12 +49,19 @@ test "a blank name matches nothing, and one of signs only itself" {
 type SampleWord = mr | ltd | co | ann | j | r
 type Words = List<SampleWord> where 1 <= it.size <= 4
 type Typos = Int where 0 <= it <= 2
-data Rules { max_typos: Typos, ignored: List<SampleWord>, ignores_accents: Bool, any_order: Bool }
+
+// A dotted word has a stop after its first letter, as in "l.td".
+data Written { word: SampleWord, is_dotted: Bool }
+data Rules { max_typos: Typos, ignored: List<Written>, ignores_accents: Bool, any_order: Bool }
+
+fn Written.text(self) -> Text {
+  if @is_dotted { "{@word.name[..1]}.{@word.name[1..]}" } else { @word.name }
+}
 
 fn Rules.tolerance(self) -> Tolerance {
   Tolerance {
     max_typos: @max_typos,
-    ignored_words: @ignored.map(word => "{word.name}"),
+    ignored_words: @ignored.map(word => word.text()),
     ignores_accents: @ignores_accents,
     ignores_word_order: @any_order,
   }
@@ -120,6 +127,50 @@ test "an ignored phrase is dropped where a name has all of it, and nowhere else"
   }
 }
 
+table Letter | typed: Str {
+  latin      | "M"
+  small      | "r"
+  accented   | "É"
+  marked     | "J\u{323}"
+  cyrillic   | "Г"
+}
+
+// What may stand beside a letter without ending the word.
+table Gap         | typed: Str          | has_stop: Bool {
+  nothing         | ""                  | false
+  apostrophe      | "\u{2bc}"           | false
+  stop            | "."                 | true
+  two_stops       | ".."                | true
+  wide_stop       | "\u{ff0e}"          | true
+  hidden_stop     | "\u{200b}.\u{200e}" | true
+  apostrophe_stop | "\u{2bc}.\u{2bc}"   | true
+}
+
+// A letter, and what follows it in a name and in the policy's entry.
+data Initial { letter: Letter, in_name: Gap, in_entry: Gap }
+type Initials = List<Initial> where 2 <= it.size <= 3
+
+test "a word with a stop between its letters is dropped just if its entry has one there too" (
+  initials: Initials,
+  before: Gap,
+  ignores_accents: Bool,
+  ignores_word_order: Bool,
+) {
+  word = before.typed + initials.map(i => "{i.letter.typed}{i.in_name.typed}").join("")
+  listed = before.typed + initials.map(i => "{i.letter.typed}{i.in_entry.typed}").join("")
+  inner = initials[..initials.size - 1]
+  is_dropped = inner.any(i => i.in_entry.has_stop) or not inner.any(i => i.in_name.has_stop)
+
+  // Stops in the entry's other words, or in other entries, don't count for this one.
+  for (start, end) in [("", ""), ("Co ", ""), ("", " C.O.")] {
+    ignored_words: List<Text> = ["P.L.C.", "{start}{listed}{end}"]
+    tolerance = Tolerance { ignored_words, ignores_accents, ignores_word_order }
+    name = "Jo {start}{word}{end.replace(".", "")} Lee"
+    expect tolerance.matches(name, "Jo Lee") == is_dropped
+    expect tolerance.matches("Jo Lee", name) == is_dropped
+  }
+}
+
 fn chars_where(is_wanted: fn(Char) -> Bool) -> List<Char> {
   var found = List<Char>()
   for code in 0..=0x10ffff {
@@ -178,9 +229,14 @@ test "every letter and digit in Unicode counts, and is enough to make a name" {
   }
 }
 
-// A word, and the sign that follows it in each of two names. With none, that name lacks the word.
-data Part { word: SampleWord, in_given: Sign?, in_recorded: Sign? }
+// A word, and how each of two names punctuates it. With none, that name lacks the word.
+data Part { word: SampleWord, in_given: Punctuation?, in_recorded: Punctuation? }
 type Parts = List<Part> where it.size <= 4
+data Punctuation { is_dotted: Bool, after: Sign }
+
+fn Punctuation.applied_to(self, word: SampleWord) -> Text {
+  Written { word, is_dotted: @is_dotted }.text() + @after.typed
+}
 
 table Sign   | typed: Str {
   stop       | "."
@@ -192,9 +248,11 @@ table Sign   | typed: Str {
 
 // A slow model of the README's rule, for names in lower-case ASCII that have a letter.
 fn Rules.model_matches(self, given: Str, recorded: Str) -> Bool {
-  for first in [model_words(given, ""), model_words(given, " ")] {
-    for second in [model_words(recorded, ""), model_words(recorded, " ")] {
-      for (a, b) in [(first, second), (@model_drop(first), @model_drop(second))] {
+  for first in [model_words(given, "."), model_words(given, " ")] {
+    for second in [model_words(recorded, "."), model_words(recorded, " ")] {
+      for pair in [(first, second), (@model_drop(first), @model_drop(second))] {
+        a = pair.0.map(word => word.replace(".", ""))
+        b = pair.1.map(word => word.replace(".", ""))
         if model_is_near(a.join(""), b.join(""), @max_typos) { return true }
         if @any_order and @model_matches_reordered(a, b) { return true }
       }
@@ -220,8 +278,13 @@ fn model_words(name: Str, stop: Str) -> List<Text> {
 }
 
 fn Rules.model_drop(self, words: List<Text>) -> List<Text> {
-  rest = words.filter(word => not @ignored.any(ignored => ignored.name == word))
+  rest = words.filter(word => not @ignored.any(entry => model_drops(entry.text(), word)))
   if rest.is_empty() { words } else { rest }
+}
+
+fn model_drops(entry: Str, word: Str) -> Bool {
+  entry.replace(".", "") == word.replace(".", "")
+    and (entry.trim_chars(".").has('.') or not word.trim_chars(".").has('.'))
 }
 
 fn model_is_near(a: Str, b: Str, typos: Int) -> Bool {
@@ -232,8 +295,8 @@ fn model_is_near(a: Str, b: Str, typos: Int) -> Bool {
 }
 
 test "names match just when the model says so" (rules: Rules, parts: Parts) {
-  given = parts.filter_map(part => part.in_given.map(sign => "{part.word.name}{sign.typed}"))
-  recorded = parts.filter_map(part => part.in_recorded.map(sign => "{part.word.name}{sign.typed}"))
+  given = parts.filter_map(part => part.in_given.map(signs => signs.applied_to(part.word)))
+  recorded = parts.filter_map(part => part.in_recorded.map(signs => signs.applied_to(part.word)))
   if given.is_empty() or recorded.is_empty() { return }
 
   holder = recorded.join("")
