@@ -1,12 +1,11 @@
 # Notes
 
 ## Open questions for the owner
-1. **Should initials that spell an ignored word be dropped?** With "Mr" and "Ms" ignored, "M.R. Patel" passes for "M.S. Patel", since both are read as "P.L.C." is. The alternative is to drop a dotted form only if the policy lists it with its stops.
-2. **Should corrections look ahead?** Someone who asks for one number of a block is told to ask for the rest, and only then learns that one of those carries an alarm or is pending. The alternative is to report the faults of the whole group at once.
-3. **Who reads a ruling?** A request with the wrong name is still told of the account's arrears, its stranded services and, if it asks for the main number, all of its other numbers. If customers see rulings, those could be withheld until the name and postcode match.
-4. **Should more differences in a name be allowed together?** A rightful holder is still held for a typo in a first letter when three or more words are shuffled ("An Ban Nguyen" for "Nguyen Van An"), and for Turkish capitals beside a title when accents count ("MR ALİ YILMAZ" for "Ali Yılmaz"). Trying every order would need a limit on a name's words. Ignoring accents settles the second.
-5. **Should a carrier's reason be read loosely?** "Name mismatch" is reported as not a permitted ground, since only `name_mismatch` is. The numbers are held or not all the same.
-6. **Will one account have tens of thousands of blocks or services, and as many requests in one run?** 20,000 of each take up to 5 seconds, and twice as many take four times as long. An index for each account would end that.
+1. **Should corrections look ahead?** Someone who asks for one number of a block is told to ask for the rest, and only then learns that one of those carries an alarm or is pending. The alternative is to report the faults of the whole group at once.
+2. **Who reads a ruling?** A request with the wrong name is still told of the account's arrears, its stranded services and, if it asks for the main number, all of its other numbers. If customers see rulings, those could be withheld until the name and postcode match.
+3. **Should more differences in a name be allowed together?** A rightful holder is still held for a typo in a first letter when three or more words are shuffled ("An Ban Nguyen" for "Nguyen Van An"), and for Turkish capitals beside a title when accents count ("MR ALİ YILMAZ" for "Ali Yılmaz"). Trying every order would need a limit on a name's words. Ignoring accents settles the second.
+4. **Should a carrier's reason be read loosely?** "Name mismatch" is reported as not a permitted ground, since only `name_mismatch` is. The numbers are held or not all the same.
+5. **Will one account have tens of thousands of blocks or services, and as many requests in one run?** 20,000 of each take up to 5 seconds, and twice as many take four times as long. An index for each account would end that.
 
 ## Rules that must always hold
 1. Every number that I ask for gets exactly one outcome, even if my ranges overlap, and no other number gets one.
@@ -19,6 +18,7 @@
 8. A name that differs from the holder's only in case, spacing or punctuation is never a mismatch, if it has a letter or a digit.
 9. A name that would match with no ignored words also matches with any list of them.
 10. Nobody is held for a postcode that the record doesn't have.
+11. Initials written with stops between them are never taken for an ignored word that the policy lists only without stops.
 
 ## Other rules
 - A registry that doesn't permit `not_on_account` and `splits_group` is refused when it's loaded. Otherwise a stranger's number or half a block would have to move.
@@ -41,7 +41,9 @@
 - Where nothing else differs, "I" is the capital of both "i" and "ı", with or without an accent, "İ" is the capital of "i", with or without a separate dot, and an accent that stands alone, as in "O´Neil", is punctuation. Beside a typo, a dropped word or a changed order, these may count as typos unless accents are ignored.
 - A typo is one character added, dropped or replaced, so swapping two is two typos.
 - If word order is ignored, the names may match as written, with their words in alphabetical order, or with the first words of either moved to its end, as "Smith, John" becomes "John Smith".
-- The policy's ignored words have one reading, with their full stops left out, so "P.L.C." is the word "PLC".
+- The policy's ignored words have one reading, with their full stops left out, so the entry "P.L.C." doesn't drop a lone "C".
+- A word is dotted if a full stop has one of its letters somewhere before it and another somewhere after it. A digit isn't a letter. The stops of a dotted word and its entry needn't be in the same places, so "P.L.C." drops "P.LC".
+- In an ignored entry of several words, each word that's dotted in the name has to be dotted in the entry, or none of them is dropped.
 - An ignored entry of several words, such as "Public Limited Company", needs all of them in a row. To drop one of them alone, list it alone.
 - A name made only of ignored words keeps them. A blank name matches nothing, and a registry with a blank holder is refused.
 - Carriers, ids and an objection's ground are compared exactly. Releasing a service that the account doesn't have does nothing.

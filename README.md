@@ -50,7 +50,13 @@ The registry chooses its permitted grounds from these. It has to include the fir
 
 Two names match if they're within the tolerance with the ignored words dropped from both, or with those words kept in both. Each name may be read with its full stops left out, as in "P.L.C.", or with all of them taken as spaces, as in "Mr.John". Either reading of one may match either reading of the other. An ignored entry of several words, such as "A/S", is dropped only whole. A misspelled or run-together ignored word isn't dropped, so "Dental Limted" differs from "Dental Ltd", and "MrJohn Smith" from "John Smith".
 
+**List the dotted forms that you want dropped.** A word with a full stop between two of its letters may be someone's initials, so it's dropped only by an entry in which that word has such a stop too. "Mr" doesn't drop the "M.R." of "M.R. Patel", and "PLC" doesn't drop "P.L.C.". The entry "P.L.C." drops both "P.L.C." and "PLC". A stop at the end of a word, as in "Mr." or "Ltd.", makes no difference.
+
 If word order is ignored, the surname may come first, whatever the spacing and wherever a typo falls. Any other order matches only if the names are within the tolerance with their words sorted.
+
+Name matching has these limits:
+- Initials without stops are still taken for a title, so "MS Patel" passes for "Mr Patel" if "Mr" and "Ms" are ignored.
+- With its stops taken as spaces, each initial is a word of its own, which an entry of single letters can drop. So "A.S. Hansen" passes for "Hansen" if "A/S" is ignored, and "M.S. Patel" for "S. Patel" if "M" is.
 
 ## Use the library
 

@@ -2,7 +2,7 @@
 // the code in names.stet, so that a slip there can't change it too.
 import text_search
 import unicode
-import ./names { Tolerance }
+import ./names { Tolerance, Word }
 import ./typos { strange_characters_are_typos, typos_between }
 
 part proofs/name_rules
@@ -23,7 +23,7 @@ pub spec fn is_right_postcode(given: Str, recorded: Str) -> Bool {
   opaque
 
   are_written_alike(given, recorded)
-    or run_together(words_in(given)) == run_together(words_in(recorded))
+    or run_together(spellings(words_in(given))) == run_together(spellings(words_in(recorded)))
 }
 
 // Both names have words and neither has a full stop, and they aren't simply written alike.
@@ -48,10 +48,10 @@ pub spec fn are_same_as_read(given: Str, recorded: Str, tolerance: Tolerance) ->
   if first.size == 0 or second.size == 0 {
     unicode.trim(given).size > 0 and unicode.trim(given) == unicode.trim(recorded)
   } else {
-    are_within(first, second, tolerance)
+    are_within(spellings(first), spellings(second), tolerance)
       or are_within(
-        without_ignored(first, tolerance),
-        without_ignored(second, tolerance),
+        spellings(without_ignored(first, tolerance)),
+        spellings(without_ignored(second, tolerance)),
         tolerance,
       )
   }
@@ -99,7 +99,9 @@ pub spec fn alphabetical(words: [List<Char>]) -> [List<Char>] {
 
 pub spec fn run_together(words: [List<Char>]) -> [Char] { words.flat_map(word => word) }
 
-pub spec fn without_ignored(words: [List<Char>], tolerance: Tolerance) -> [List<Char>] {
+pub spec fn spellings(words: [Word]) -> [List<Char>] { words.map(word => word.spelling) }
+
+pub spec fn without_ignored(words: [Word], tolerance: Tolerance) -> [Word] {
   opaque
 
   rest = kept_before(words.size, words, tolerance)
@@ -107,7 +109,7 @@ pub spec fn without_ignored(words: [List<Char>], tolerance: Tolerance) -> [List<
 }
 
 // Those of `words[..end]` that aren't ignored.
-pub spec fn kept_before(end: Int, words: [List<Char>], tolerance: Tolerance) -> [List<Char>] {
+pub spec fn kept_before(end: Int, words: [Word], tolerance: Tolerance) -> [Word] {
   require 0 <= end <= words.size
   claim every word in result { words.has(word) }
   claim if tolerance.ignored_words.size == 0 { result == words[..end] }
@@ -118,19 +120,25 @@ pub spec fn kept_before(end: Int, words: [List<Char>], tolerance: Tolerance) -> 
   if is_ignored(end - 1, words, tolerance) { earlier } else { earlier + [words[end - 1]] }
 }
 
-spec fn is_ignored(at: Int, words: [List<Char>], tolerance: Tolerance) -> Bool {
+spec fn is_ignored(at: Int, words: [Word], tolerance: Tolerance) -> Bool {
   any entry in tolerance.ignored_words { is_part_of(name_words(entry, tolerance), at, words) }
 }
 
 // Whether the name has all of the phrase in a row, with `words[at]` as one of its words.
-pub spec fn is_part_of(phrase: [List<Char>], at: Int, words: [List<Char>]) -> Bool {
+pub spec fn is_part_of(phrase: [Word], at: Int, words: [Word]) -> Bool {
   any start in 0..words.size {
-    end = start + phrase.size
-    start <= at < end <= words.size and words[start..end] == phrase
+    start <= at < start + phrase.size and begins_with(words[start..], phrase)
   }
 }
 
-pub spec fn name_words(name: Str, tolerance: Tolerance) -> [List<Char>] {
+// A dotted word in a name needs a dotted one in the policy's phrase.
+pub spec fn begins_with(words: [Word], phrase: [Word]) -> Bool {
+  phrase.size <= words.size and every at, listed in phrase {
+    listed.spelling == words[at].spelling and (listed.is_dotted or not words[at].is_dotted)
+  }
+}
+
+pub spec fn name_words(name: Str, tolerance: Tolerance) -> [Word] {
   if tolerance.ignores_accents {
     words_in(text_search.fold(unicode.nfkc(name)))
   } else {
@@ -138,15 +146,41 @@ pub spec fn name_words(name: Str, tolerance: Tolerance) -> [List<Char>] {
   }
 }
 
-// Any space, punctuation or symbol ends a word, apart from those that may be inside one.
-pub spec fn words_in(text: Str) -> [List<Char>] {
+pub spec fn words_in(text: Str) -> [Word] {
   opaque
 
   unicode.nfkc(unicode.fold_full(unicode.nfkc(text)))
     .char_list()
-    .filter(c => not is_inside_words(c))
-    .split_where(c => c.is_space() or unicode.is_punctuation_or_symbol(c))
-    .filter(word => word.size > 0)
+    .split_where(c => is_between_words(c))
+    .map(written => word_of(written))
+    .filter(word => word.spelling.size > 0)
+}
+
+// Any space, punctuation or symbol ends a word, apart from those that may be inside one.
+pub spec fn is_between_words(c: Char) -> Bool {
+  opaque
+
+  (c.is_space() or unicode.is_punctuation_or_symbol(c)) and not is_inside_words(c)
+}
+
+pub spec fn word_of(written: [Char]) -> Word {
+  opaque
+
+  Word {
+    spelling: written.filter(c => not is_inside_words(c)),
+    is_dotted: has_stop_between_letters(written),
+  }
+}
+
+// Whether a full stop has a letter somewhere before it, and another somewhere after it.
+pub spec fn has_stop_between_letters(written: [Char]) -> Bool {
+  any at, c in written {
+    c == '.' and has_letter(written[..at]) and has_letter(written[at + 1..])
+  }
+}
+
+spec fn has_letter(chars: [Char]) -> Bool {
+  any c in chars { unicode.is_letter(c) and not is_inside_words(c) }
 }
 
 // A full stop, an apostrophe, or a character that isn't seen, such as a soft hyphen.

@@ -3,10 +3,11 @@ import text_search
 import unicode
 import ./name_rules {
   alphabetical, are_one_letter, are_read_as_words, are_same_as_read, are_within,
-  are_within_when_turned, are_written_alike, differ_only_in_case, is_inside_words, is_part_of,
-  is_right_postcode, is_same_name, is_sign, keeps_match, kept_before, letters_of,
-  limits_strange_characters, name_words, pairs_up, run_together, with_stops_as_spaces,
-  without_ignored, words_in,
+  are_within_when_turned, are_written_alike, begins_with, differ_only_in_case,
+  has_stop_between_letters, is_between_words, is_inside_words, is_part_of, is_right_postcode,
+  is_same_name, is_sign, keeps_match, kept_before, letters_of, limits_strange_characters,
+  name_words, pairs_up, run_together, spellings, with_stops_as_spaces, without_ignored, word_of,
+  words_in,
 }
 import ./typos { is_within_edits, no_typos_means_equal }
 
@@ -18,8 +19,11 @@ pub data Tolerance {
   ignores_word_order: Bool = false,
 }
 
-// A word is kept as its characters, since those are what typos are counted in.
-type Word = List<Char>
+// A word's characters in lower case, without punctuation. Typos are counted in these.
+type Spelling = List<Char>
+
+// A dotted word was written with a full stop between two of its letters, so it may be initials.
+pub data Word { spelling: Spelling, is_dotted: Bool }
 
 pub fn Tolerance.matches(self, given: Str, recorded: Str) -> Bool {
   claim result == is_same_name(given, recorded, self)
@@ -55,8 +59,8 @@ pub proof fn case_and_signs_never_count(tolerance: Tolerance, given: Str, record
 pub proof fn strangers_are_refused(tolerance: Tolerance, given: Str, recorded: Str) {
   require are_read_as_words(given, recorded, tolerance)
 
-  spec holder = run_together(name_words(recorded, tolerance))
-  spec typed = run_together(without_ignored(name_words(given, tolerance), tolerance))
+  spec holder = run_together(spellings(name_words(recorded, tolerance)))
+  spec typed = run_together(spellings(without_ignored(name_words(given, tolerance), tolerance)))
   claim if typed.count(c => not holder.has(c)) > tolerance.max_typos {
     not tolerance.matches(given, recorded)
   }
@@ -72,16 +76,19 @@ pub proof fn no_tolerance_means_same_characters(given: Str, recorded: Str) {
   require are_read_as_words(given, recorded, Tolerance {})
 
   claim Tolerance {}.matches(given, recorded)
-    == (run_together(words_in(given)) == run_together(words_in(recorded)))
+    == (run_together(spellings(words_in(given))) == run_together(spellings(words_in(recorded))))
 
-  no_typos_means_equal(run_together(words_in(given)), run_together(words_in(recorded)))
+  no_typos_means_equal(
+    run_together(spellings(words_in(given))),
+    run_together(spellings(words_in(recorded))),
+  )
 }
 
 // Only case, spacing and punctuation may differ.
 pub fn is_same_postcode(given: Str, recorded: Str) -> Bool {
   claim result == is_right_postcode(given, recorded)
 
-  plain_words(given).flatten() == plain_words(recorded).flatten()
+  spellings_of(plain_words(given)).flatten() == spellings_of(plain_words(recorded)).flatten()
     or has_same_letters(given, recorded)
 }
 
@@ -107,8 +114,11 @@ fn Tolerance.matches_as_read(self, given: Str, recorded: Str) -> Bool {
   }
 
   // A typo or a missing space can hide an ignored word in one name, so they're also tried whole.
-  @words_match(given_words, recorded_words)
-    or @words_match(@significant(given_words), @significant(recorded_words))
+  @words_match(spellings_of(given_words), spellings_of(recorded_words))
+    or @words_match(
+      spellings_of(@significant(given_words)),
+      spellings_of(@significant(recorded_words)),
+    )
 }
 
 // A name that has only ignored words, such as "The Company", keeps them all.
@@ -131,10 +141,24 @@ fn is_in_phrase(at: Size, words: [Word], phrase: [Word]) -> Bool {
   claim result == is_part_of(phrase, at, words)
 
   for start in max(0, at + 1 - phrase.size)..min(at + 1, words.size) {
-    if words[start..].starts_with(phrase) { return true }
+    if starts_with_phrase(words[start..], phrase) { return true }
   }
 
   false
+}
+
+// "P.L.C." in the policy stands for "PLC" too, but "Mr" doesn't stand for the initials "M.R.".
+fn starts_with_phrase(words: [Word], phrase: [Word]) -> Bool {
+  claim result == begins_with(words, phrase)
+
+  if words.size < phrase.size { return false }
+
+  for at, listed in phrase {
+    if words[at].spelling != listed.spelling { return false }
+    if words[at].is_dotted and not listed.is_dotted { return false }
+  }
+
+  true
 }
 
 fn Tolerance.words_of(self, name: Str) -> List<Word> {
@@ -147,7 +171,7 @@ fn Tolerance.words_of(self, name: Str) -> List<Word> {
   }
 }
 
-fn Tolerance.words_match(self, first: [Word], second: [Word]) -> Bool {
+fn Tolerance.words_match(self, first: [Spelling], second: [Spelling]) -> Bool {
   claim result == are_within(first, second, self)
 
   if @are_close(first, second) { return true }
@@ -158,7 +182,7 @@ fn Tolerance.words_match(self, first: [Word], second: [Word]) -> Bool {
 }
 
 // Tries each name with its first words moved to its end, as "Smith, John" becomes "John Smith".
-fn Tolerance.are_close_when_turned(self, first: [Word], second: [Word]) -> Bool {
+fn Tolerance.are_close_when_turned(self, first: [Spelling], second: [Spelling]) -> Bool {
   claim result == are_within_when_turned(first, second, self)
 
   // Turning keeps the length. Without this test, a very long name would be copied for each word.
@@ -175,7 +199,7 @@ fn Tolerance.are_close_when_turned(self, first: [Word], second: [Word]) -> Bool 
   false
 }
 
-fn in_order(words: [Word]) -> List<Word> {
+fn in_order(words: [Spelling]) -> List<Spelling> {
   claim result == alphabetical(words)
 
   sorted = words.sorted()
@@ -183,19 +207,48 @@ fn in_order(words: [Word]) -> List<Word> {
   sorted
 }
 
-fn Tolerance.are_close(self, first: [Word], second: [Word]) -> Bool {
+fn Tolerance.are_close(self, first: [Spelling], second: [Spelling]) -> Bool {
   is_within_edits(first.flatten(), second.flatten(), @max_typos)
 }
 
-// The words in lower case, without punctuation.
+fn spellings_of(words: [Word]) -> List<Spelling> {
+  claim result == spellings(words)
+
+  words.map(word => word.spelling)
+}
+
 fn plain_words(text: Str) -> List<Word> {
   claim result == words_in(text)
 
   folded = unicode.nfkc(unicode.fold_full(unicode.nfkc(text))).char_list()
-  joined = folded.filter(c => not is_skipped(c))
-  parts = joined.split_where(c => c.is_space() or unicode.is_punctuation_or_symbol(c))
-  parts.filter(part => not part.is_empty()).map(part => copy part)
+  parts = folded.split_where(ends_word)
+  prove parts == folded.split_where(c => is_between_words(c))
+  words = parts.map(read_word)
+  prove words == parts.map(part => word_of(part))
+  words.filter(word => not word.spelling.is_empty())
 }
+
+fn ends_word(c: Char) -> Bool {
+  claim result == is_between_words(c)
+
+  (c.is_space() or unicode.is_punctuation_or_symbol(c)) and not is_skipped(c)
+}
+
+fn read_word(written: [Char]) -> Word {
+  claim result == word_of(written)
+
+  Word { spelling: written.filter(c => not is_skipped(c)), is_dotted: has_inner_stop(written) }
+}
+
+fn has_inner_stop(written: [Char]) -> Bool {
+  claim result == has_stop_between_letters(written)
+
+  first = written.find_where(is_word_letter) else return false
+  last = written.find_last_where(is_word_letter) else return false
+  written[first..last].has('.')
+}
+
+fn is_word_letter(c: Char) -> Bool { unicode.is_letter(c) and not is_skipped(c) }
 
 // A full stop, an apostrophe or an invisible character doesn't end a word, so that "P.L.C." and
 // "O'Neil" are each one. Unicode files two apostrophes as letters, though people type "'" for them.

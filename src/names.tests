@@ -32,7 +32,7 @@ test "typos are counted in characters, over the whole name" {
 }
 
 test "ignored words are dropped, unless they're the whole name" {
-  firms = Tolerance { ignored_words: ["Ltd.", "PLC", "the", "company"] }
+  firms = Tolerance { ignored_words: ["Ltd.", "P.L.C.", "the", "company"] }
   expect firms.matches("Acme P.L.C.", "The Acme Ltd")
   expect not firms.matches("Acmeltd", "Acme")
   expect firms.matches("the company", "The Company")

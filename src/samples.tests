@@ -49,7 +49,7 @@ pub const example_tolerance = Tolerance {
   ignores_word_order: true,
 }
 
-pub const strict_tolerance = Tolerance { ignored_words: ["Mr", "Ltd", "PLC"] }
+pub const strict_tolerance = Tolerance { ignored_words: ["Mr", "Ltd", "P.L.C."] }
 
 pub const transfer_day = time.Date { year: 2027, month: 2, day: 1 }
 

@@ -33,37 +33,33 @@ pub proof fn keeps_match(given: Str, recorded: Str, tolerance: Tolerance) {
   spec plain = Tolerance { ..tolerance, ignored_words: [] }
   claim if are_same_as_read(given, recorded, plain) { are_same_as_read(given, recorded, tolerance) }
 
-  spec first = name_words(given, tolerance)
-  spec second = name_words(recorded, tolerance)
+  spec first = spellings(name_words(given, tolerance))
+  spec second = spellings(name_words(recorded, tolerance))
   prove are_within(first, second, plain) == are_within(first, second, tolerance)
 }
 
-pub proof fn limits_strange_characters(
-  first: [List<Char>],
-  second: [List<Char>],
-  tolerance: Tolerance,
-) {
-  spec holder = run_together(second)
-  spec kept = without_ignored(first, tolerance)
-  claim if are_within(first, second, tolerance)
-      or are_within(kept, without_ignored(second, tolerance), tolerance) {
+pub proof fn limits_strange_characters(first: [Word], second: [Word], tolerance: Tolerance) {
+  spec holder = run_together(spellings(second))
+  spec kept = spellings(without_ignored(first, tolerance))
+  claim if are_within(spellings(first), spellings(second), tolerance)
+      or are_within(kept, spellings(without_ignored(second, tolerance)), tolerance) {
     run_together(kept).count(c => not holder.has(c)) <= tolerance.max_typos
   }
 
   counts_by_word(kept, holder)
   keeps_no_more_strange(first.size, first, holder, tolerance)
-  limits_within(first, second, holder, tolerance)
-  limits_within(kept, without_ignored(second, tolerance), holder, tolerance)
+  limits_within(spellings(first), spellings(second), holder, tolerance)
+  limits_within(kept, spellings(without_ignored(second, tolerance)), holder, tolerance)
 }
 
 spec fn strange_count(words: [List<Char>], known: [Char]) -> Int {
   words.sum(word => word.count(c => not known.has(c)))
 }
 
-proof fn keeps_no_more_strange(end: Int, words: [List<Char>], known: [Char], tolerance: Tolerance) {
+proof fn keeps_no_more_strange(end: Int, words: [Word], known: [Char], tolerance: Tolerance) {
   require 0 <= end <= words.size
-  claim strange_count(kept_before(end, words, tolerance), known)
-    <= strange_count(words[..end], known)
+  claim strange_count(spellings(kept_before(end, words, tolerance)), known)
+    <= strange_count(spellings(words[..end]), known)
   decreases end
 
   if end > 0 { keeps_no_more_strange(end - 1, words, known, tolerance) }
