@@ -111,6 +111,7 @@ The proofs cover the library, from `Records` and a `Case` to the `Ruling`, for e
 - They match just when the rules in [src/name_rules.stet](src/name_rules.stet) say so, and typos are counted as the edit distance. Those rules follow the same steps as the code, so the claims below check them from the customer's side.
 - Two names or postcodes match under any tolerance if, with their spacing and punctuation removed, they're not empty and pair up letter for letter apart from case.
 - A name that matches with no ignored words also matches with any list of them.
+- When ignored words are dropped from a name that's read with its stops left out, each word with a stop between two of its letters is kept, unless an entry has that word with such a stop too. That "M.R. Patel" doesn't pass for "M.S. Patel" by another reading is only tested.
 - Take two names that have words and no full stop, and that differ in more than case, spacing and punctuation. They don't match if the given one, outside its ignored words, has more characters that the holder's lacks altogether than there are typos allowed. With no tolerance, they match only if their words have the same characters in the same order, once case and form are folded.
 
 ## What's only tested, or checked at run time

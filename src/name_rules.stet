@@ -138,6 +138,12 @@ pub spec fn begins_with(words: [Word], phrase: [Word]) -> Bool {
   }
 }
 
+// Whether the word is dotted, and no ignored entry has that word with stops.
+pub spec fn are_unlisted_initials(word: Word, tolerance: Tolerance) -> Bool {
+  word.is_dotted
+    and every entry in tolerance.ignored_words { not name_words(entry, tolerance).has(word) }
+}
+
 pub spec fn name_words(name: Str, tolerance: Tolerance) -> [Word] {
   if tolerance.ignores_accents {
     words_in(text_search.fold(unicode.nfkc(name)))

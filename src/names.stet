@@ -2,12 +2,12 @@
 import text_search
 import unicode
 import ./name_rules {
-  alphabetical, are_one_letter, are_read_as_words, are_same_as_read, are_within,
-  are_within_when_turned, are_written_alike, begins_with, differ_only_in_case,
+  alphabetical, are_one_letter, are_read_as_words, are_same_as_read, are_unlisted_initials,
+  are_within, are_within_when_turned, are_written_alike, begins_with, differ_only_in_case,
   has_stop_between_letters, is_between_words, is_inside_words, is_part_of, is_right_postcode,
-  is_same_name, is_sign, keeps_match, kept_before, letters_of, limits_strange_characters,
-  name_words, pairs_up, run_together, spellings, with_stops_as_spaces, without_ignored, word_of,
-  words_in,
+  is_same_name, is_sign, keeps_initials, keeps_match, kept_before, letters_of,
+  limits_strange_characters, name_words, pairs_up, run_together, spellings, with_stops_as_spaces,
+  without_ignored, word_of, words_in,
 }
 import ./typos { is_within_edits, no_typos_means_equal }
 
@@ -125,6 +125,12 @@ fn Tolerance.matches_as_read(self, given: Str, recorded: Str) -> Bool {
 fn Tolerance.significant(self, words: List<Word>) -> List<Word> {
   claim result == without_ignored(words, self)
   claim if @ignored_words.is_empty() { result == words }
+
+  // Nobody's initials are taken for a word that the policy lists only without stops.
+  claim result.filter(word => are_unlisted_initials(word, self))
+      == words.filter(word => are_unlisted_initials(word, self)) by {
+    keeps_initials(words.size, words, self)
+  }
 
   phrases = @ignored_words.map(entry => @words_of(entry))
   var significant = List<Word>()

@@ -38,6 +38,15 @@ pub proof fn keeps_match(given: Str, recorded: Str, tolerance: Tolerance) {
   prove are_within(first, second, plain) == are_within(first, second, tolerance)
 }
 
+pub proof fn keeps_initials(end: Int, words: [Word], tolerance: Tolerance) {
+  require 0 <= end <= words.size
+  claim kept_before(end, words, tolerance).filter(word => are_unlisted_initials(word, tolerance))
+    == words[..end].filter(word => are_unlisted_initials(word, tolerance))
+  decreases end
+
+  if end > 0 { keeps_initials(end - 1, words, tolerance) }
+}
+
 pub proof fn limits_strange_characters(first: [Word], second: [Word], tolerance: Tolerance) {
   spec holder = run_together(spellings(second))
   spec kept = spellings(without_ignored(first, tolerance))
