@@ -1,5 +1,8 @@
 // These tests run the real main on a simulated machine.
 import server/scenarios { CommandResult, run_command, write_file }
+import ./objections { Review }
+import ./rulings { Ruling }
+import ./samples { set }
 
 const example_registry: [u8] = embed "../examples/registry.json"
 const example_cases: [u8] = embed "../examples/cases.json"
@@ -21,6 +24,15 @@ fn dental_case(fields: Text, objections: Text = "") -> Text {
     + `"name":"Harbour Dental","postcode":"N1 9GU","date":"2027-02-01",`
     + fields
     + `}}]`
+}
+
+// A list of one case, on the example's home account, with one objection.
+fn mobile_case(name: Text, reason: Text) -> Text {
+  `[{"id":"1","objections":[{"reason":"`
+    + reason
+    + `"}],"request":{"carrier":"Oldtel","account":"H-2002","name":"`
+    + name
+    + `","date":"2027-02-01","numbers":["+447700900123"]}}]`
 }
 
 fn refusal(message: Text) -> CommandResult {
@@ -54,6 +66,63 @@ test "following the corrections lets the numbers move" with scenarios {
       .contains("Would leave without a main number: +442079460001..+442079460099\n")
     expect run_command("registry -", input: dental_case(corrected))
       == CommandResult { stdout: "Case \"1\"\n  May move: +442079460000, +442079460050\n" }
+  })
+}
+
+const held_for_name = """
+  Case "1"
+    Held: +447700900123
+    Correction: name_mismatch holds +447700900123
+      Give the account holder's name: +447700900123
+
+  """
+
+test "a true refusal is upheld however it's cased, spaced or punctuated" with scenarios {
+  with_tool(() => {
+    for reason in ["Name mismatch", "NAME-MISMATCH", " name mismatch."] {
+      input = mobile_case("John Smith", reason)
+      expect run_command("registry -", input: input).stdout
+        == held_for_name + "  Objection \"{reason}\"\n    Upheld: +447700900123\n"
+
+      printed = run_command("--json registry -", input: input).stdout
+      expect json.decode<List<Ruling>>(printed)[0].reviews == [
+        Review { reason, is_permitted: true, upheld: set("+447700900123"), unsupported: set("") },
+      ]
+    }
+  })
+}
+
+test "a typo or another wording names no ground" with scenarios {
+  with_tool(() => {
+    for reason in ["Name mismatched", "Wrong name", "", "-"] {
+      expect run_command("registry -", input: mobile_case("John Smith", reason)).stdout
+        == held_for_name
+          + "  Objection \"{reason}\"\n"
+          + "    Unsupported, as it isn't a permitted ground: +447700900123\n"
+    }
+  })
+}
+
+test "a respelled ground still has to be true, and permitted" with scenarios {
+  with_tool(() => {
+    for (reason, why) in [
+      ("Name mismatch", " by the records"),
+      ("Unpaid Balance", ", as it isn't a permitted ground"),
+    ] {
+      expect run_command("registry -", input: mobile_case("Zoë O'Neil", reason)).stdout
+        == "Case \"1\"\n  May move: +447700900123\n"
+          + "  Objection \"{reason}\"\n    Unsupported{why}: +447700900123\n"
+    }
+  })
+}
+
+test "a policy has to give a ground's exact name" with scenarios {
+  with_tool(() => {
+    for spelling in ["Name mismatch", "NAME_MISMATCH", "name-mismatch"] {
+      write_file("registry", example_registry.replace("name_mismatch", spelling))
+      run = run_command("registry cases")
+      expect run.exit_code == 2 and run.stderr.contains("policy.permitted_grounds[1]")
+    }
   })
 }
 
