@@ -1,4 +1,5 @@
 // The grounds for refusal that can be tested against the records, and which of them count.
+import ./name_rules { is_right_postcode }
 import ./names { Tolerance }
 
 // `advice` tells the customer what to do about a correction's numbers.
@@ -14,6 +15,15 @@ pub table Ground    | advice: Str {
   splits_group      | "Ask for these numbers too, or leave out those that must stay with them"
   strands_service   | "Release the stranded services, or leave these numbers out"
   strands_numbers   | "Name a new main number that stays, or move all of the account at once"
+}
+
+// A reason may differ from a ground's name as a postcode may. An exact name names no other ground.
+pub spec fn Ground.is_named_by(self, reason: Str) -> Bool {
+  if Ground.from_name(reason) is some(exact) {
+    exact == self
+  } else {
+    is_right_postcode(reason, @name)
+  }
 }
 
 pub data Policy { permitted_grounds: List<Ground>, name_tolerance: Tolerance = Tolerance {} }

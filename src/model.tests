@@ -6,7 +6,7 @@ import ./number_set { NumberSet }
 import ./numbers { PhoneNumber }
 import ./registry { Records, Registry }
 import ./requests { Request }
-import ./objections { Objection }
+import ./objections { Objection, Review }
 import ./rulings { Case, Ruling, judge }
 import ./samples { SmallRange, SmallStart, ask, lists, small_numbers, small_set, transfer_day }
 
@@ -23,6 +23,31 @@ table Postcode | recorded: Str? {
   signs        | " -."
 }
 
+// How the carrier writes a ground's name.
+type Capitals = lower | upper | first_only
+data Style { capitals: Capitals, before: Sign, between: Sign, after: Sign }
+
+table Sign   | typed: Str {
+  nothing    | ""
+  underscore | "_"
+  space      | " "
+  stop       | "."
+  dash       | " – "
+  line_break | "\n"
+  invisible  | "\u{200b}"
+}
+
+fn Style.reason(self, ground: Ground) -> Text {
+  name = ground.name.replace("_", @between.typed)
+  cased = match @capitals {
+    :lower => name
+    :upper => name.upper_ascii()
+    :first_only => name[..1].upper_ascii() + name[1..]
+  }
+
+  "{@before.typed}{cased}{@after.typed}"
+}
+
 // One account, one request for it and the policy. The account has every number that it mentions.
 data World {
   loose: Ranges,
@@ -36,6 +61,7 @@ data World {
   new_main: SmallStart?,
   troubles: Grounds,  // those that are true, of the grounds that are about the whole account
   forbidden: Grounds,
+  style: Style,
 }
 
 fn World.owned(self) -> List<SmallRange> {
@@ -54,7 +80,8 @@ fn World.permitted(self) -> List<Ground> {
   )
 }
 
-// The real ruling, with the carrier objecting on every ground.
+// The real ruling, with the carrier objecting on every ground by its exact name, and then again in
+// its own style.
 fn World.ruling(self) -> Ruling {
   var services = List<Service>(), released_services = List<Text>()
   for at, service in @services {
@@ -93,7 +120,8 @@ fn World.ruling(self) -> Ruling {
   judge(Registry(records), Case {
     id: "1",
     request,
-    objections: Ground.all.map(ground => Objection { reason: ground.name }),
+    objections: Ground.all.map(ground => Objection { reason: ground.name })
+      + Ground.all.map(ground => Objection { reason: @style.reason(ground) }),
   })
 }
 
@@ -193,6 +221,8 @@ test "a whole ruling agrees with the model" (world: World) {
     expect reviews[at].is_permitted == world.permitted().has(ground)
     expect members(reviews[at].upheld) == upheld
     expect members(reviews[at].unsupported) == asked.filter(n => not upheld.has(n))
+    expect reviews[Ground.all.size + at]
+      == Review { ..reviews[at], reason: world.style.reason(ground) }
   }
 }
 

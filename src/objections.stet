@@ -1,7 +1,7 @@
 // Compares the old carrier's objections with the facts.
 import json { Json }
 import ./decisions { Decision }
-import ./grounds { Ground, Policy }
+import ./grounds { Policy }
 import ./number_set { NumberSet, SomeNumbers }
 
 // `reason` is the name of a ground, or whatever else the carrier said. Without `numbers`, it's an
@@ -13,10 +13,10 @@ pub Objection is Json
 // Each number that was objected to is in `upheld` or in `unsupported`.
 pub data Review { reason: Text, is_permitted: Bool, upheld: NumberSet, unsupported: NumberSet }
 
-// Whether a permitted ground with this name holds the number.
+// Whether a permitted ground that the reason names holds the number.
 pub spec fn is_supported(reason: Str, number: Int, decision: Decision, policy: Policy) -> Bool {
   any correction in decision.corrections {
-    correction.ground.name == reason
+    correction.ground.is_named_by(reason)
       and policy.permitted_grounds.has(correction.ground)
       and correction.holds.has(number)
   }
@@ -34,7 +34,7 @@ pub spec fn Review.is_fair_to(
   refused = objection.numbers else requested
   @reason == objection.reason
     and @is_permitted
-      == (Ground.from_name(objection.reason) is some(ground) and policy.permits(ground))
+      == (any ground in policy.permitted_grounds { ground.is_named_by(objection.reason) })
     and every n: Int {
       @upheld.has(n) == (refused.has(n) and is_supported(@reason, n, decision, policy))
         and @unsupported.has(n) == (refused.has(n) and not @upheld.has(n))

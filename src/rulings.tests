@@ -1,5 +1,7 @@
 import ./accounts { Account }
-import ./samples { acme, ask, lenient, set, strict }
+import ./grounds { Ground, Policy }
+import ./registry { Records }
+import ./samples { acme, ask, example_tolerance, lenient, set, strict }
 
 fn review_of(registry: Registry, numbers: Text, objection: Objection) -> Review {
   judge(registry, Case { id: "1", request: ask(numbers), objections: [objection] }).reviews[0]
@@ -20,6 +22,24 @@ test "a reason outside the list is unsupported, even if it's true" {
   reason = each("unpaid_balance", "we have a better offer", "")
   expect review_of(registry, "+170", Objection { reason })
     == Review { reason, is_permitted: false, upheld: set(""), unsupported: set("+170") }
+}
+
+test "no typo is allowed in a reason, whatever is allowed in a name" {
+  policy = Policy { permitted_grounds: Ground.all, name_tolerance: example_tolerance }
+  registry = Registry(Records { policy, accounts: [Account { ..acme(), is_in_arrears: true }] })
+  name = each(Ground.all).name.replace("_", each("_", " "))
+  var reasons: List<Text> = ["Mr {name}", "{name} {name}", "{name}s", "{name}\u{301}"]
+  for at in 0..name.size {
+    if not name[at].is_letter() { continue }
+    for typed in ["", "7", "z{name[at..at + 1]}"] {
+      reasons.push("{name[..at]}{typed}{name[at + 1..]}")
+    }
+  }
+
+  for reason in reasons {
+    expect review_of(registry, "+170", Objection { reason })
+      == Review { reason, is_permitted: false, upheld: set(""), unsupported: set("+170") }
+  }
 }
 
 test "a false ground is unsupported, even if another one holds the number" {
