@@ -4,8 +4,7 @@
 1. **Should corrections look ahead?** Someone who asks for one number of a block is told to ask for the rest, and only then learns that one of those carries an alarm or is pending. The alternative is to report the faults of the whole group at once.
 2. **Who reads a ruling?** A request with the wrong name is still told of the account's arrears, its stranded services and, if it asks for the main number, all of its other numbers. If customers see rulings, those could be withheld until the name and postcode match.
 3. **Should more differences in a name be allowed together?** A rightful holder is still held for a typo in a first letter when three or more words are shuffled ("An Ban Nguyen" for "Nguyen Van An"), and for Turkish capitals beside a title when accents count ("MR ALİ YILMAZ" for "Ali Yılmaz"). Trying every order would need a limit on a name's words. Ignoring accents settles the second.
-4. **Should a carrier's reason be read loosely?** "Name mismatch" is reported as not a permitted ground, since only `name_mismatch` is. The numbers are held or not all the same.
-5. **Will one account have tens of thousands of blocks or services, and as many requests in one run?** 20,000 of each take up to 5 seconds, and twice as many take four times as long. An index for each account would end that.
+4. **Will one account have tens of thousands of blocks or services, and as many requests in one run?** 20,000 of each take up to 5 seconds, and twice as many take four times as long. An index for each account would end that.
 
 ## Rules that must always hold
 1. Every number that I ask for gets exactly one outcome, even if my ranges overlap, and no other number gets one.
@@ -19,6 +18,7 @@
 9. A name that would match with no ignored words also matches with any list of them.
 10. Nobody is held for a postcode that the record doesn't have.
 11. Initials written with stops between them are never taken for an ignored word that the policy lists only without stops.
+12. How a carrier spells its reason never changes which numbers may move.
 
 ## Other rules
 - A registry that doesn't permit `not_on_account` and `splits_group` is refused when it's loaded. Otherwise a stranger's number or half a block would have to move.
@@ -46,7 +46,7 @@
 - In an ignored entry of several words, each word that's dotted in the name has to be dotted in the entry, or none of them is dropped.
 - An ignored entry of several words, such as "Public Limited Company", needs all of them in a row. To drop one of them alone, list it alone.
 - A name made only of ignored words keeps them. A blank name matches nothing, and a registry with a blank holder is refused.
-- Carriers, ids and an objection's ground are compared exactly. Releasing a service that the account doesn't have does nothing.
+- Carriers and ids are compared exactly. Releasing a service that the account doesn't have does nothing.
 - An objection to a number that wasn't requested is unsupported.
 - A registry is refused if it permits a ground that can't be tested, or repeats an account or an account's service. A request or an objection with an empty list of numbers is refused.
 - Both ends of a range have the same number of digits, in a ruling too.

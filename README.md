@@ -48,6 +48,8 @@ The registry chooses its permitted grounds from these. It has to include the fir
 | `strands_service` | The number carries a service that stays behind, and the request doesn't release it |
 | `strands_numbers` | The main number would leave while others stay, and none of those is named as the new one. A pending number can be that only for other pending ones |
 
+The policy has to give these names exactly. A carrier's reason names a ground if it differs from the name only in case, spacing or punctuation, as a postcode may, so "Name mismatch" is reviewed just as `name_mismatch` is. No typo is allowed, and no other wording is recognized. The ruling shows the reason as the carrier wrote it.
+
 Two names match if they're within the tolerance with the ignored words dropped from both, or with those words kept in both. Each name may be read with its full stops left out, as in "P.L.C.", or with all of them taken as spaces, as in "Mr.John". Either reading of one may match either reading of the other. An ignored entry of several words, such as "A/S", is dropped only whole. A misspelled or run-together ignored word isn't dropped, so "Dental Limted" differs from "Dental Ltd", and "MrJohn Smith" from "John Smith".
 
 **List the dotted forms that you want dropped.** A word with a full stop between two of its letters may be someone's initials, so it's dropped only by an entry in which that word has such a stop too. "Mr" doesn't drop the "M.R." of "M.R. Patel", and "PLC" doesn't drop "P.L.C.". The entry "P.L.C." drops both "P.L.C." and "PLC". A stop at the end of a word, as in "Mr." or "Ltd.", makes no difference.
@@ -104,8 +106,9 @@ The proofs cover the library, from `Records` and a `Case` to the `Ruling`, for e
 - Where `strands_service` is permitted, what may move cuts off no unreleased service. Where `strands_numbers` is, it leaves no number without a main number.
 
 **Objections**
-- An objection is called permitted just when its reason names a permitted ground.
-- It's upheld for just those of its numbers that a correction on the same permitted ground holds. All its other numbers are reported as unsupported.
+- A ground's exact name names just that ground. Any other reason names the grounds whose names it would match as a postcode. That no such reason names two is only tested.
+- An objection is called permitted just when its reason names a permitted ground, and its review has the reason unchanged.
+- It's upheld for just those of its numbers that are held by a correction on a permitted ground that it names. All its other numbers are reported as unsupported.
 
 **Names and postcodes**
 - They match just when the rules in [src/name_rules.stet](src/name_rules.stet) say so, and typos are counted as the edit distance. Those rules follow the same steps as the code, so the claims below check them from the customer's side.

@@ -1,6 +1,6 @@
 // The grounds for refusal that can be tested against the records, and which of them count.
 import ./name_rules { is_right_postcode }
-import ./names { Tolerance }
+import ./names { Tolerance, is_same_postcode }
 
 // `advice` tells the customer what to do about a correction's numbers.
 pub table Ground    | advice: Str {
@@ -24,6 +24,13 @@ pub spec fn Ground.is_named_by(self, reason: Str) -> Bool {
   } else {
     is_right_postcode(reason, @name)
   }
+}
+
+pub fn grounds_named_by(reason: Str) -> List<Ground> {
+  claim every ground: Ground { result.has(ground) == ground.is_named_by(reason) }
+
+  if Ground.from_name(reason) is some(exact) { return [exact] }
+  Ground.all.filter(ground => is_same_postcode(reason, ground.name))
 }
 
 pub data Policy { permitted_grounds: List<Ground>, name_tolerance: Tolerance = Tolerance {} }

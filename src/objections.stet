@@ -1,11 +1,11 @@
 // Compares the old carrier's objections with the facts.
 import json { Json }
 import ./decisions { Decision }
-import ./grounds { Policy }
+import ./grounds { Policy, grounds_named_by }
 import ./number_set { NumberSet, SomeNumbers }
 
-// `reason` is the name of a ground, or whatever else the carrier said. Without `numbers`, it's an
-// objection to the whole request.
+// `reason` is the name of a ground, in any case, spacing or punctuation, or whatever else the
+// carrier said. Without `numbers`, it's an objection to the whole request.
 pub data Objection { reason: Text, numbers: SomeNumbers? = none }
 
 pub Objection is Json
@@ -50,6 +50,7 @@ pub fn review(
   claim if decision.rests_on(policy) { result.is_fair_to(objection, requested, decision, policy) }
 
   refused = objection.numbers else requested
+  named = grounds_named_by(objection.reason)
 
   // The work is kept to the objection's own numbers, since there may be one for each held number.
   var unsupported = refused
@@ -57,18 +58,16 @@ pub fn review(
     invariant every n: Int {
       unsupported.has(n)
         == (refused.has(n) and not any done in decision.corrections[..at] {
-          done.ground.name == objection.reason and done.holds.has(n)
+          named.has(done.ground) and done.holds.has(n)
         })
     }
 
-    if correction.ground.name == objection.reason {
-      unsupported = unsupported.without(correction.holds)
-    }
+    if named.has(correction.ground) { unsupported = unsupported.without(correction.holds) }
   }
 
   Review {
     reason: objection.reason,
-    is_permitted: policy.permitted_grounds.any(ground => ground.name == objection.reason),
+    is_permitted: policy.permitted_grounds.any(ground => named.has(ground)),
     upheld: refused.without(unsupported),
     unsupported,
   }
