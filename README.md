@@ -123,4 +123,4 @@ The proofs cover the library, from `Records` and a `Case` to the `Ruling`, for e
 - Reading the JSON, numbers and ranges, printing the rulings, and the exit codes are only tested. So is which fault is reported for a refused registry.
 - Nothing proves that a call ends without a panic. The few indexes and sums that the compiler couldn't prove safe are checked at run time.
 - As a check on the claims themselves, whole rulings, registries of several accounts and name matching are compared with slow models on generated input.
-- test/large.sh runs the built program on 100,000 accounts and cases, with a range of 10^14 numbers and a chain of 50,000 blocks. test/objections.sh runs it on 200,000 objections to one request.
+- test/large.sh runs the built program on 100,000 accounts and cases, with a range of 10^14 numbers and a chain of 50,000 blocks. test/objections.sh runs it on 200,000 objections to one request, and test/reasons.sh on as many whose reasons aren't exact names.

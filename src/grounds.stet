@@ -1,6 +1,6 @@
 // The grounds for refusal that can be tested against the records, and which of them count.
 import ./name_rules { is_right_postcode }
-import ./names { Tolerance, is_same_postcode }
+import ./names { Normalized, Tolerance }
 
 // `advice` tells the customer what to do about a correction's numbers.
 pub table Ground    | advice: Str {
@@ -26,11 +26,23 @@ pub spec fn Ground.is_named_by(self, reason: Str) -> Bool {
   }
 }
 
-pub fn grounds_named_by(reason: Str) -> List<Ground> {
+// The grounds' names, normalized once for all the reasons that they'll be compared with. It isn't a
+// constant, since the prover can't tell how a constant was worked out.
+pub type GroundNames { names: List<Normalized> }
+  claim @names.size == Ground.all.size
+  claim every ground: Ground { @names[Int(ground)].text == ground.name }
+
+pub fn GroundNames.new() -> GroundNames {
+  GroundNames { names: Ground.all.map(ground => Normalized(ground.name)) }
+}
+
+pub fn GroundNames.named_by(self, reason: Str) -> List<Ground> {
   claim every ground: Ground { result.has(ground) == ground.is_named_by(reason) }
 
   if Ground.from_name(reason) is some(exact) { return [exact] }
-  Ground.all.filter(ground => is_same_postcode(reason, ground.name))
+
+  given = Normalized(reason)
+  Ground.all.filter(ground => given.matches(@names[Int(ground)]))
 }
 
 pub data Policy { permitted_grounds: List<Ground>, name_tolerance: Tolerance = Tolerance {} }

@@ -88,8 +88,24 @@ pub proof fn no_tolerance_means_same_characters(given: Str, recorded: Str) {
 pub fn is_same_postcode(given: Str, recorded: Str) -> Bool {
   claim result == is_right_postcode(given, recorded)
 
-  spellings_of(plain_words(given)).flatten() == spellings_of(plain_words(recorded)).flatten()
-    or has_same_letters(given, recorded)
+  joined_words(given) == joined_words(recorded) or has_same_letters(given, recorded)
+}
+
+// A text that's compared with many others as a postcode is, without being normalized each time.
+pub type Normalized { pub readonly text: Text, folded: List<Char>, letters: List<Char> }
+  claim joined_words(@text) returns _ and @folded == joined_words(@text)
+  claim letters(@text) returns _ and @letters == letters(@text)
+
+pub fn Normalized.new(text: Str) -> Normalized {
+  claim result.text == text
+
+  Normalized { text, folded: joined_words(text), letters: letters(text) }
+}
+
+pub fn Normalized.matches(self, other: Normalized) -> Bool {
+  claim result == is_right_postcode(@text, other.text)
+
+  @folded == other.folded or are_same_letters(@letters, other.letters)
 }
 
 // A full stop may be inside a word, as in "P.L.C.", or end one, as in "Mr.John".
@@ -217,6 +233,12 @@ fn Tolerance.are_close(self, first: [Spelling], second: [Spelling]) -> Bool {
   is_within_edits(first.flatten(), second.flatten(), @max_typos)
 }
 
+fn joined_words(text: Str) -> List<Char> {
+  claim result == run_together(spellings(words_in(text)))
+
+  spellings_of(plain_words(text)).flatten()
+}
+
 fn spellings_of(words: [Word]) -> List<Spelling> {
   claim result == spellings(words)
 
@@ -271,8 +293,12 @@ fn is_skipped(c: Char) -> Bool {
 fn has_same_letters(given: Str, recorded: Str) -> Bool {
   claim result == are_written_alike(given, recorded)
 
-  first = letters(given)
-  second = letters(recorded)
+  are_same_letters(letters(given), letters(recorded))
+}
+
+fn are_same_letters(first: [Char], second: [Char]) -> Bool {
+  claim result == (first.size > 0 and differ_only_in_case(first, second, 0, 0))
+
   var i = 0, j = 0
   while i < first.size or j < second.size {
     invariant differ_only_in_case(first, second, i, j) == differ_only_in_case(first, second, 0, 0)

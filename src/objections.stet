@@ -1,7 +1,7 @@
 // Compares the old carrier's objections with the facts.
 import json { Json }
 import ./decisions { Decision }
-import ./grounds { Policy, grounds_named_by }
+import ./grounds { GroundNames, Policy }
 import ./number_set { NumberSet, SomeNumbers }
 
 // `reason` is the name of a ground, in any case, spacing or punctuation, or whatever else the
@@ -46,11 +46,12 @@ pub fn review(
   requested: NumberSet,
   decision: Decision,
   policy: Policy,
+  ground_names: GroundNames,
 ) -> Review {
   claim if decision.rests_on(policy) { result.is_fair_to(objection, requested, decision, policy) }
 
   refused = objection.numbers else requested
-  named = grounds_named_by(objection.reason)
+  named = ground_names.named_by(objection.reason)
 
   // The work is kept to the objection's own numbers, since there may be one for each held number.
   var unsupported = refused

@@ -3,7 +3,7 @@
 import json { Json }
 import unicode
 import ./accounts { Account, GroupedAccount }
-import ./grounds { Policy }
+import ./grounds { GroundNames, Policy }
 import ./number_set { NumberSet, covers, lists_each_number_once, overlap }
 import ./numbers { PhoneNumber, Range }
 
@@ -16,7 +16,11 @@ pub Records is Json
 
 pub data AccountKey { carrier: Text, id: Text }
 
-pub type Registry { pub readonly policy: Policy, accounts: Map<AccountKey, GroupedAccount> }
+pub type Registry {
+  pub readonly policy: Policy,
+  pub readonly ground_names: GroundNames,
+  accounts: Map<AccountKey, GroupedAccount>,
+}
   claim @policy.has_essential_grounds()
   claim are_filed_rightly(@accounts), are_separate(@accounts)
 
@@ -120,7 +124,7 @@ pub fn Registry.new(take records: Records) -> Registry {
   }
 
   proof files_separately(filed, given)
-  Registry { policy, accounts: filed }
+  Registry { policy, ground_names: GroundNames(), accounts: filed }
 }
 
 pub fn Registry.find(self, carrier: Str, id: Str) -> read GroupedAccount? {

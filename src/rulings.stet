@@ -26,7 +26,9 @@ pub fn judge(registry: Registry, case: Case) -> Ruling {
 
   decision = decide(registry, case.request)
   reviews = case.objections.map(
-    objection => review(objection, case.request.numbers, decision, registry.policy)
+    objection => review(
+      objection, case.request.numbers, decision, registry.policy, registry.ground_names,
+    )
   )
   Ruling { id: case.id, decision, reviews }
 }
