@@ -1,10 +1,7 @@
 # Notes
 
 ## Open questions for the owner
-1. **Should corrections look ahead?** Someone who asks for one number of a block is told to ask for the rest, and only then learns that one of those carries an alarm or is pending. The alternative is to report the faults of the whole group at once.
-2. **Who reads a ruling?** A request with the wrong name is still told of the account's arrears, its stranded services and, if it asks for the main number, all of its other numbers. If customers see rulings, those could be withheld until the name and postcode match.
-3. **Should more differences in a name be allowed together?** A rightful holder is still held for a typo in a first letter when three or more words are shuffled ("An Ban Nguyen" for "Nguyen Van An"), and for Turkish capitals beside a title when accents count ("MR ALİ YILMAZ" for "Ali Yılmaz"). Trying every order would need a limit on a name's words. Ignoring accents settles the second.
-4. **Will one account have tens of thousands of blocks or services, and as many requests in one run?** 20,000 of each take up to 5 seconds, and twice as many take four times as long. An index for each account would end that.
+1. **Should an entry of single letters drop dotted initials?** With "A/S" ignored, "A.S. Hansen" passes for "Hansen", by the reading that takes stops as spaces. You asked that this reading stay as it is, so rule 11 doesn't reach it. The alternative is to hold that name unless "A.S." is listed too.
 
 ## Rules that must always hold
 1. Every number that I ask for gets exactly one outcome, even if my ranges overlap, and no other number gets one.
@@ -17,7 +14,7 @@
 8. A name that differs from the holder's only in case, spacing or punctuation is never a mismatch, if it has a letter or a digit.
 9. A name that would match with no ignored words also matches with any list of them.
 10. Nobody is held for a postcode that the record doesn't have.
-11. Initials written with stops between them are never taken for an ignored word that the policy lists only without stops.
+11. Initials written with stops between them are never taken for an ignored word that the policy lists only without stops. This concerns the reading with stops left out. Where they're taken as spaces, each initial is a word of its own.
 12. How a carrier spells its reason never changes which numbers may move.
 
 ## Other rules
@@ -30,6 +27,7 @@
 - Blocks and services that move together make one group if they share a number, and a fault in one number holds its whole group.
 - Corrections are for the request as it's written. Numbers that are added in answer to one may need corrections of their own.
 - A request for an unknown account gets only the correction `not_on_account`, since there's nothing else to compare it with.
+- Rulings are for the registry's staff, so nothing is withheld after a wrong name or postcode.
 - A correction never shows the name or the postcode on record.
 - Stranding is reported even where it isn't a permitted ground, and then it holds nothing.
 - A service that stays behind is stranded even if all of the account's numbers move.

@@ -19,6 +19,8 @@ The first run prints [examples/rulings.txt](examples/rulings.txt), which ends wi
 
 The exit code is 0 once every case is judged, whatever the rulings. It's 2 for bad arguments or input, when nothing is judged, and 3 if the output couldn't be written.
 
+**Rulings are for the registry's staff.** Don't pass one on as it stands to a requester whose name or postcode didn't match. Nothing is withheld from it, so it may tell of the account's arrears, its services and its other numbers.
+
 ## Input
 
 Both files are JSON, and [examples/](examples) has one of each. A number is written `"+442079460000"`, a range `"+442079460000..+442079460099"` and a date `"2027-02-01"`. `numbers` is always a list of numbers and ranges. Fields in brackets may be left out, and unknown fields are refused.
@@ -58,7 +60,10 @@ If word order is ignored, the surname may come first, whatever the spacing and w
 
 Name matching has these limits:
 - Initials without stops are still taken for a title, so "MS Patel" passes for "Mr Patel" if "Mr" and "Ms" are ignored.
+- Initials that are kept are compared like any other letters. So "M.R. Patel" matches "Mr Patel", from which it differs only in case and punctuation, and it's one typo from "M.S. Patel".
 - With its stops taken as spaces, each initial is a word of its own, which an entry of single letters can drop. So "A.S. Hansen" passes for "Hansen" if "A/S" is ignored, and "M.S. Patel" for "S. Patel" if "M" is.
+- A typo in a word's first letter can hold a rightful holder if three or more words are also shuffled, as in "An Ban Nguyen" for "Nguyen Van An".
+- If accents count, Turkish capitals beside a title can hold one too, as in "MR ALİ YILMAZ" for "Ali Yılmaz". Ignoring accents settles that.
 
 ## Use the library
 
@@ -76,7 +81,7 @@ pub fn movable_numbers(registry_json: Str, case_json: Str) -> Text {
 }
 ```
 
-Ranges are never spelled out, so their length costs nothing. Each request does look at all the blocks and services of its own account, which takes about 0.2 ms for 20,000 of them.
+Ranges are never spelled out, so their length costs nothing. Each request does look at all the blocks and services of its own account, which takes about 0.2 ms for 20,000 of them. So 20,000 requests on such an account take up to 5 seconds, and twice as many of both take four times as long.
 
 ## What's proved
 

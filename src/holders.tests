@@ -102,6 +102,31 @@ test "initials without stops are still taken for a title" {
   expect name_outcome(ignoring_titles_and("PLC"), "Mr Patel", "MS Patel") == :moves
 }
 
+test "initials that are kept are compared like any other letters" {
+  expect name_outcome(ignoring_titles_and("PLC"), "Mr Patel", "M.R. Patel") == :moves
+  expect name_outcome(example_tolerance, "M.S. Patel", "M.R. Patel") == :moves
+  expect name_outcome(example_tolerance, "M.S. Patel", "Patel") == :held
+}
+
+test "with stops taken as spaces, an entry of single letters still drops initials" {
+  expect name_outcome(Tolerance { ignored_words: ["A/S"] }, "Hansen", "A.S. Hansen") == :moves
+  expect name_outcome(Tolerance { ignored_words: ["M"] }, "S. Patel", "M.S. Patel") == :moves
+}
+
+test "a stop beside a digit isn't between two letters, unless others are around it" {
+  firms = Tolerance { ignored_words: ["No1", "B2B"] }
+  expect name_outcome(firms, "Acme", "Acme No.1") == :moves
+  expect name_outcome(firms, "Acme", "Acme B.2.B") == :held
+}
+
+test "some differences aren't allowed together" {
+  expect name_outcome(example_tolerance, "Nguyen Van An", "An Ban Nguyen") == :held
+  expect name_outcome(strict_tolerance, "Ali Yılmaz", "MR ALİ YILMAZ") == :held
+
+  no_accents = Tolerance { ..strict_tolerance, ignores_accents: true }
+  expect name_outcome(no_accents, "Ali Yılmaz", "MR ALİ YILMAZ") == :moves
+}
+
 test "with the surname first, spacing still doesn't count and a typo is still one typo" {
   expect name_outcome(example_tolerance, "John McDonald", "Mc Donald, John") == :moves
   expect name_outcome(example_tolerance, "Jan van der Berg", "Vanderberg, Jan") == :moves
