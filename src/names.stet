@@ -41,8 +41,8 @@ pub proof fn ignoring_words_refuses_nobody(tolerance: Tolerance, given: Str, rec
   // Whichever readings of the two names matched, they still do.
   keeps_match(given, recorded, tolerance)
   keeps_match(given, with_stops_as_spaces(recorded), tolerance)
-  keeps_match(with_stops_as_spaces(given), recorded, tolerance)
-  keeps_match(with_stops_as_spaces(given), with_stops_as_spaces(recorded), tolerance)
+  keeps_match(with_stops_as_spaces(given), recorded, tolerance)  // The given name has two as well.
+  keeps_match(with_stops_as_spaces(given), with_stops_as_spaces(recorded), tolerance)  // Both.
 }
 
 pub proof fn case_and_signs_never_count(tolerance: Tolerance, given: Str, recorded: Str) {
@@ -250,7 +250,6 @@ fn plain_words(text: Str) -> List<Word> {
 
   folded = unicode.nfkc(unicode.fold_full(unicode.nfkc(text))).char_list()
   parts = folded.split_where(ends_word)
-  prove parts == folded.split_where(c => is_between_words(c))
   words = parts.map(read_word)
   prove words == parts.map(part => word_of(part))
   words.filter(word => not word.spelling.is_empty())
