@@ -1,7 +1,7 @@
 # Notes
 
 ## Open questions for the owner
-1. **Should an entry of single letters drop dotted initials?** With "A/S" ignored, "A.S. Hansen" passes for "Hansen", by the reading that takes stops as spaces. You asked that this reading stay as it is, so rule 11 doesn't reach it. The alternative is to hold that name unless "A.S." is listed too.
+None.
 
 ## Rules that must always hold
 1. Every number that I ask for gets exactly one outcome, even if my ranges overlap, and no other number gets one.
@@ -16,6 +16,9 @@
 10. Nobody is held for a postcode that the record doesn't have.
 11. Initials written with stops between them are never taken for an ignored word that the policy lists only without stops. This concerns the reading with stops left out. Where they're taken as spaces, each initial is a word of its own.
 12. How a carrier spells its reason never changes which numbers may move.
+13. If I send the amended request against the same records, its only corrections are those listed as still needed. If none is listed, all of it may move.
+14. An amended request keeps every number that could already move, and each number that I asked for is either in it or listed as left out, never both.
+15. An amendment never releases a service for me, or fills in the name or postcode on record.
 
 ## Other rules
 - A registry that doesn't permit `not_on_account` and `splits_group` is refused when it's loaded. Otherwise a stranger's number or half a block would have to move.
@@ -25,7 +28,7 @@
 - A request isn't all or nothing. The numbers that no correction holds may move.
 - A business range may be cut anywhere outside its blocks. One that can be split in tens is recorded as blocks of ten.
 - Blocks and services that move together make one group if they share a number, and a fault in one number holds its whole group.
-- Corrections are for the request as it's written. Numbers that are added in answer to one may need corrections of their own.
+- Corrections are for the request as it's written. Numbers that are added by hand in answer to one may need corrections of their own, which an amendment allows for.
 - A request for an unknown account gets only the correction `not_on_account`, since there's nothing else to compare it with.
 - Rulings are for the registry's staff, so nothing is withheld after a wrong name or postcode.
 - A correction never shows the name or the postcode on record.
@@ -48,3 +51,7 @@
 - An objection to a number that wasn't requested is unsupported.
 - A registry is refused if it permits a ground that can't be tested, or repeats an account or an account's service. A request or an objection with an empty list of numbers is refused.
 - Both ends of a range have the same number of digits, in a ruling too.
+- Where `transfer_pending` isn't permitted, an amendment may add a pending number to complete a group.
+- A new main number that the customer named is replaced only if the amended request would otherwise leave numbers without one. If none is needed, it stays as written, even if it's among the added numbers.
+- If no number remains, nothing is listed as added or as stranded. A contract that has a day after it isn't listed as still needed then either, so only the ruling tells of it.
+- An amendment's text gives the amended request's numbers, and its date and new main number only where they differ from what was written. Its JSON has the whole request.
