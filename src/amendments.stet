@@ -1,18 +1,21 @@
 // Proposes a rewritten request that will go through. The carrier's objections aren't an input.
+import time
 import ./accounts { Account, GroupedAccount }
 import ./corrections { find_corrections, held_by }
 import ./grounds { Ground, Policy }
 import ./number_set { NumberSet }
+import ./numbers { PhoneNumber }
 import ./registry { Registry }
 import ./requests { Request }
-import ./stranding { stranded_services }
+import ./stranding { needed_main_number, stranded_services }
 
 pub data Amendment {
   request: Request? = none,              // none if no number remains
   added: NumberSet = NumberSet.empty(),  // the amended request's numbers that weren't asked for
   left_out: List<LeftOut> = [],
-  to_release: List<Text> = [],    // the services that numbers were left out for
-  would_strand: List<Text> = [],  // the services that the amended request would cut off
+  to_release: List<Text> = [],      // the services that numbers were left out for
+  would_strand: List<Text> = [],    // the services that the amended request would cut off
+  still_needed: List<Ground> = [],  // the permitted, true grounds that no rewriting can cure
 }
 
 // The requested numbers that a ground left out.
@@ -22,7 +25,8 @@ pub data LeftOut { ground: Ground, numbers: NumberSet }
 type Remedy = leave_out | rewrite | ask_customer
 
 table remedy(ground: Ground) -> Remedy {
-  :not_on_account or :transfer_pending or :strands_service => :leave_out
+  :not_on_account or :transfer_pending                  => :leave_out
+  :strands_service                                      => :leave_out
   :splits_group or :strands_numbers                     => :rewrite
   :name_mismatch or :postcode_mismatch                  => :ask_customer
   :account_closed or :account_locked or :unpaid_balance => :ask_customer
@@ -41,7 +45,9 @@ fn amend_for_account(grouped: GroupedAccount, request: Request, policy: Policy) 
   account = grouped.account
 
   // Faults are looked for once the groups are complete, since an added number may have its own.
-  completed = Request { ..request, numbers: grouped.widen(request.numbers) }
+  // The date has moved by then too, so `under_contract` is found only if it had to stay.
+  date = amended_date(account, request, policy)
+  completed = Request { ..request, numbers: grouped.widen(request.numbers), date }
   corrections = find_corrections(grouped, completed, policy)
   exclusions = corrections.filter(correction => remedy(correction.ground) == :leave_out)
   remaining = completed.numbers.without(held_by(exclusions))
@@ -56,17 +62,39 @@ fn amend_for_account(grouped: GroupedAccount, request: Request, policy: Policy) 
     } else {
       []
     },
+    still_needed: corrections
+      .map(correction => correction.ground)
+      .filter(ground => remedy(ground) == :ask_customer),
   }
 
   if remaining.is_empty() { return listed }
 
-  amended = Request { ..completed, numbers: remaining }
+  var amended = Request { ..completed, numbers: remaining }
+  amended.new_main_number = amended_main_number(account, amended)
   Amendment {
     ..listed,
     request: amended,
     added: remaining.without(request.numbers),
     would_strand: stranded_ids(account, amended),
   }
+}
+
+fn amended_date(account: Account, request: Request, policy: Policy) -> time.Date {
+  last_day = account.contract_ends else return request.date
+  if not policy.permits(:under_contract) or request.date > last_day { return request.date }
+
+  // There's no day after 9999-12-31.
+  last_day.plus_days(1) else request.date
+}
+
+// Keeps the request's own choice, unless that would leave numbers without a main number.
+fn amended_main_number(account: Account, request: Request) -> PhoneNumber? {
+  if needed_main_number(account, request, request.numbers).is_empty() {
+    return request.new_main_number
+  }
+
+  staying = account.numbers.without(request.numbers)
+  staying.without(account.pending).lowest() else staying.lowest()
 }
 
 fn stranded_ids(account: Account, request: Request) -> List<Text> {

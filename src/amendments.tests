@@ -1,6 +1,7 @@
 // These tests use the example registry, where "010" stands for +442079460010.
 import json
 import ./accounts { Service }
+import ./decisions { decide }
 import ./registry { Records }
 import ./samples { set, transfer_day }
 
@@ -26,6 +27,10 @@ fn ask_dental(short: Text) -> Request {
 
 fn releasing_alarm(request: Request) -> Request {
   Request { ..request, released_services: ["lift alarm"] }
+}
+
+fn naming_main(short: Text, request: Request) -> Request {
+  Request { ..request, new_main_number: PhoneNumber.read("+442079460{short}") }
 }
 
 fn left(ground: Ground, short: Text) -> LeftOut { LeftOut { ground, numbers: dental(short) } }
@@ -90,5 +95,107 @@ test "a number may be left out for two grounds" {
   expect amend(Registry(records), ask_dental("020")) == Amendment {
     left_out: [left(:transfer_pending, "020"), left(:strands_service, "020")],
     to_release: ["fax"],
+  }
+}
+
+test "the new main number is the lowest that stays and isn't pending" {
+  expect amend(Registry(example()), ask_dental("000..099")) == Amendment {
+    request: naming_main("050", ask_dental("000..049 051..098")),
+    left_out: [left(:transfer_pending, "099"), left(:strands_service, "050")],
+    to_release: ["lift alarm"],
+  }
+
+  var records = example()
+  records.accounts[0].pending = dental("001..004")
+  expect amend(Registry(records), ask_dental("000"))
+    == Amendment { request: naming_main("005", ask_dental("000")) }
+}
+
+test "a pending number is the new main number if all that stay are pending" {
+  expect amend(Registry(example()), releasing_alarm(ask_dental("000..099"))) == Amendment {
+    request: naming_main("099", releasing_alarm(ask_dental("000..098"))),
+    left_out: [left(:transfer_pending, "099")],
+  }
+}
+
+test "the customer's new main number is replaced only if it won't do" {
+  var records = example()
+  if each(true, false) {
+    records.policy.permitted_grounds.retain(ground => ground != :strands_numbers)
+  }
+
+  for (named, proposed) in [("002", "003"), ("099", "003"), ("060", "060")] {
+    expect amend(Registry(records), naming_main(named, ask_dental("000..001")))
+      == Amendment { request: naming_main(proposed, ask_dental("000..002")), added: dental("002") }
+  }
+}
+
+test "a new main number that isn't needed stays as written, even if it's added" {
+  expect amend(Registry(example()), naming_main("002", ask_dental("001")))
+    == Amendment { request: naming_main("002", ask_dental("001..002")), added: dental("002") }
+}
+
+fn day(text: Str) -> time.Date { time.Date.parse(text) else panic("a test's date is wrong") }
+
+// The example with all eleven grounds permitted, and the home account's contract changed.
+fn with_contract(last_day: Str) -> Registry {
+  var records = example()
+  records.policy.permitted_grounds = Ground.all
+  records.accounts[1].contract_ends = day(last_day)
+  Registry(records)
+}
+
+fn ask_mobile(name: Text) -> Request {
+  Request {
+    carrier: "Oldtel",
+    account: "H-2002",
+    name,
+    postcode: "N1 9GU",
+    date: transfer_day,
+    numbers: set("+447700900123"),
+  }
+}
+
+test "the date moves past the contract, and a wrong name and a debt are still needed" {
+  registry = with_contract("2027-06-30")
+  amended = Request { ..ask_mobile("John Smith"), date: day("2027-07-01") }
+  expect amend(registry, ask_mobile("John Smith"))
+    == Amendment { request: amended, still_needed: [:name_mismatch, :unpaid_balance] }
+  expect decide(registry, amended).corrections.map(correction => correction.ground)
+    == [:name_mismatch, :unpaid_balance]
+}
+
+test "the date stays if the contract has no day after it" {
+  expect amend(with_contract("9999-12-31"), ask_mobile("John Smith")) == Amendment {
+    request: ask_mobile("John Smith"),
+    still_needed: [:name_mismatch, :unpaid_balance, :under_contract],
+  }
+}
+
+test "the date moves only if it's on or before the contract's last day" {
+  for (last_day, proposed) in [
+    ("0000-01-01", "2027-02-01"),
+    ("2027-01-31", "2027-02-01"),
+    ("2027-02-01", "2027-02-02"),
+    ("2028-02-28", "2028-02-29"),
+    ("9999-12-30", "9999-12-31"),
+  ] {
+    expect amend(with_contract(last_day), ask_mobile("Zoë O'Neil")) == Amendment {
+      request: Request { ..ask_mobile("Zoë O'Neil"), date: day(proposed) },
+      still_needed: [:unpaid_balance],
+    }
+  }
+}
+
+test "a contract and a debt change nothing where they aren't permitted grounds" {
+  request = ask_mobile("ONeil, Ms Zoe")
+  expect amend(Registry(example()), request) == Amendment { request }
+}
+
+test "what's still needed is listed even if no number remains" {
+  request = Request { ..ask_mobile("John Smith"), numbers: dental("010") }
+  expect amend(with_contract("2027-06-30"), request) == Amendment {
+    left_out: [left(:not_on_account, "010")],
+    still_needed: [:name_mismatch, :unpaid_balance],
   }
 }

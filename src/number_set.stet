@@ -1,6 +1,6 @@
 // Sets of phone numbers. They're kept as ranges, so a range of a billion numbers costs no more than
 // a single number.
-import ./numbers { Number, Range }
+import ./numbers { Number, PhoneNumber, Range }
 
 pub type NumberSet { pub readonly ranges: List<Range> }
   // The ranges rise, with a gap between each two. So no number is listed twice.
@@ -85,6 +85,10 @@ pub fn NumberSet.is_empty(self) -> Bool {
 
   prove every range in @ranges { @has(range.first) }
   @ranges.is_empty()
+}
+
+pub fn NumberSet.lowest(self) -> PhoneNumber? {
+  @ranges.first().map(range => PhoneNumber { value: range.first })
 }
 
 pub fn NumberSet.union(self, other: NumberSet) -> NumberSet {
