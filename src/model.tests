@@ -1,9 +1,13 @@
-// Compares whole rulings with a slow model, which looks at one number at a time and uses none of
-// the library's logic.
+// Compares whole rulings and amendments with a slow model, which looks at one number at a time and
+// uses none of the library's logic.
+import json
+import time
 import ./accounts { Account, Link, Service }
+import ./amendments { Amendment, LeftOut, amend }
+import ./decisions { decide }
 import ./grounds { Ground, Policy }
 import ./number_set { NumberSet }
-import ./numbers { PhoneNumber }
+import ./numbers { PhoneNumber, Range }
 import ./registry { Records, Registry }
 import ./requests { Request }
 import ./objections { Objection, Review }
@@ -60,6 +64,7 @@ data World {
   asks_for_all: Bool,
   new_main: SmallStart?,
   troubles: Grounds,  // those that are true, of the grounds that are about the whole account
+  contract_never_ends: Bool,  // if `under_contract` is among those
   forbidden: Grounds,
   style: Style,
 }
@@ -80,13 +85,24 @@ fn World.permitted(self) -> List<Ground> {
   )
 }
 
-// The real ruling, with the carrier objecting on every ground by its exact name, and then again in
-// its own style.
-fn World.ruling(self) -> Ruling {
-  var services = List<Service>(), released_services = List<Text>()
+fn World.contract_ends(self) -> time.Date? {
+  if not @troubles.has(:under_contract) { return transfer_day.plus_days(-1) }
+  if @contract_never_ends { time.Date.of(9999, 12, 31) } else { transfer_day }
+}
+
+fn World.service_ids(self, is_wanted: fn(SmallService) -> Bool) -> List<Text> {
+  var ids = List<Text>()
+  for at, service in @services {
+    if is_wanted(service) { ids.push("{at}") }
+  }
+
+  ids
+}
+
+fn World.registry(self) -> Registry {
+  var services = List<Service>()
   for at, service in @services {
     services.push(Service { id: "{at}", link: service.link, numbers: small_set(service.numbers) })
-    if service.is_released { released_services.push("{at}") }
   }
 
   account = Account {
@@ -102,24 +118,31 @@ fn World.ruling(self) -> Ruling {
     is_closed: @troubles.has(:account_closed),
     is_locked: @troubles.has(:account_locked),
     is_in_arrears: @troubles.has(:unpaid_balance),
-    contract_ends: transfer_day.plus_days(if @troubles.has(:under_contract) { 0 } else { -1 }),
+    contract_ends: @contract_ends(),
   }
 
-  request = Request {
+  Registry(Records { policy: Policy { permitted_grounds: @permitted() }, accounts: [account] })
+}
+
+fn World.request(self) -> Request {
+  Request {
     carrier: "Oldtel",
     account: "A",
     name: if @troubles.has(:name_mismatch) { "Bob" } else { "Ann" },
     postcode: if @troubles.has(:postcode_mismatch) { "N2" } else { "N1" },
     date: transfer_day,
     numbers: small_set(@requested()),
-    released_services,
+    released_services: @service_ids(service => service.is_released),
     new_main_number: @new_main.map(value => PhoneNumber { value }),
   }
+}
 
-  records = Records { policy: Policy { permitted_grounds: @permitted() }, accounts: [account] }
-  judge(Registry(records), Case {
+// The real ruling, with the carrier objecting on every ground by its exact name, and then again in
+// its own style.
+fn World.ruling(self) -> Ruling {
+  judge(@registry(), Case {
     id: "1",
-    request,
+    request: @request(),
     objections: Ground.all.map(ground => Objection { reason: ground.name })
       + Ground.all.map(ground => Objection { reason: @style.reason(ground) }),
   })
@@ -224,6 +247,94 @@ test "a whole ruling agrees with the model" (world: World) {
     expect reviews[Ground.all.size + at]
       == Review { ..reviews[at], reason: world.style.reason(ground) }
   }
+}
+
+fn set_of(numbers: [Int]) -> NumberSet {
+  NumberSet.of(numbers.map(n => Range { first: n, last: n }))
+}
+
+fn SmallService.stops_without(self, numbers: [Int]) -> Bool {
+  @link == :stays_behind and not @is_released and numbers.any(n => lists(@numbers, n))
+}
+
+// Whether an amendment leaves out the group that `number` is in, for this ground.
+fn World.leaves_out(self, number: Int, ground: Ground) -> Bool {
+  group = @with_companions([number])
+  @permitted().has(ground) and match ground {
+    :not_on_account => group.any(n => not lists(@owned(), n))
+    :transfer_pending => group.any(n => lists(@pending, n))
+    :strands_service => @services.any(service => service.stops_without(group))
+    else => false
+  }
+}
+
+fn World.still_needs(self, ground: Ground) -> Bool {
+  match ground {
+    :name_mismatch | :account_closed | :account_locked | :unpaid_balance => @troubles.has(ground)
+    :postcode_mismatch => @troubles.has(ground) and @postcode == :real
+    :under_contract => @troubles.has(ground) and @contract_never_ends
+    else => false
+  }
+}
+
+fn World.amended_request(self, remaining: [Int]) -> Request {
+  var request = Request { ..@request(), numbers: set_of(remaining) }
+
+  staying = spell_out(@owned()).filter(n => not remaining.has(n))
+  lasting = staying.filter(n => not lists(@pending, n))
+  candidates = if lasting.is_empty() { staying } else { lasting }
+  if @main is some(main) and remaining.has(main) and candidates.first() is some(lowest) {
+    if not candidates.any(n => @new_main == n) {
+      request.new_main_number = PhoneNumber { value: lowest }
+    }
+  }
+
+  is_under_contract = @permitted().has(:under_contract) and @troubles.has(:under_contract)
+  if is_under_contract and not @contract_never_ends {
+    request.date = time.Date { year: 2027, month: 2, day: 2 }
+  }
+
+  request
+}
+
+fn World.amendment(self) -> Amendment {
+  asked = spell_out(@requested())
+  completed = @with_companions(asked)
+  remaining = completed.filter(n => not Ground.all.any(ground => @leaves_out(n, ground)))
+  Amendment {
+    request: if remaining.is_empty() { none } else { @amended_request(remaining) },
+    added: set_of(remaining.filter(n => not asked.has(n))),
+    left_out: Ground.all
+      .map(ground => LeftOut { ground, numbers: set_of(asked.filter(n => @leaves_out(n, ground))) })
+      .filter(entry => not entry.numbers.is_empty()),
+    to_release: @service_ids(
+      service => @permitted().has(:strands_service) and service.stops_without(completed)
+    ),
+    would_strand: @service_ids(service => service.stops_without(remaining)),
+    still_needed: @permitted().filter(ground => @still_needs(ground)),
+  }
+}
+
+test "a whole amendment agrees with the model" (world: World) {
+  expect amend(world.registry(), world.request()) == world.amendment()
+}
+
+test "an amended request goes through, and loses no number unannounced" (world: World) {
+  registry = world.registry()
+  written = world.request()
+  amendment = amend(registry, written)
+  kept = members(amendment.request?.numbers else NumberSet.empty())
+  expect members(decide(registry, written).may_move).all(n => kept.has(n))
+  for n in members(written.numbers) {
+    expect kept.has(n) != amendment.left_out.any(entry => entry.numbers.has(n))
+  }
+
+  amended = amendment.request else return
+  decision = decide(registry, json.decode_strict<Request>(json.encode(amended)))
+  expect decision.corrections.map(correction => correction.ground) == amendment.still_needed
+  expect decision.stranded.services == amendment.would_strand
+  expect decision.stranded.numbers.is_empty()
+  if amendment.still_needed.is_empty() { expect members(decision.may_move) == kept }
 }
 
 // With so few carriers and ids, two accounts often have one or both in common.
