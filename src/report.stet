@@ -1,7 +1,9 @@
-// Writes a ruling for people to read. Text from outside is quoted, so that a carrier's reason can't
-// pass for a line of the ruling.
+// Writes a ruling or an amendment for people to read. Text from outside is quoted, so that a
+// carrier's reason can't pass for a line of the ruling.
 import json
+import ./amendments { Amendment }
 import ./number_set { NumberSet }
+import ./requests { Request }
 import ./rulings { Ruling }
 
 pub fn describe(ruling: Ruling) -> Text {
@@ -26,6 +28,50 @@ pub fn describe(ruling: Ruling) -> Text {
     text += "  Objection {quote(review.reason)}\n"
     text += line("    Upheld", review.upheld)
     text += line("    Unsupported{why}", review.unsupported)
+  }
+
+  text
+}
+
+// The lines that follow a ruling. `written` is the request that was amended.
+pub fn describe_amendment(amendment: Amendment, written: Request) -> Text {
+  if amendment == Amendment { request: written } {
+    return "  No amendment is needed: the request can go through as it's written\n"
+  }
+
+  var text = "  Proposed amendment\n"
+  text += if amendment.request is some(amended) {
+    describe_request(amended, written)
+  } else {
+    "    No number remains, so there's no amended request\n"
+  }
+
+  text += line("    Added, as they must stay with requested numbers", amendment.added)
+
+  for entry in amendment.left_out {
+    text += line("    Left out for {entry.ground.name}", entry.numbers)
+  }
+
+  for service in amendment.to_release {
+    text += "    To release before its numbers can move: the service {quote(service)}\n"
+  }
+
+  for service in amendment.would_strand {
+    text += "    Would strand the service {quote(service)}\n"
+  }
+
+  for ground in amendment.still_needed {
+    text += "    Still needed for {ground.name}: {ground.advice}\n"
+  }
+
+  text
+}
+
+fn describe_request(amended: Request, written: Request) -> Text {
+  var text = line("    Ask for", amended.numbers)
+  if amended.date != written.date { text += "    Change the date to: {amended.date}\n" }
+  if amended.new_main_number is some(main) and written.new_main_number != main {
+    text += "    Name as the new main number: {main}\n"
   }
 
   text
