@@ -1,4 +1,5 @@
 // Proposes a rewritten request that will go through. The carrier's objections aren't an input.
+import json { Json }
 import time
 import ./accounts { Account, GroupedAccount }
 import ./corrections { find_corrections, held_by }
@@ -20,6 +21,8 @@ pub data Amendment {
 
 // The requested numbers that a ground left out.
 pub data LeftOut { ground: Ground, numbers: NumberSet }
+
+pub Amendment is Json { writes_null = true }
 
 // What an amendment does about a ground that's permitted and true.
 type Remedy = leave_out | rewrite | ask_customer

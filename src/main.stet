@@ -1,28 +1,48 @@
-// transfer-check [--json] REGISTRY CASES
+// transfer-check [--json] [--amend] REGISTRY CASES
 import cli
+import format { Flat }
 import io
 import json { Json }
 import system
+import ./amendments { Amendment, amend }
 import ./registry { Records, Registry }
 import ./report
-import ./rulings { Case, judge }
+import ./requests { Request }
+import ./rulings { Case, Ruling, judge }
 
 // Judges requests to move phone numbers, and the old carrier's objections to them.
 data Options {
   registry: cli.File,     // a JSON file with the policy and the accounts
   cases: cli.FileOrDash,  // a JSON file with a list of cases, or - for standard input
   prints_json: Bool,      // print the rulings as JSON
+  amends: Bool,           // propose an amended request with each ruling
 }
 
 Options is cli.Cli {
-  registry as "REGISTRY", cases as "CASES", prints_json as "--json"
+  registry as "REGISTRY", cases as "CASES", prints_json as "--json", amends as "--amend"
 }
+
+// In JSON, this is a ruling with one more field, which is left out if it's none.
+data Answer is Json { ruling: Flat<Ruling>, amendment: Amendment? = none }
 
 type Failure = bad_input(Text) | lost_output(Text)
 
 // Unknown fields are refused, since a misspelled "blocks" would let a block be split.
 fn read_json<T: Json + Owned>(path: Path?) -> T {
   json.decode_strict<T>(io.reader_or_stdin(path).read_all())
+}
+
+fn answer(loaded: Registry, case: Case, options: Options) -> Answer {
+  Answer {
+    ruling: Flat(judge(loaded, case)),
+    amendment: if options.amends { amend(loaded, case.request) } else { none },
+  }
+}
+
+fn Answer.describe(self, written: Request) -> Text {
+  var text = report.describe(@ruling.value)
+  if @amendment is some(amendment) { text += report.describe_amendment(amendment, written) }
+  text
 }
 
 fn run(options: Options) {
@@ -34,11 +54,10 @@ fn run(options: Options) {
     fail Failure.bad_input("cases: {e}")
   }
 
-  judged = cases.map(case => judge(loaded, case))
   output = if options.prints_json {
-    json.pretty(json.encode(judged)) + "\n"
+    json.pretty(json.encode(cases.map(case => answer(loaded, case, options)))) + "\n"
   } else {
-    judged.map(ruling => report.describe(ruling)).join("\n")
+    cases.map(case => answer(loaded, case, options).describe(case.request)).join("\n")
   }
 
   io.with_stdout(print => print(output)) catch e {

@@ -1,12 +1,12 @@
 // These tests run the real main on a simulated machine.
 import server/scenarios { CommandResult, run_command, write_file }
 import ./objections { Review }
-import ./rulings { Ruling }
 import ./samples { set }
 
 const example_registry: [u8] = embed "../examples/registry.json"
 const example_cases: [u8] = embed "../examples/cases.json"
 const example_rulings: [u8] = embed "../examples/rulings.txt"
+const example_amendments: [u8] = embed "../examples/amendments.txt"
 
 fn with_tool(scene: fn()) {
   scenarios.run(main, autostart: false, () => {
@@ -66,6 +66,51 @@ test "following the corrections lets the numbers move" with scenarios {
       .contains("Would leave without a main number: +442079460001..+442079460099\n")
     expect run_command("registry -", input: dental_case(corrected))
       == CommandResult { stdout: "Case \"1\"\n  May move: +442079460000, +442079460050\n" }
+  })
+}
+
+test "the example gets its amendments, each after its ruling" with scenarios {
+  with_tool(() => {
+    expect run_command("--amend registry cases")
+      == CommandResult { stdout: example_amendments.utf8_lossy() }
+  })
+}
+
+test "in JSON, a ruling gains an amendment with every field, even if it has no request"
+    with scenarios {
+  input = dental_case(`"numbers":["+442079460050"]`)
+  expected = `[{"id":"1","decision":{"may_move":[],"held":["+442079460050"],`
+    + `"corrections":[{"ground":"strands_service","numbers":["+442079460050"],`
+    + `"holds":["+442079460050"]}],"stranded":{"services":["lift alarm"],"numbers":[]}},`
+    + `"reviews":[],"amendment":{"request":null,"added":[],`
+    + `"left_out":[{"ground":"strands_service","numbers":["+442079460050"]}],`
+    + `"to_release":["lift alarm"],"would_strand":[],"still_needed":[]}}]`
+  with_tool(() => {
+    expect run_command("--json --amend registry -", input: input)
+      == CommandResult { stdout: json.pretty(expected) + "\n" }
+  })
+}
+
+test "the amended request can be put in a case as it is, and then needs no amendment"
+    with scenarios {
+  with_tool(() => {
+    for (asked, moving) in [
+      (`"+442079460000..+442079460001"`, "+442079460000..+442079460002"),
+      (`"+442079460099","+442079460015"`, "+442079460010..+442079460019"),
+    ] {
+      input = dental_case(`"numbers":[` + asked + "]", `{"reason":"splits_group"}`)
+      printed = json.parse(run_command("--json --amend registry -", input: input).stdout)
+      amended = printed.root().item(0).at("amendment").at("request").json()
+      expect run_command(
+        "--amend registry -",
+        input: `[{"id":"2","request":` + amended + "}]",
+      ).stdout.lines()
+        == [
+          `Case "2"`,
+          "  May move: {moving}",
+          "  No amendment is needed: the request can go through as it's written",
+        ]
+    }
   })
 }
 
