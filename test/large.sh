@@ -46,3 +46,20 @@ END
 
 "$PROGRAM" registry cases > out
 cmp expected out
+
+# With --amend, each home's request stays as it is, and the business leaves out its chain.
+awk 'BEGIN {
+  for (i = 0; i < 100000; i++) {
+    printf "Case \"%d\"\n  May move: +447%09d\n", i, i
+    print "  No amendment is needed: the request can go through as it\047s written\n"
+  }
+}' > amended
+tail -n 5 expected >> amended
+cat >> amended <<'END'
+  Proposed amendment
+    Ask for: +100000000500000..+199999999999999
+    Left out for transfer_pending: +100000000000000..+100000000499999
+END
+
+"$PROGRAM" --amend registry cases > out
+cmp amended out
