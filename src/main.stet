@@ -7,7 +7,6 @@ import system
 import ./amendments { Amendment, amend }
 import ./registry { Records, Registry }
 import ./report
-import ./requests { Request }
 import ./rulings { Case, Ruling, judge }
 
 // Judges requests to move phone numbers, and the old carrier's objections to them.
@@ -22,8 +21,8 @@ Options is cli.Cli {
   registry as "REGISTRY", cases as "CASES", prints_json as "--json", amends as "--amend"
 }
 
-// In JSON, this is a ruling with one more field, which is left out if it's none.
-data Answer is Json { ruling: Flat<Ruling>, amendment: Amendment? = none }
+// In JSON, this is a ruling with one more field.
+data AmendedRuling is Json { ruling: Flat<Ruling>, amendment: Amendment }
 
 type Failure = bad_input(Text) | lost_output(Text)
 
@@ -32,17 +31,22 @@ fn read_json<T: Json + Owned>(path: Path?) -> T {
   json.decode_strict<T>(io.reader_or_stdin(path).read_all())
 }
 
-fn answer(loaded: Registry, case: Case, options: Options) -> Answer {
-  Answer {
-    ruling: Flat(judge(loaded, case)),
-    amendment: if options.amends { amend(loaded, case.request) } else { none },
-  }
-}
+fn judge_and_amend(loaded: Registry, cases: [Case], as_json: Bool) -> Text {
+  if as_json {
+    amended = cases.map(case => AmendedRuling {
+      ruling: Flat(judge(loaded, case)),
+      amendment: amend(loaded, case.request),
+    })
 
-fn Answer.describe(self, written: Request) -> Text {
-  var text = report.describe(@ruling.value)
-  if @amendment is some(amendment) { text += report.describe_amendment(amendment, written) }
-  text
+    return json.pretty(json.encode(amended)) + "\n"
+  }
+
+  texts = cases.map(case => {
+    report.describe(judge(loaded, case))
+      + report.describe_amendment(amend(loaded, case.request), case.request)
+  })
+
+  texts.join("\n")
 }
 
 fn run(options: Options) {
@@ -54,10 +58,20 @@ fn run(options: Options) {
     fail Failure.bad_input("cases: {e}")
   }
 
-  output = if options.prints_json {
-    json.pretty(json.encode(cases.map(case => answer(loaded, case, options)))) + "\n"
+  output = if options.amends {
+    judge_and_amend(loaded, cases, options.prints_json)
   } else {
-    cases.map(case => answer(loaded, case, options).describe(case.request)).join("\n")
+    judged = cases.map(case => judge(loaded, case))
+
+    // The input is freed before the output is built, which saves about a quarter of the memory.
+    _ = take cases
+    _ = take loaded
+
+    if options.prints_json {
+      json.pretty(json.encode(judged)) + "\n"
+    } else {
+      judged.map(ruling => report.describe(ruling)).join("\n")
+    }
   }
 
   io.with_stdout(print => print(output)) catch e {
