@@ -3,12 +3,13 @@ import json { Json }
 import time
 import ./accounts { Account, GroupedAccount }
 import ./corrections { find_corrections, held_by }
+import ./faults { is_at_fault }
 import ./grounds { Ground, Policy }
-import ./number_set { NumberSet }
+import ./number_set { NumberSet, covers }
 import ./numbers { PhoneNumber }
 import ./registry { Registry }
 import ./requests { Request }
-import ./stranding { needed_main_number, stranded_services }
+import ./stranding { is_cut_off, needed_main_number, stranded_services, strands_any_number }
 
 pub data Amendment {
   request: Request? = none,              // none if no number remains
@@ -82,7 +83,27 @@ fn amend_for_account(grouped: GroupedAccount, request: Request, policy: Policy) 
   }
 }
 
+// The date moves just if a permitted contract covers it and has a day after it, and then to that
+// day.
+spec fn is_amended_date(
+  date: time.Date,
+  account: Account,
+  request: Request,
+  policy: Policy,
+) -> Bool {
+  if policy.permits(:under_contract)
+      and account.contract_ends is some(last_day)
+      and not request.date.is_after(last_day)
+      and last_day != (time.Date { year: 9999, month: 12, day: 31 }) {
+    date.is_after(last_day) and last_day.plus_days(1) == date
+  } else {
+    date == request.date
+  }
+}
+
 fn amended_date(account: Account, request: Request, policy: Policy) -> time.Date {
+  claim is_amended_date(result, account, request, policy)
+
   last_day = account.contract_ends else return request.date
   if not policy.permits(:under_contract) or request.date > last_day { return request.date }
 
@@ -90,8 +111,36 @@ fn amended_date(account: Account, request: Request, policy: Policy) -> time.Date
   last_day.plus_days(1) else request.date
 }
 
+// The request's own choice if that strands no number. Otherwise the lowest number that stays, with
+// those that are pending coming last.
+spec fn is_amended_main_number(chosen: PhoneNumber?, account: Account, request: Request) -> Bool {
+  if not strands_any_number(account, request, request.numbers) {
+    return chosen == request.new_main_number
+  }
+
+  chosen is some(main)
+    and account.numbers.has(main.value)
+    and not request.numbers.has(main.value)
+    and every n: Int {
+      if account.numbers.has(n) and not request.numbers.has(n) {
+        if account.pending.has(n) == account.pending.has(main.value) {
+          main.value <= n
+        } else {
+          account.pending.has(n)
+        }
+      }
+    }
+}
+
 // Keeps the request's own choice, unless that would leave numbers without a main number.
 fn amended_main_number(account: Account, request: Request) -> PhoneNumber? {
+  claim is_amended_main_number(result, account, request)
+  claim not strands_any_number(
+    account,
+    Request { ..request, new_main_number: result },
+    request.numbers,
+  )
+
   if needed_main_number(account, request, request.numbers).is_empty() {
     return request.new_main_number
   }
@@ -101,5 +150,11 @@ fn amended_main_number(account: Account, request: Request) -> PhoneNumber? {
 }
 
 fn stranded_ids(account: Account, request: Request) -> List<Text> {
+  claim every id: Text {
+    result.has(id) == any service in account.services {
+      service.id == id and is_cut_off(service, request, request.numbers)
+    }
+  }
+
   stranded_services(account, request).map(service => service.id)
 }

@@ -88,6 +88,11 @@ pub fn NumberSet.is_empty(self) -> Bool {
 }
 
 pub fn NumberSet.lowest(self) -> PhoneNumber? {
+  claim (result is none) == @is_empty()
+  claim if result is some(lowest) {
+    @has(lowest.value) and every n: Int { not @has(n) or lowest.value <= n }
+  }
+
   @ranges.first().map(range => PhoneNumber { value: range.first })
 }
 
