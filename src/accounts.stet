@@ -2,7 +2,7 @@
 import json { Json }
 import time
 import ./name_rules { is_sign }
-import ./number_set { NumberSet, covers }
+import ./number_set { NumberSet, covers, overlap }
 import ./numbers { PhoneNumber, Range }
 import ./ties { Ties, keeps_all_whole }
 
@@ -102,6 +102,10 @@ pub fn GroupedAccount.widen(self, numbers: NumberSet) -> NumberSet {
   claim covers(result, numbers), @account.is_kept_together_by(result)
   claim every other: NumberSet {
     if covers(other, numbers) and @account.is_kept_together_by(other) { covers(other, result) }
+  }
+
+  claim every other: NumberSet {
+    if @account.is_kept_together_by(other) and overlap(other, result) { overlap(other, numbers) }
   }
 
   claim every n: Int { result.has(n) == @account.drags_along(numbers, n) }

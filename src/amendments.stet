@@ -2,7 +2,8 @@
 import json { Json }
 import time
 import ./accounts { Account, GroupedAccount }
-import ./corrections { find_corrections, held_by }
+import ./corrections { Correction, find_corrections, held_by, is_dealt_with }
+import ./decisions { decide }
 import ./faults { is_at_fault }
 import ./grounds { Ground, Policy }
 import ./number_set { NumberSet, covers }
@@ -10,6 +11,8 @@ import ./numbers { PhoneNumber }
 import ./registry { Registry }
 import ./requests { Request }
 import ./stranding { is_cut_off, needed_main_number, stranded_services, strands_any_number }
+
+part proofs/amendments
 
 pub data Amendment {
   request: Request? = none,              // none if no number remains
@@ -37,7 +40,79 @@ table remedy(ground: Ground) -> Remedy {
   :under_contract                                       => :ask_customer
 }
 
+pub spec fn Amendment.keeps(self, number: Int) -> Bool {
+  @request is some(amended) and amended.numbers.has(number)
+}
+
+pub spec fn Amendment.leaves_out(self, number: Int) -> Bool {
+  any entry in @left_out { entry.numbers.has(number) }
+}
+
+// Whether the ground is permitted, and would be true of `number` in any request that had it.
+spec fn bars(
+  ground: Ground,
+  number: Int,
+  account: Account,
+  request: Request,
+  policy: Policy,
+) -> Bool {
+  policy.permits(ground) and match ground {
+    :not_on_account => not account.numbers.has(number)
+    :transfer_pending => account.pending.has(number)
+    :strands_service => any service in account.services {
+      service.link == :stays_behind
+        and service.numbers.has(number)
+        and not request.released_services.has(service.id)
+    }
+    else => false
+  }
+}
+
+// Whether `numbers` are whole groups, with no number that's barred.
+spec fn are_free(numbers: NumberSet, account: Account, request: Request, policy: Policy) -> Bool {
+  account.is_kept_together_by(numbers) and every n: Int {
+    every ground: Ground {
+      not (numbers.has(n) and bars(ground, n, account, request, policy))
+    }
+  }
+}
+
+// Whether the ground is permitted, and true of some number.
+spec fn stands(ground: Ground, account: Account, request: Request, policy: Policy) -> Bool {
+  opaque
+
+  policy.permits(ground) and any n: Int {
+    is_at_fault(n, ground, account, request, policy.name_tolerance)
+  }
+}
+
 pub fn amend(registry: Registry, request: Request) -> Amendment {
+  // Each requested number is kept or left out, never both, and no other is listed as left out.
+  claim every n: Int {
+    result.leaves_out(n) == (request.numbers.has(n) and not result.keeps(n))
+      and result.added.has(n) == (result.keeps(n) and not request.numbers.has(n))
+  }
+
+  // Nothing else changes. So no service is released, and no name or postcode is filled in.
+  claim if result.request is some(amended) {
+    amended == Request {
+      ..request,
+      numbers: amended.numbers,
+      date: amended.date,
+      new_main_number: amended.new_main_number,
+    }
+  }
+
+  claim if registry.find(request.carrier, request.account) is some(found) {
+    result == amend_for_account(found, request, registry.policy)
+  } else {
+    result.request is none
+      and result.left_out == [LeftOut { ground: :not_on_account, numbers: request.numbers }]
+      and result.to_release.is_empty()
+      and result.would_strand.is_empty()
+      and result.still_needed.is_empty()
+  }
+
   grouped = registry.find(request.carrier, request.account) else return Amendment {
     left_out: [LeftOut { ground: :not_on_account, numbers: request.numbers }],
   }
@@ -46,6 +121,62 @@ pub fn amend(registry: Registry, request: Request) -> Amendment {
 }
 
 fn amend_for_account(grouped: GroupedAccount, request: Request, policy: Policy) -> Amendment {
+  claim every n: Int {
+    result.leaves_out(n) == (request.numbers.has(n) and not result.keeps(n))
+      and result.added.has(n) == (result.keeps(n) and not request.numbers.has(n))
+  }
+
+  claim if result.request is some(amended) {
+    amended == Request {
+      ..request,
+      numbers: amended.numbers,
+      date: amended.date,
+      new_main_number: amended.new_main_number,
+    }
+  }
+
+  // The amended request has just those of the requested groups in which no number is barred.
+  claim every n: Int {
+    not result.keeps(n) or grouped.account.drags_along(request.numbers, n)
+  }
+
+  claim if result.request is some(amended) {
+    are_free(amended.numbers, grouped.account, request, policy)
+  }
+
+  claim every free: NumberSet {
+    if are_free(free, grouped.account, request, policy) {
+      every n: Int {
+        if free.has(n) and grouped.account.drags_along(request.numbers, n) { result.keeps(n) }
+      }
+    }
+  }
+
+  claim if result.request is some(amended) {
+    is_amended_date(amended.date, grouped.account, request, policy)
+      and is_amended_main_number(amended.new_main_number, grouped.account, Request {
+        ..request,
+        numbers: amended.numbers,
+      })
+      and not strands_any_number(grouped.account, amended, amended.numbers)
+  }
+
+  claim every id: Text {
+    result.would_strand.has(id)
+      == (result.request is some(amended) and any service in grouped.account.services {
+        service.id == id and is_cut_off(service, amended, amended.numbers)
+      })
+  }
+
+  // What's still needed is just what's permitted and true of the amended request.
+  claim if result.request is some(amended) {
+    every ground: Ground {
+      result.still_needed.has(ground) == stands(ground, grouped.account, amended, policy)
+    }
+  }
+
+  claim every ground in result.still_needed { remedy(ground) == :ask_customer }
+
   account = grouped.account
 
   // Faults are looked for once the groups are complete, since an added number may have its own.
@@ -55,6 +186,8 @@ fn amend_for_account(grouped: GroupedAccount, request: Request, policy: Policy) 
   corrections = find_corrections(grouped, completed, policy)
   exclusions = corrections.filter(correction => remedy(correction.ground) == :leave_out)
   remaining = completed.numbers.without(held_by(exclusions))
+  proof corrects_what_stands(corrections, account, completed, policy)
+  proof leaves_out_just_barred_groups(remaining, corrections, account, completed, policy)
 
   listed = Amendment {
     left_out: exclusions.map(exclusion => LeftOut {
@@ -73,8 +206,10 @@ fn amend_for_account(grouped: GroupedAccount, request: Request, policy: Policy) 
 
   if remaining.is_empty() { return listed }
 
+  spec whole = completed
   var amended = Request { ..completed, numbers: remaining }
   amended.new_main_number = amended_main_number(account, amended)
+  proof cures_all_it_can(amended, whole, account, policy)
   Amendment {
     ..listed,
     request: amended,

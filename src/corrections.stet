@@ -2,7 +2,7 @@
 import ./accounts { Account, GroupedAccount }
 import ./faults { is_at_fault, numbers_at_fault }
 import ./grounds { Ground, Policy }
-import ./number_set { NumberSet, covers }
+import ./number_set { NumberSet, covers, overlap }
 import ./requests { Request }
 
 // Something that has to be put right. `numbers` are the ones that the ground's advice is about, and
@@ -102,6 +102,7 @@ spec fn Correction.is_sound(
   policy.permits(@ground)
     and @is_true(grouped.account, request, policy)
     and @fits(grouped.account, request.numbers)
+    and @spares_other_groups(grouped.account)
     and (@ground != :strands_numbers or @keeps_main_number(grouped.account))
 }
 
@@ -142,6 +143,15 @@ pub spec fn Correction.fits(self, account: Account, requested: NumberSet) -> Boo
     }
 }
 
+// It holds nothing of a group that has none of the numbers at fault.
+pub spec fn Correction.spares_other_groups(self, account: Account) -> Bool {
+  opaque
+
+  every other: NumberSet {
+    if account.is_kept_together_by(other) and overlap(other, @holds) { overlap(other, @numbers) }
+  }
+}
+
 pub fn Correction.new(
   ground: Ground,
   numbers: NumberSet,
@@ -150,7 +160,8 @@ pub fn Correction.new(
 ) -> Correction {
   claim result.ground == ground,
     result.numbers == numbers,
-    result.fits(grouped.account, request.numbers)
+    result.fits(grouped.account, request.numbers),
+    result.spares_other_groups(grouped.account)
 
   Correction { ground, numbers, holds: request.numbers.intersection(grouped.widen(numbers)) }
 }

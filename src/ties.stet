@@ -63,6 +63,11 @@ pub fn Ties.widen(self, numbers: NumberSet) -> NumberSet {
     if covers(other, numbers) and keeps_all_whole(other, @ties) { covers(other, result) }
   }
 
+  // It reaches no group that `numbers` has no part of.
+  claim every other: NumberSet {
+    if keeps_all_whole(other, @ties) and overlap(other, result) { overlap(other, numbers) }
+  }
+
   touched = @groups_touched_by(numbers)
   widened = numbers.union(@numbers_in(touched))
 
