@@ -3,7 +3,7 @@ import json { Json }
 import time
 import ./accounts { Account, GroupedAccount }
 import ./corrections { Correction, find_corrections, held_by, is_dealt_with }
-import ./decisions { decide }
+import ./decisions { Decision, decide }
 import ./faults { is_at_fault }
 import ./grounds { Ground, Policy }
 import ./number_set { NumberSet, covers }

@@ -78,3 +78,104 @@ proof fn corrects_what_stands(
       == any correction in corrections { correction.ground == ground }
   }
 }
+
+// What's needed here of the claims on a decision for a known account.
+spec fn is_decision_on(
+  decision: Decision,
+  account: Account,
+  request: Request,
+  policy: Policy,
+) -> Bool {
+  decision.divides(request.numbers)
+    and decision.rests_on(policy)
+    and account.is_kept_together_by(decision.may_move)
+    and (every ground: Ground {
+      is_dealt_with(ground, decision.corrections, account, request, policy)
+    })
+    and (every correction in decision.corrections {
+      correction.fits(account, request.numbers)
+        and (correction.is_true(account, request, policy) or correction.keeps_main_number(account))
+    })
+    and if (any correction in decision.corrections { correction.ground == :strands_numbers }) {
+      any n: Int { decision.would_orphan(n, account, request) }
+    }
+}
+
+// A ground that's still needed holds every number, so it can't leave any behind the main number.
+proof fn corrects_only_what_stands(
+  decision: Decision,
+  account: Account,
+  request: Request,
+  policy: Policy,
+) {
+  require is_decision_on(decision, account, request, policy)
+  require not strands_any_number(account, request, request.numbers)
+  require every ground: Ground {
+    if stands(ground, account, request, policy) { remedy(ground) == :ask_customer }
+  }
+
+  claim every ground: Ground {
+    stands(ground, account, request, policy)
+      == any correction in decision.corrections { correction.ground == ground }
+  }
+
+  prove every correction in decision.corrections {
+    correction.ground == :strands_numbers or stands(correction.ground, account, request, policy)
+  }
+
+  prove every correction in decision.corrections {
+    correction.ground == :strands_numbers or covers(correction.holds, request.numbers)
+  }
+
+  prove every correction in decision.corrections { correction.ground != :strands_numbers }
+
+  corrects_what_stands(decision.corrections, account, request, policy)
+}
+
+proof fn moves_only_free_groups(
+  decision: Decision,
+  account: Account,
+  request: Request,
+  policy: Policy,
+) {
+  require is_decision_on(decision, account, request, policy)
+
+  claim are_free(decision.may_move, account, request, policy)
+  claim every n: Int {
+    not decision.may_move.has(n) or account.drags_along(request.numbers, n)
+  }
+
+  bars_are_faults(account, request, policy)
+}
+
+// Sent against the same records, the amended request has corrections on just the grounds that are
+// still needed. If there are none, all of it may move.
+pub proof fn goes_through(registry: Registry, request: Request) {
+  claim if amend(registry, request) returns amendment
+      and amendment.request is some(amended)
+      and decide(registry, amended) returns decision {
+    (every ground: Ground {
+      amendment.still_needed.has(ground)
+        == any correction in decision.corrections { correction.ground == ground }
+    }) and if amendment.still_needed.is_empty() { covers(decision.may_move, amended.numbers) }
+  }
+
+  if registry.find(request.carrier, request.account) is some(found)
+      and amend(registry, request) returns amendment
+      and amendment.request is some(amended)
+      and decide(registry, amended) returns decision {
+    corrects_only_what_stands(decision, found.account, amended, registry.policy)
+  }
+}
+
+pub proof fn keeps_all_that_could_move(registry: Registry, request: Request) {
+  claim if amend(registry, request) returns amendment
+      and decide(registry, request) returns decision {
+    every n: Int { not decision.may_move.has(n) or amendment.keeps(n) }
+  }
+
+  if registry.find(request.carrier, request.account) is some(found)
+      and decide(registry, request) returns decision {
+    moves_only_free_groups(decision, found.account, request, registry.policy)
+  }
+}
