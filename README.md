@@ -1,12 +1,13 @@
 # Phone Number Transfer Check
 
-A library that judges requests to move phone numbers between carriers, and a small command that drives it. For each case it says which numbers may move, what has to be corrected, what the move would strand, and how much of the old carrier's refusal is unsupported.
+A library that judges requests to move phone numbers between carriers, and a small command that drives it. For each case it says which numbers may move, what has to be corrected, what the move would strand, and how much of the old carrier's refusal is unsupported. It can also propose an amended request that will go through.
 
 ## Run it
 
     stet build
     tmp/main examples/registry.json examples/cases.json
     tmp/main --json examples/registry.json - < examples/cases.json
+    tmp/main --amend examples/registry.json examples/cases.json
 
 The first run prints [examples/rulings.txt](examples/rulings.txt), which ends with:
 
@@ -19,7 +20,39 @@ The first run prints [examples/rulings.txt](examples/rulings.txt), which ends wi
 
 The exit code is 0 once every case is judged, whatever the rulings. It's 2 for bad arguments or input, when nothing is judged, and 3 if the output couldn't be written.
 
-**Rulings are for the registry's staff.** Don't pass one on as it stands to a requester whose name or postcode didn't match. Nothing is withheld from it, so it may tell of the account's arrears, its services and its other numbers.
+**Rulings and amendments are for the registry's staff.** Don't pass one on as it stands to a requester whose name or postcode didn't match. Nothing is withheld from it, so it may tell of the account's arrears, its services and its other numbers, and an amended date tells when its contract ends.
+
+## Amendments
+
+With `--amend`, each ruling is followed by an amendment. The third run above prints [examples/amendments.txt](examples/amendments.txt). Its case "dental" asks for a block and a half, and for a number that carries an alarm, and gets:
+
+      Proposed amendment
+        Ask for: +442079460010..+442079460029
+        Added, as they must stay with requested numbers: +442079460025..+442079460029
+        Left out for strands_service: +442079460050
+        To release before its numbers can move: the service "lift alarm"
+
+**An amendment is only a proposal.** The customer has to agree to the added numbers before the amended request is sent.
+
+A group is the numbers that must stay together, or a lone number. Starting from the request as written, an amendment:
+
+1. Completes each group that the request has part of.
+2. Leaves out, whole, each group in which some number would be at fault for `not_on_account`, `transfer_pending` or `strands_service`, if that ground is permitted. It never releases a service.
+3. Names a new main number, if what remains would leave numbers without one, whether or not `strands_numbers` is permitted. That's the lowest number that stays and isn't pending, or the lowest that stays if all are pending.
+4. Moves the date to the day after the contract ends, if `under_contract` is permitted and true. If the contract ends on 9999-12-31, the date stays.
+
+All else stays as written, even a wrong name or postcode, and objections play no part. For an unknown account, every number is left out for `not_on_account`, and nothing else is listed.
+
+With `--json` too, each ruling gains `amendment`, which always has these fields. Grounds come in the order of corrections, and services in the account's order.
+
+| Field | What it has |
+|-|-|
+| `request` | The amended request, which can be put in a case as it is, or null if no number remains |
+| `added` | Its numbers that weren't requested |
+| `left_out` | For each ground that left something out, the `ground` and the requested `numbers` that it left out. A number may be under two grounds |
+| `to_release` | If `strands_service` is permitted, the ids of the unreleased services that stay behind and are on a requested number or its group |
+| `would_strand` | The ids of the services that the amended request would strand, as it can where that ground isn't permitted |
+| `still_needed` | The permitted, true grounds that rewriting can't cure: `name_mismatch`, `postcode_mismatch`, `account_closed`, `account_locked`, `unpaid_balance`, and `under_contract` if the date had to stay |
 
 ## Input
 
@@ -81,11 +114,13 @@ pub fn movable_numbers(registry_json: Str, case_json: Str) -> Text {
 }
 ```
 
-Ranges are never spelled out, so their length costs nothing. Each request does look at all the blocks and services of its own account, which takes about 0.2 ms for 20,000 of them. So 20,000 requests on such an account take up to 5 seconds, and twice as many of both take four times as long.
+For an amendment, import `amend` from `./amendments`, and call `amend(loaded, case.request)`.
+
+Ranges are never spelled out, so their length costs nothing. Each request does look at all the blocks and services of its own account, which takes about 0.2 ms for 20,000 of them. So 20,000 requests on such an account take up to 5 seconds, and twice as many of both take four times as long. Amending a request takes about as long again as judging it.
 
 ## What's proved
 
-The proofs cover the library, from `Records` and a `Case` to the `Ruling`, for every call that returns. They take the standard library as given, including its dates and its Unicode functions.
+The proofs cover the library, from `Records` and a `Case` to the `Ruling` and the `Amendment`, for every call that returns. They take the standard library as given, including its dates and its Unicode functions.
 
 **The registry**
 - Records are accepted just when they permit the two essential grounds, put no number on two accounts, list no account twice, and give each account a holder, no repeated service and no block, service, pending or main number from outside it.
@@ -115,6 +150,15 @@ The proofs cover the library, from `Records` and a `Case` to the `Ruling`, for e
 - An objection is called permitted just when its reason names a permitted ground, and its review has the reason unchanged.
 - It's upheld for just those of its numbers that are held by a correction on a permitted ground that it names. All its other numbers are reported as unsupported.
 
+**Amendments**
+- Sent against the same records, the amended request gets corrections on just the grounds that are listed as still needed. If none is listed, all of it may move. Only the six grounds in the table above can be listed.
+- It keeps every number that could already move. Each requested number is either in it or listed as left out, never both, and no other number is listed as left out. The added numbers are just those of its numbers that weren't requested.
+- Its numbers are just those that steps 1 and 2 leave, and its new main number and its date are as steps 3 and 4 say. It leaves no number without a main number.
+- The rest of the request is unchanged, so no service is released, and no name or postcode is filled in.
+- A service is listed as stranded just when the amended request would cut it off without releasing it.
+- For an unknown account, every number is left out for `not_on_account`, and nothing else is listed.
+- Which ground a number is left out for, which services are to release, what's still needed when no number remains, and the order of the lists are only tested.
+
 **Names and postcodes**
 - They match just when the rules in [src/name_rules.stet](src/name_rules.stet) say so, and typos are counted as the edit distance. Those rules follow the same steps as the code, so the claims below check them from the customer's side.
 - Two names or postcodes match under any tolerance if, with their spacing and punctuation removed, they're not empty and pair up letter for letter apart from case.
@@ -125,7 +169,7 @@ The proofs cover the library, from `Records` and a `Case` to the `Ruling`, for e
 ## What's only tested, or checked at run time
 
 - The proofs don't say which characters Unicode makes letters, punctuation or each other's capitals. So tests try each space, punctuation mark, invisible character, letter and digit in Unicode, and mixtures of awkward ones such as "İ", "ß" and "´". That "İ" matches "i", and that accents are ignored when the policy says so, rests on tests too.
-- Reading the JSON, numbers and ranges, printing the rulings, and the exit codes are only tested. So is which fault is reported for a refused registry.
+- Reading the JSON, numbers and ranges, printing the rulings and amendments, and the exit codes are only tested. So is that an amended request reads back from its JSON, and which fault is reported for a refused registry.
 - Nothing proves that a call ends without a panic. The few indexes and sums that the compiler couldn't prove safe are checked at run time.
-- As a check on the claims themselves, whole rulings, registries of several accounts and name matching are compared with slow models on generated input.
-- test/large.sh runs the built program on 100,000 accounts and cases, with a range of 10^14 numbers and a chain of 50,000 blocks. test/objections.sh runs it on 200,000 objections to one request, and test/reasons.sh on as many whose reasons aren't exact names.
+- As a check on the claims themselves, whole rulings and amendments, registries of several accounts and name matching are compared with slow models on generated input.
+- test/large.sh runs the built program on 100,000 accounts and cases, with a range of 10^14 numbers and a chain of 50,000 blocks, with and without `--amend`. test/amendments.sh runs it on one request that has part of 150,000 blocks, test/objections.sh on 200,000 objections to one request, and test/reasons.sh on as many whose reasons aren't exact names.
