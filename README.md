@@ -151,7 +151,7 @@ The proofs cover the library, from `Records` and a `Case` to the `Ruling` and th
 - It's upheld for just those of its numbers that are held by a correction on a permitted ground that it names. All its other numbers are reported as unsupported.
 
 **Amendments**
-- Sent against the same records, the amended request gets corrections on just the grounds that are listed as still needed. If none is listed, all of it may move. Only the six grounds in the table above can be listed.
+- Sent against the same records, the amended request gets corrections on just the grounds that are listed as still needed. If none is listed, all of it may move. Only the six grounds given for `still_needed` above can be listed.
 - It keeps every number that could already move. Each requested number is either in it or listed as left out, never both, and no other number is listed as left out. The added numbers are just those of its numbers that weren't requested.
 - Its numbers are just those that steps 1 and 2 leave, and its new main number and its date are as steps 3 and 4 say. It leaves no number without a main number.
 - The rest of the request is unchanged, so no service is released, and no name or postcode is filled in.
