@@ -1,7 +1,7 @@
 # Notes
 
 ## Open questions for the owner
-None.
+- What should an amendment do if a request has part of a group and excepts another part, as in "020..029, except 025" where 020..029 is a block? Completing the group would break rule 16, and keeping part of it would break rule 13. So for now the whole group is left out, and its requested numbers are listed under `splits_group`.
 
 ## Rules that must always hold
 1. Every number that I ask for gets exactly one outcome, even if my ranges overlap, and no other number gets one.
@@ -19,6 +19,10 @@ None.
 13. If I send the amended request against the same records, its only corrections are those listed as still needed. If none is listed, all of it may move.
 14. An amended request keeps every number that could already move, and each number that I asked for is either in it or listed as left out, never both.
 15. An amendment never releases a service for me, or fills in the name or postcode on record.
+16. A number that I excepted never moves, and no amendment asks for it.
+17. My ruling is the one that I'd get by cutting the ranges by hand.
+
+In these rules, the numbers that I ask for are those in `numbers` that aren't in `except`.
 
 ## Other rules
 - A registry that doesn't permit `not_on_account` and `splits_group` is refused when it's loaded. Otherwise a stranger's number or half a block would have to move.
@@ -35,7 +39,8 @@ None.
 - Stranding is reported even where it isn't a permitted ground, and then it holds nothing.
 - A service that stays behind is stranded even if all of the account's numbers move.
 - A held number counts as staying behind. So if `strands_numbers` is permitted and part of a whole account is held, the main number is held too.
-- A new main number has to be on the account and outside the request.
+- A new main number has to be on the account and not requested. An excepted number will do.
+- A correction for `splits_group` names all that the request lacks of a group, even numbers that it excepts.
 - Case, spacing and punctuation never count in a name or a postcode. With no tolerance set, all else does.
 - Symbols count as punctuation, unless they stand for letters or digits, as "Ⓐ" does.
 - Invisible characters, such as a soft hyphen, a zero-width space or a direction mark, count as punctuation that doesn't end a word. So do the apostrophes U+02BB and U+02BC, which Unicode calls letters.
@@ -49,9 +54,10 @@ None.
 - A name made only of ignored words keeps them. A blank name matches nothing, and a registry with a blank holder is refused.
 - Carriers and ids are compared exactly. Releasing a service that the account doesn't have does nothing.
 - An objection to a number that wasn't requested is unsupported.
-- A registry is refused if it permits a ground that can't be tested, or repeats an account or an account's service. A request or an objection with an empty list of numbers is refused.
+- A registry is refused if it permits a ground that can't be tested, or repeats an account or an account's service. A request or an objection with an empty list of numbers is refused, and so is a request that excepts all of its numbers.
 - Both ends of a range have the same number of digits, in a ruling too.
 - Where `transfer_pending` isn't permitted, an amendment may add a pending number to complete a group.
+- A group that's left out for an excepted number is listed under any other ground that's true of it too, and its services are listed as to release, even one that's only on the excepted number.
 - A new main number that the customer named is replaced only if the amended request would otherwise leave numbers without one. If none is needed, it stays as written, even if it's among the added numbers.
 - If no number remains, nothing is listed as added or as stranded. A contract that has a day after it isn't listed as still needed then either, so only the ruling tells of it.
-- An amendment's text gives the amended request's numbers, and its date and new main number only where they differ from what was written. Its JSON has the whole request.
+- An amendment's text gives the amended request's numbers, and its date and new main number only where they differ from what was written. It doesn't repeat `except`. Its JSON has the whole request.
