@@ -1,36 +1,11 @@
 // These tests use the example registry, where "010" stands for +442079460010.
-import json
 import ./accounts { Service }
 import ./decisions { decide }
 import ./registry { Records }
-import ./samples { set, transfer_day }
-
-const example_registry: [u8] = embed "../examples/registry.json"
-
-fn example() -> Records { json.decode_strict<Records>(example_registry) }
-
-// Reads short numbers and ranges, such as "010..019 050".
-fn dental(short: Text) -> NumberSet {
-  set(short.words().map(word => "+442079460" + word.replace("..", "..+442079460")).join(" "))
-}
-
-fn ask_dental(short: Text) -> Request {
-  Request {
-    carrier: "Oldtel",
-    account: "B-1001",
-    name: "Harbour Dental Ltd",
-    postcode: "N1 9GU",
-    date: transfer_day,
-    numbers: dental(short),
-  }
-}
+import ./samples { ask_dental, dental, example, naming_main, set, transfer_day }
 
 fn releasing_alarm(request: Request) -> Request {
   Request { ..request, released_services: ["lift alarm"] }
-}
-
-fn naming_main(short: Text, request: Request) -> Request {
-  Request { ..request, new_main_number: PhoneNumber.read("+442079460{short}") }
 }
 
 fn left(ground: Ground, short: Text) -> LeftOut { LeftOut { ground, numbers: dental(short) } }

@@ -87,9 +87,10 @@ pub fn decide(registry: Registry, request: Request) -> Decision {
     result == for_account(found, request, registry.policy)
   }
 
+  cut = request.cut()
   grouped =
-    registry.find(request.carrier, request.account) else return for_unknown_account(request.numbers)
-  decision = for_account(grouped, request, registry.policy)
+    registry.find(request.carrier, request.account) else return for_unknown_account(cut.numbers)
+  decision = for_account(grouped, cut, registry.policy)
   proof leaves_others_alone(registry, request.carrier, request.account, decision.may_move)
   decision
 }

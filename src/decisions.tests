@@ -1,6 +1,8 @@
 import ./accounts { Account }
 import ./numbers { PhoneNumber }
-import ./samples { acme, ask, lenient, set, strict }
+import ./samples {
+  acme, ask, ask_dental, dental, example, excepting, lenient, naming_main, set, strict,
+}
 
 test "overlapping ranges are answered once" {
   decision = decide(strict(acme()), ask("+170..+179 +175..+184 +177"))
@@ -93,4 +95,58 @@ test "a pending number can be the main number of those that are pending too" {
   request = Request { ..ask("+100"), new_main_number: PhoneNumber { value: 101 } }
   decision = decide(strict(account), request)
   expect decision.may_move == set("+100") and decision.stranded.numbers.is_empty()
+}
+
+fn decide_example(request: Request) -> Decision { decide(Registry(example()), request) }
+
+fn all_moving(short: Text) -> Decision {
+  Decision { may_move: dental(short), held: dental(""), corrections: [] }
+}
+
+test "an excepted number neither moves nor is held" {
+  expect decide_example(excepting("050", ask_dental("030..060"))) == all_moving("030..049 051..060")
+}
+
+test "an excepted number stays, so it needs a main number, and can be the new one" {
+  request = excepting("050 099", ask_dental("000..099"))
+  expect decide_example(naming_main("050", request)) == all_moving("000..049 051..098")
+
+  main = dental("000")
+  expect decide_example(request) == Decision {
+    may_move: dental("001..049 051..098"),
+    held: main,
+    corrections: [Correction { ground: :strands_numbers, numbers: main, holds: main }],
+    stranded: Stranded { numbers: dental("050 099") },
+  }
+}
+
+test "excepted entries may overlap, and lie outside the request or off the account" {
+  held = dental("020..024")
+  expect decide_example(excepting("200 035..045 038", ask_dental("020..024 030..039")))
+    == Decision {
+      may_move: dental("030..034"),
+      held,
+      corrections: [Correction { ground: :splits_group, numbers: dental("025..029"), holds: held }],
+    }
+}
+
+test "an excepted number isn't held for being off the account, even an unknown one" {
+  request = excepting("099..101", ask_dental("098..101"))
+  expect decide_example(request) == all_moving("098")
+
+  held = dental("098")
+  expect decide_example(Request { ..request, account: "B-9" }) == Decision {
+    may_move: dental(""),
+    held,
+    corrections: [Correction { ground: :not_on_account, numbers: held, holds: held }],
+  }
+}
+
+test "excepting part of a block holds the rest of it" {
+  held = dental("020..024 026..029")
+  expect decide_example(excepting("025", ask_dental("020..030"))) == Decision {
+    may_move: dental("030"),
+    held,
+    corrections: [Correction { ground: :splits_group, numbers: dental("025"), holds: held }],
+  }
 }

@@ -199,6 +199,30 @@ test "bad cases are refused, with the place and the reason" with scenarios {
   })
 }
 
+test "a request that excepts all of its numbers, or something that's no number, is refused"
+    with scenarios {
+  start = `"numbers":["+442079460030..+442079460031"],"except":`
+  with_tool(() => {
+    expect run_command("registry -", input: dental_case(start + `["+442079460030..+442079460039"]`))
+      == refusal(`cases: "[0].request": excepts all of its numbers, so none is requested`)
+    expect run_command("registry -", input: dental_case(start + `["fax"]`)) == refusal(
+      `cases: "[0].request.except[0]": must be a number, as in +4412345, `
+        + "or a range of one length, as in +4412300..+4412399"
+    )
+  })
+}
+
+test "an empty list of excepted numbers is the same as none" with scenarios {
+  input = example_cases.utf8_lossy().replace(`"date":`, `"except": [], "date":`)
+  expect input.count(`"except"`) == 2
+  with_tool(() => {
+    expect run_command("registry -", input: input)
+      == CommandResult { stdout: example_rulings.utf8_lossy() }
+    expect run_command("--amend registry -", input: input)
+      == CommandResult { stdout: example_amendments.utf8_lossy() }
+  })
+}
+
 test "a registry with a misspelled field or a contradiction is refused" with scenarios {
   with_tool(() => {
     write_file("registry", example_registry.replace(`"blocks"`, `"block"`))

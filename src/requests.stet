@@ -1,7 +1,7 @@
 // What a customer asks for.
 import json { Json }
 import time
-import ./number_set { SomeNumbers }
+import ./number_set { NumberSet, SomeNumbers }
 import ./numbers { PhoneNumber }
 
 pub data Request {
@@ -11,8 +11,23 @@ pub data Request {
   postcode: Text = "",
   date: time.Date,  // the day on which the numbers would move
   numbers: SomeNumbers,
-  released_services: List<Text> = [],    // the services that the customer accepts will stop
-  new_main_number: PhoneNumber? = none,  // for the numbers that stay, if the main one leaves
-}
+  except: NumberSet = NumberSet.empty(),  // the numbers to leave with the old carrier
+  released_services: List<Text> = [],     // the services that the customer accepts will stop
+  new_main_number: PhoneNumber? = none,   // for the numbers that stay, if the main one leaves
+} where leaves_some(numbers, except), "excepts all of its numbers, so none is requested"
 
 pub Request is Json
+
+fn leaves_some(numbers: NumberSet, except: NumberSet) -> Bool {
+  except.is_empty() or not numbers.without(except).is_empty()
+}
+
+pub fn Request.requested(self) -> SomeNumbers {
+  if @except.is_empty() { @numbers } else { @numbers.without(@except) }
+}
+
+// The same request, with its ranges cut around the excepted numbers. Faults, corrections and
+// stranding are worked out from this form, so they take `numbers` for the requested ones.
+pub fn Request.cut(self) -> Request {
+  Request { ..self, numbers: @requested(), except: NumberSet.empty() }
+}

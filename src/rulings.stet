@@ -25,10 +25,9 @@ pub fn judge(registry: Registry, case: Case) -> Ruling {
   claim every review in result.reviews { review.is_permitted or review.upheld.is_empty() }
 
   decision = decide(registry, case.request)
+  requested = case.request.requested()
   reviews = case.objections.map(
-    objection => review(
-      objection, case.request.numbers, decision, registry.policy, registry.ground_names,
-    )
+    objection => review(objection, requested, decision, registry.policy, registry.ground_names)
   )
   Ruling { id: case.id, decision, reviews }
 }

@@ -1,7 +1,9 @@
 import ./accounts { Account }
 import ./grounds { Ground, Policy }
 import ./registry { Records }
-import ./samples { acme, ask, example_tolerance, lenient, set, strict }
+import ./samples {
+  acme, ask, ask_dental, dental, example, example_tolerance, excepting, lenient, set, strict,
+}
 
 fn review_of(registry: Registry, numbers: Text, objection: Objection) -> Review {
   judge(registry, Case { id: "1", request: ask(numbers), objections: [objection] }).reviews[0]
@@ -60,4 +62,23 @@ test "an objection to numbers that nobody asked for is unsupported" {
   objection = Objection { reason: "splits_group", numbers: set("+114..+116") }
   found = review_of(strict(acme()), "+105..+114", objection)
   expect found.upheld == set("+114") and found.unsupported == set("+115..+116")
+}
+
+test "an objection to the whole request skips an excepted number, and one to it is unsupported" {
+  reason = "strands_service"
+  ruling = judge(Registry(example()), Case {
+    id: "1",
+    request: excepting("050", ask_dental("030..060")),
+    objections: [Objection { reason }, Objection { reason, numbers: dental("050") }],
+  })
+
+  expect ruling.reviews == [
+    Review {
+      reason,
+      is_permitted: true,
+      upheld: set(""),
+      unsupported: dental("030..049 051..060"),
+    },
+    Review { reason, is_permitted: true, upheld: set(""), unsupported: dental("050") },
+  ]
 }

@@ -1,4 +1,5 @@
 // Helpers that the other tests share.
+import json
 import time
 import ./accounts { Account, Service }
 import ./grounds { Ground, Policy }
@@ -63,6 +64,34 @@ pub fn ask(numbers: Text) -> Request {
     date: transfer_day,
     numbers: set(numbers),
   }
+}
+
+const example_registry: [u8] = embed "../examples/registry.json"
+
+pub fn example() -> Records { json.decode_strict<Records>(example_registry) }
+
+// Reads the example's numbers in short, such as "010..019 050", where "010" is +442079460010.
+pub fn dental(short: Text) -> NumberSet {
+  set(short.words().map(word => "+442079460" + word.replace("..", "..+442079460")).join(" "))
+}
+
+pub fn ask_dental(short: Text) -> Request {
+  Request {
+    carrier: "Oldtel",
+    account: "B-1001",
+    name: "Harbour Dental Ltd",
+    postcode: "N1 9GU",
+    date: transfer_day,
+    numbers: dental(short),
+  }
+}
+
+pub fn naming_main(short: Text, request: Request) -> Request {
+  Request { ..request, new_main_number: PhoneNumber.read("+442079460{short}") }
+}
+
+pub fn excepting(short: Text, request: Request) -> Request {
+  Request { ..request, except: dental(short) }
 }
 
 // Generated ranges stay among the numbers 10 to 39, so that they often overlap.
