@@ -114,7 +114,7 @@ pub fn amend(registry: Registry, request: Request) -> Amendment {
   }
 
   grouped = registry.find(request.carrier, request.account) else return Amendment {
-    left_out: [LeftOut { ground: :not_on_account, numbers: request.numbers }],
+    left_out: [LeftOut { ground: :not_on_account, numbers: request.requested() }],
   }
 
   amend_for_account(grouped, request, registry.policy)
@@ -178,13 +178,14 @@ fn amend_for_account(grouped: GroupedAccount, request: Request, policy: Policy) 
   claim every ground in result.still_needed { remedy(ground) == :ask_customer }
 
   account = grouped.account
+  cut = request.cut()
 
   // Faults are looked for once the groups are complete, since an added number may have its own.
   // The date has moved by then too, so `under_contract` is found only if it had to stay.
   date = amended_date(account, request, policy)
-  completed = Request { ..request, numbers: grouped.widen(request.numbers), date }
+  completed = Request { ..cut, numbers: grouped.widen(cut.numbers), date }
   corrections = find_corrections(grouped, completed, policy)
-  exclusions = corrections.filter(correction => remedy(correction.ground) == :leave_out)
+  exclusions = find_exclusions(corrections, request.except, grouped, completed)
   remaining = completed.numbers.without(held_by(exclusions))
   proof corrects_what_stands(corrections, account, completed, policy)
   proof leaves_out_just_barred_groups(remaining, corrections, account, completed, policy)
@@ -192,7 +193,7 @@ fn amend_for_account(grouped: GroupedAccount, request: Request, policy: Policy) 
   listed = Amendment {
     left_out: exclusions.map(exclusion => LeftOut {
       ground: exclusion.ground,
-      numbers: request.numbers.intersection(exclusion.holds),
+      numbers: cut.numbers.intersection(exclusion.holds),
     }),
     to_release: if policy.permits(:strands_service) {
       stranded_ids(account, completed)
@@ -212,10 +213,26 @@ fn amend_for_account(grouped: GroupedAccount, request: Request, policy: Policy) 
   proof cures_all_it_can(amended, whole, account, policy)
   Amendment {
     ..listed,
-    request: amended,
-    added: remaining.without(request.numbers),
+    request: Request { ..amended, except: request.except },
+    added: remaining.without(cut.numbers),
     would_strand: stranded_ids(account, amended),
   }
+}
+
+// The corrections whose groups are left out, in the order of the grounds. A group that has an
+// excepted number is among them, since it can be neither completed nor split.
+fn find_exclusions(
+  corrections: [Correction],
+  except: NumberSet,
+  grouped: GroupedAccount,
+  completed: Request,
+) -> List<Correction> {
+  var exclusions = corrections.filter(correction => remedy(correction.ground) == :leave_out)
+  excepted = except.intersection(completed.numbers)
+  if excepted.is_empty() { return exclusions }
+
+  exclusions.push(Correction(:splits_group, excepted, grouped, completed))
+  exclusions.sorted_by(exclusion => Int(exclusion.ground))
 }
 
 // The date moves just if a permitted contract covers it and has a day after it, and then to that

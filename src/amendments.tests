@@ -2,7 +2,7 @@
 import ./accounts { Service }
 import ./decisions { decide }
 import ./registry { Records }
-import ./samples { ask_dental, dental, example, naming_main, set, transfer_day }
+import ./samples { ask_dental, dental, example, excepting, naming_main, set, transfer_day }
 
 fn releasing_alarm(request: Request) -> Request {
   Request { ..request, released_services: ["lift alarm"] }
@@ -108,6 +108,67 @@ test "the customer's new main number is replaced only if it won't do" {
 test "a new main number that isn't needed stays as written, even if it's added" {
   expect amend(Registry(example()), naming_main("002", ask_dental("001")))
     == Amendment { request: naming_main("002", ask_dental("001..002")), added: dental("002") }
+}
+
+test "an amended request carries `except`, and its numbers are neither asked for nor left out" {
+  expect amend(Registry(example()), excepting("050", ask_dental("030..060")))
+    == Amendment { request: excepting("050", ask_dental("030..049 051..060")) }
+
+  expect amend(Registry(example()), excepting("200 035..045 038", ask_dental("020..024 030..039")))
+    == Amendment {
+      request: excepting("035..045 200", ask_dental("020..034")),
+      added: dental("025..029"),
+    }
+}
+
+test "an excepted number can be named as the new main number" {
+  expect amend(Registry(example()), excepting("050 099", ask_dental("000..099"))) == Amendment {
+    request: naming_main("050", excepting("050 099", ask_dental("000..049 051..098"))),
+  }
+}
+
+test "an excepted number isn't left out for an unknown account" {
+  request = Request { ..excepting("099..101", ask_dental("098..101")), account: "B-9" }
+  expect amend(Registry(example()), request)
+    == Amendment { left_out: [left(:not_on_account, "098")] }
+}
+
+test "a group that has an excepted number is left out, and not completed" {
+  for (asked, except, lost) in [
+    ("020..030", "025", "020..024 026..029"),
+    ("020..024 030", "027", "020..024"),
+    ("001 030", "002", "001"),
+  ] {
+    expect amend(Registry(example()), excepting(except, ask_dental(asked))) == Amendment {
+      request: excepting(except, ask_dental("030")),
+      left_out: [left(:splits_group, lost)],
+    }
+  }
+}
+
+test "so is a group that's tied to an excepted number only through one that wasn't asked for" {
+  var records = example()
+  records.accounts[0].services[0].numbers = dental("019 020")
+  expect amend(Registry(records), excepting("029", ask_dental("010")))
+    == Amendment { left_out: [left(:splits_group, "010")] }
+}
+
+test "a group that's excepted whole is no reason to leave anything out" {
+  expect amend(Registry(with_fax()), excepting("020..029", ask_dental("010..030")))
+    == Amendment { request: excepting("020..029", ask_dental("010..019 030")) }
+}
+
+test "a group that has an excepted number is listed under each ground that's true of it" {
+  var records = with_fax()
+  records.accounts[0].pending = dental("029")
+  expect amend(Registry(records), excepting("027", ask_dental("020"))) == Amendment {
+    left_out: [
+      left(:transfer_pending, "020"),
+      left(:splits_group, "020"),
+      left(:strands_service, "020"),
+    ],
+    to_release: ["fax"],
+  }
 }
 
 fn day(text: Str) -> time.Date { time.Date.parse(text) else panic("a test's date is wrong") }

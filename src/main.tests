@@ -114,6 +114,37 @@ test "the amended request can be put in a case as it is, and then needs no amend
   })
 }
 
+test "taking out the excepted numbers doesn't count as an amendment" with scenarios {
+  input = dental_case(`"numbers":["+442079460030..+442079460060"],"except":["+442079460050"]`)
+  with_tool(() => {
+    expect run_command("--amend registry -", input: input).stdout.lines() == [
+      `Case "1"`,
+      "  May move: +442079460030..+442079460049, +442079460051..+442079460060",
+      "  No amendment is needed: the request can go through as it's written",
+    ]
+  })
+}
+
+test "in JSON, an amended request has its `except` in order, or an empty list" with scenarios {
+  asked = `"numbers":["+442079460020..+442079460024","+442079460030..+442079460039"]`
+  except = `,"except":["+442079460200","+442079460035..+442079460045","+442079460038"]`
+  with_tool(() => {
+    for (fields, numbers, carried) in [
+      (
+        asked + except,
+        `["+442079460020..+442079460034"]`,
+        `["+442079460035..+442079460045","+442079460200"]`,
+      ),
+      (asked, `["+442079460020..+442079460039"]`, "[]"),
+    ] {
+      printed =
+        json.parse(run_command("--json --amend registry -", input: dental_case(fields)).stdout)
+      amended = printed.root().item(0).at("amendment").at("request")
+      expect amended.at("numbers").json() == numbers and amended.at("except").json() == carried
+    }
+  })
+}
+
 const held_for_name = """
   Case "1"
     Held: +447700900123

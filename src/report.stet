@@ -35,7 +35,8 @@ pub fn describe(ruling: Ruling) -> Text {
 
 // The lines that follow a ruling. `written` is the request that was amended.
 pub fn describe_amendment(amendment: Amendment, written: Request) -> Text {
-  if amendment == Amendment { request: written } {
+  // Taking out the excepted numbers doesn't count as a change.
+  if amendment == Amendment { request: Request { ..written, numbers: written.requested() } } {
     return "  No amendment is needed: the request can go through as it's written\n"
   }
 
