@@ -62,6 +62,7 @@ data World {
   postcode: Postcode,
   asked: SomeRanges,
   asks_for_all: Bool,
+  except: Ranges,
   new_main: SmallStart?,
   troubles: Grounds,  // those that are true, of the grounds that are about the whole account
   contract_never_ends: Bool,  // if `under_contract` is among those
@@ -75,8 +76,16 @@ fn World.owned(self) -> List<SmallRange> {
   ranges
 }
 
-fn World.requested(self) -> List<SmallRange> {
+fn World.listed(self) -> List<SmallRange> {
   if @asks_for_all { @asked + @owned() } else { @asked }
+}
+
+fn World.requested(self) -> List<Int> { spell_out(@listed()).filter(n => not lists(@except, n)) }
+
+// The world with no `except`, and as it is, unless its request would be refused.
+fn World.variants(self) -> List<World> {
+  plain = World { ..self, except: [] }
+  if @except.is_empty() or @requested().is_empty() { [plain] } else { [plain, self] }
 }
 
 fn World.permitted(self) -> List<Ground> {
@@ -131,7 +140,8 @@ fn World.request(self) -> Request {
     name: if @troubles.has(:name_mismatch) { "Bob" } else { "Ann" },
     postcode: if @troubles.has(:postcode_mismatch) { "N2" } else { "N1" },
     date: transfer_day,
-    numbers: small_set(@requested()),
+    numbers: small_set(@listed()),
+    except: small_set(@except),
     released_services: @service_ids(service => service.is_released),
     new_main_number: @new_main.map(value => PhoneNumber { value }),
   }
@@ -176,7 +186,7 @@ fn World.with_companions(self, numbers: [Int]) -> List<Int> {
 fn World.strands(self, service: SmallService) -> Bool {
   service.link == :stays_behind
     and not service.is_released
-    and spell_out(@requested()).any(n => lists(service.numbers, n))
+    and @requested().any(n => lists(service.numbers, n))
 }
 
 fn World.orphans(self, leaving: [Int]) -> List<Int> {
@@ -187,18 +197,18 @@ fn World.orphans(self, leaving: [Int]) -> List<Int> {
 fn World.has_new_main(self, number: Int) -> Bool {
   next = @new_main else return false
   leaves_sooner = lists(@pending, next) and not lists(@pending, number)
-  lists(@owned(), next) and not lists(@requested(), next) and not leaves_sooner
+  lists(@owned(), next) and not @requested().has(next) and not leaves_sooner
 }
 
 // The requested numbers that pass every test but the one for the main number.
 fn World.cleared(self) -> List<Int> {
   held =
     Ground.all.filter(ground => ground != :strands_numbers).flat_map(ground => @held_for(ground))
-  spell_out(@requested()).filter(n => not held.has(n))
+  @requested().filter(n => not held.has(n))
 }
 
 fn World.at_fault(self, ground: Ground) -> List<Int> {
-  asked = spell_out(@requested())
+  asked = @requested()
   match ground {
     :not_on_account => asked.filter(n => not lists(@owned(), n))
     :transfer_pending => asked.filter(n => lists(@pending, n))
@@ -211,18 +221,19 @@ fn World.at_fault(self, ground: Ground) -> List<Int> {
 }
 
 fn World.all_orphans(self) -> List<Int> {
-  orphans = @orphans(spell_out(@requested())) + @orphans(@cleared())
+  orphans = @orphans(@requested()) + @orphans(@cleared())
   small_numbers.filter(n => orphans.has(n))
 }
 
 fn World.held_for(self, ground: Ground) -> List<Int> {
   if not @permitted().has(ground) { return [] }
-  @with_companions(@at_fault(ground)).filter(n => lists(@requested(), n))
+  @with_companions(@at_fault(ground)).filter(n => @requested().has(n))
 }
 
-test "a whole ruling agrees with the model" (world: World) {
+test "a whole ruling agrees with the model" (drawn: World) {
+  world = each(drawn.variants())
   Ruling { decision, reviews, .. } = world.ruling()
-  asked = spell_out(world.requested())
+  asked = world.requested()
   held = Ground.all.flat_map(ground => world.held_for(ground))
   expect members(decision.held) == asked.filter(n => held.has(n))
   expect members(decision.may_move) == asked.filter(n => not held.has(n))
@@ -253,6 +264,29 @@ fn set_of(numbers: [Int]) -> NumberSet {
   NumberSet.of(numbers.map(n => Range { first: n, last: n }))
 }
 
+test "a ruling is the one for the ranges cut by hand" (drawn: World) {
+  world = each(drawn.variants())
+  request = Request { ..world.request(), numbers: set_of(world.requested()), except: set_of([]) }
+  objections = Ground.all.map(ground => Objection { reason: ground.name })
+  expect judge(world.registry(), Case { id: "1", request: world.request(), objections })
+    == judge(world.registry(), Case { id: "1", request, objections })
+}
+
+test "a request is refused just when it excepts all of its numbers" (
+  asked: SomeRanges,
+  except: Ranges,
+) {
+  for excepted in [except, except + asked[1..], except + asked] {
+    written = `{"carrier":"C","account":"A","name":"Ann","date":"2027-02-01","numbers":`
+      + json.encode(small_set(asked))
+      + `,"except":`
+      + json.encode(small_set(excepted))
+      + "}"
+    expect (json.try_decode<Request>(written) is none)
+      == spell_out(asked).all(n => lists(excepted, n))
+  }
+}
+
 fn SmallService.stops_without(self, numbers: [Int]) -> Bool {
   @link == :stays_behind and not @is_released and numbers.any(n => lists(@numbers, n))
 }
@@ -263,6 +297,7 @@ fn World.leaves_out(self, number: Int, ground: Ground) -> Bool {
   @permitted().has(ground) and match ground {
     :not_on_account => group.any(n => not lists(@owned(), n))
     :transfer_pending => group.any(n => lists(@pending, n))
+    :splits_group => group.any(n => lists(@except, n))
     :strands_service => @services.any(service => service.stops_without(group))
     else => false
   }
@@ -298,7 +333,7 @@ fn World.amended_request(self, remaining: [Int]) -> Request {
 }
 
 fn World.amendment(self) -> Amendment {
-  asked = spell_out(@requested())
+  asked = @requested()
   completed = @with_companions(asked)
   remaining = completed.filter(n => not Ground.all.any(ground => @leaves_out(n, ground)))
   Amendment {
@@ -315,17 +350,20 @@ fn World.amendment(self) -> Amendment {
   }
 }
 
-test "a whole amendment agrees with the model" (world: World) {
+test "a whole amendment agrees with the model" (drawn: World) {
+  world = each(drawn.variants())
   expect amend(world.registry(), world.request()) == world.amendment()
 }
 
-test "an amended request goes through, and loses no number unannounced" (world: World) {
+test "an amended request goes through, and loses no number unannounced" (drawn: World) {
+  world = each(drawn.variants())
   registry = world.registry()
   written = world.request()
   amendment = amend(registry, written)
   kept = members(amendment.request?.numbers else NumberSet.empty())
   expect members(decide(registry, written).may_move).all(n => kept.has(n))
-  for n in members(written.numbers) {
+  expect not kept.any(n => lists(world.except, n))
+  for n in world.requested() {
     expect kept.has(n) != amendment.left_out.any(entry => entry.numbers.has(n))
   }
 
