@@ -6,7 +6,7 @@ import ./corrections { Correction, find_corrections, held_by, is_dealt_with }
 import ./decisions { Decision, decide }
 import ./faults { is_at_fault }
 import ./grounds { Ground, Policy }
-import ./number_set { NumberSet, covers }
+import ./number_set { NumberSet, covers, overlap }
 import ./numbers { PhoneNumber }
 import ./registry { Registry }
 import ./requests { Request }
@@ -89,25 +89,29 @@ spec fn stands(ground: Ground, account: Account, request: Request, policy: Polic
 pub fn amend(registry: Registry, request: Request) -> Amendment {
   // Each requested number is kept or left out, never both, and no other is listed as left out.
   claim every n: Int {
-    result.leaves_out(n) == (request.numbers.has(n) and not result.keeps(n))
-      and result.added.has(n) == (result.keeps(n) and not request.numbers.has(n))
+    result.leaves_out(n) == (request.requested().has(n) and not result.keeps(n))
+      and result.added.has(n) == (result.keeps(n) and not request.requested().has(n))
   }
+
+  // No excepted number is asked for, not even to complete a group.
+  claim every n: Int { not (request.except.has(n) and result.keeps(n)) }
 
   // Nothing else changes. So no service is released, and no name or postcode is filled in.
   claim if result.request is some(amended) {
-    amended == Request {
-      ..request,
-      numbers: amended.numbers,
-      date: amended.date,
-      new_main_number: amended.new_main_number,
-    }
+    amended.except == request.except
+      and amended.cut() == Request {
+        ..request.cut(),
+        numbers: amended.numbers,
+        date: amended.date,
+        new_main_number: amended.new_main_number,
+      }
   }
 
   claim if registry.find(request.carrier, request.account) is some(found) {
     result == amend_for_account(found, request, registry.policy)
   } else {
     result.request is none
-      and result.left_out == [LeftOut { ground: :not_on_account, numbers: request.numbers }]
+      and result.left_out == [LeftOut { ground: :not_on_account, numbers: request.requested() }]
       and result.to_release.is_empty()
       and result.would_strand.is_empty()
       and result.still_needed.is_empty()
@@ -122,32 +126,35 @@ pub fn amend(registry: Registry, request: Request) -> Amendment {
 
 fn amend_for_account(grouped: GroupedAccount, request: Request, policy: Policy) -> Amendment {
   claim every n: Int {
-    result.leaves_out(n) == (request.numbers.has(n) and not result.keeps(n))
-      and result.added.has(n) == (result.keeps(n) and not request.numbers.has(n))
+    result.leaves_out(n) == (request.requested().has(n) and not result.keeps(n))
+      and result.added.has(n) == (result.keeps(n) and not request.requested().has(n))
   }
 
   claim if result.request is some(amended) {
-    amended == Request {
-      ..request,
-      numbers: amended.numbers,
-      date: amended.date,
-      new_main_number: amended.new_main_number,
-    }
+    amended.except == request.except
+      and amended.cut() == Request {
+        ..request.cut(),
+        numbers: amended.numbers,
+        date: amended.date,
+        new_main_number: amended.new_main_number,
+      }
   }
 
-  // The amended request has just those of the requested groups in which no number is barred.
+  // The amended request has just those of the requested groups in which no number is barred or
+  // excepted.
   claim every n: Int {
-    not result.keeps(n) or grouped.account.drags_along(request.numbers, n)
+    not result.keeps(n) or grouped.account.drags_along(request.requested(), n)
   }
 
   claim if result.request is some(amended) {
     are_free(amended.numbers, grouped.account, request, policy)
+      and not overlap(amended.numbers, request.except)
   }
 
   claim every free: NumberSet {
-    if are_free(free, grouped.account, request, policy) {
+    if are_free(free, grouped.account, request, policy) and not overlap(free, request.except) {
       every n: Int {
-        if free.has(n) and grouped.account.drags_along(request.numbers, n) { result.keeps(n) }
+        if free.has(n) and grouped.account.drags_along(request.requested(), n) { result.keeps(n) }
       }
     }
   }
@@ -155,7 +162,7 @@ fn amend_for_account(grouped: GroupedAccount, request: Request, policy: Policy) 
   claim if result.request is some(amended) {
     is_amended_date(amended.date, grouped.account, request, policy)
       and is_amended_main_number(amended.new_main_number, grouped.account, Request {
-        ..request,
+        ..request.cut(),
         numbers: amended.numbers,
       })
       and not strands_any_number(grouped.account, amended, amended.numbers)
@@ -171,7 +178,7 @@ fn amend_for_account(grouped: GroupedAccount, request: Request, policy: Policy) 
   // What's still needed is just what's permitted and true of the amended request.
   claim if result.request is some(amended) {
     every ground: Ground {
-      result.still_needed.has(ground) == stands(ground, grouped.account, amended, policy)
+      result.still_needed.has(ground) == stands(ground, grouped.account, amended.cut(), policy)
     }
   }
 
@@ -188,7 +195,9 @@ fn amend_for_account(grouped: GroupedAccount, request: Request, policy: Policy) 
   exclusions = find_exclusions(corrections, request.except, grouped, completed)
   remaining = completed.numbers.without(held_by(exclusions))
   proof corrects_what_stands(corrections, account, completed, policy)
-  proof leaves_out_just_barred_groups(remaining, corrections, account, completed, policy)
+  proof leaves_out_just_barred_groups(
+    remaining, corrections, exclusions, request.except, account, completed, policy,
+  )
 
   listed = Amendment {
     left_out: exclusions.map(exclusion => LeftOut {
@@ -227,6 +236,8 @@ fn find_exclusions(
   grouped: GroupedAccount,
   completed: Request,
 ) -> List<Correction> {
+  claim are_exclusions(result, corrections, except, grouped.account, completed.numbers)
+
   var exclusions = corrections.filter(correction => remedy(correction.ground) == :leave_out)
   excepted = except.intersection(completed.numbers)
   if excepted.is_empty() { return exclusions }

@@ -57,17 +57,22 @@ spec fn Decision.leaves(self, number: Int, account: Account) -> Bool {
 }
 
 pub fn decide(registry: Registry, request: Request) -> Decision {
-  claim result.divides(request.numbers), result.rests_on(registry.policy)
+  claim result.divides(request.requested()), result.rests_on(registry.policy)
+  claim not overlap(result.may_move, request.except), not overlap(result.held, request.except)
   claim if registry.find(request.carrier, request.account) is some(found) {
     covers(found.account.numbers, result.may_move)
       and found.account.is_kept_together_by(result.may_move)
-      and result.stranded.is_complete_for(found.account, request, result.may_move)
+      and result.stranded.is_complete_for(found.account, request.cut(), result.may_move)
   } else {
     result.may_move.is_empty()
       and result.stranded.services.is_empty()
       and result.stranded.numbers.is_empty()
       and result.corrections == [
-        Correction { ground: :not_on_account, numbers: request.numbers, holds: request.numbers },
+        Correction {
+          ground: :not_on_account,
+          numbers: request.requested(),
+          holds: request.requested(),
+        },
       ]
   }
 
@@ -84,7 +89,7 @@ pub fn decide(registry: Registry, request: Request) -> Decision {
 
   // So the further claims on `for_account` hold here too.
   claim if registry.find(request.carrier, request.account) is some(found) {
-    result == for_account(found, request, registry.policy)
+    result == for_account(found, request.cut(), registry.policy)
   }
 
   cut = request.cut()

@@ -172,6 +172,33 @@ pub proof fn lists_each_number_once(set: NumberSet, number: Int) {
   claim set.ranges.count(range => range.has(number)) == if set.has(number) { 1 } else { 0 }
 }
 
+// Two sets that have the same numbers have the same ranges.
+pub proof fn has_one_form(a: NumberSet, b: NumberSet) {
+  require every n: Int { a.has(n) == b.has(n) }
+
+  claim a == b
+
+  start_alike(a, b, min(a.ranges.size, b.ranges.size))
+  prove every range in a.ranges { b.has(range.first) }
+  prove every range in b.ranges { a.has(range.first) }
+  prove a.ranges.size == b.ranges.size
+}
+
+proof fn start_alike(a: NumberSet, b: NumberSet, count: Int) {
+  require every n: Int { a.has(n) == b.has(n) }
+  require 0 <= count <= min(a.ranges.size, b.ranges.size)
+
+  claim every i in 0..count { a.ranges[i] == b.ranges[i] }
+
+  if count > 0 {
+    at = count - 1
+    start_alike(a, b, at)
+    prove b.has(a.ranges[at].first) and a.has(b.ranges[at].first)
+    prove a.ranges[at].first == b.ranges[at].first
+    prove not b.has(a.ranges[at].last + 1) and not a.has(b.ranges[at].last + 1)
+  }
+}
+
 fn NumberSet.as_written(self) -> List<Range> { @ranges.flat_map(range => range.split_by_length()) }
 
 pub NumberSet is Shown {

@@ -1,7 +1,7 @@
 // What a customer asks for.
 import json { Json }
 import time
-import ./number_set { NumberSet, SomeNumbers }
+import ./number_set { NumberSet, SomeNumbers, covers, has_one_form, overlap }
 import ./numbers { PhoneNumber }
 
 pub data Request {
@@ -19,15 +19,30 @@ pub data Request {
 pub Request is Json
 
 fn leaves_some(numbers: NumberSet, except: NumberSet) -> Bool {
+  claim result == (except.is_empty() or not covers(except, numbers))
+
   except.is_empty() or not numbers.without(except).is_empty()
 }
 
 pub fn Request.requested(self) -> SomeNumbers {
-  if @except.is_empty() { @numbers } else { @numbers.without(@except) }
+  claim every n: Int { result.has(n) == (@numbers.has(n) and not @except.has(n)) }
+  claim if not overlap(@numbers, @except) { result == @numbers }
+
+  if @except.is_empty() { return @numbers }
+  remaining = @numbers.without(@except)
+  prove if not overlap(@numbers, @except) { remaining == @numbers } by {
+    has_one_form(remaining, @numbers)
+  }
+
+  remaining
 }
 
 // The same request, with its ranges cut around the excepted numbers. Faults, corrections and
 // stranding are worked out from this form, so they take `numbers` for the requested ones.
 pub fn Request.cut(self) -> Request {
+  // Other claims are stated with this form, so they rely on nothing else having changed.
+  claim result.numbers == @requested(), result.except.is_empty()
+  claim result == Request { ..self, numbers: result.numbers, except: result.except }
+
   Request { ..self, numbers: @requested(), except: NumberSet.empty() }
 }

@@ -11,9 +11,36 @@ proof fn bars_are_faults(account: Account, request: Request, policy: Policy) {
   }
 }
 
+// Whether `exclusions` hold just the groups that a correction leaves out or that have an excepted
+// number.
+spec fn are_exclusions(
+  exclusions: [Correction],
+  corrections: [Correction],
+  except: NumberSet,
+  account: Account,
+  requested: NumberSet,
+) -> Bool {
+  (every correction in corrections {
+    if remedy(correction.ground) == :leave_out { exclusions.has(correction) }
+  })
+    and (every n: Int {
+      if requested.has(n) and except.has(n) {
+        any exclusion in exclusions { exclusion.holds.has(n) }
+      }
+    })
+    and every exclusion in exclusions {
+      (corrections.has(exclusion) and remedy(exclusion.ground) == :leave_out)
+        or (covers(except, exclusion.numbers)
+          and exclusion.fits(account, requested)
+          and exclusion.spares_other_groups(account))
+    }
+}
+
 proof fn leaves_out_just_barred_groups(
   remaining: NumberSet,
   corrections: [Correction],
+  exclusions: [Correction],
+  except: NumberSet,
   account: Account,
   request: Request,
   policy: Policy,
@@ -27,16 +54,15 @@ proof fn leaves_out_just_barred_groups(
       and correction.spares_other_groups(account)
   }
 
+  require are_exclusions(exclusions, corrections, except, account, request.numbers)
   require every n: Int {
     remaining.has(n)
-      == (request.numbers.has(n) and not any correction in corrections {
-        remedy(correction.ground) == :leave_out and correction.holds.has(n)
-      })
+      == (request.numbers.has(n) and not any exclusion in exclusions { exclusion.holds.has(n) })
   }
 
-  claim are_free(remaining, account, request, policy)
+  claim are_free(remaining, account, request, policy), not overlap(remaining, except)
   claim every free: NumberSet {
-    if are_free(free, account, request, policy) {
+    if are_free(free, account, request, policy) and not overlap(free, except) {
       every n: Int {
         if free.has(n) and request.numbers.has(n) { remaining.has(n) }
       }
@@ -164,7 +190,7 @@ pub proof fn goes_through(registry: Registry, request: Request) {
       and amend(registry, request) returns amendment
       and amendment.request is some(amended)
       and decide(registry, amended) returns decision {
-    corrects_only_what_stands(decision, found.account, amended, registry.policy)
+    corrects_only_what_stands(decision, found.account, amended.cut(), registry.policy)
   }
 }
 
@@ -176,6 +202,6 @@ pub proof fn keeps_all_that_could_move(registry: Registry, request: Request) {
 
   if registry.find(request.carrier, request.account) is some(found)
       and decide(registry, request) returns decision {
-    moves_only_free_groups(decision, found.account, request, registry.policy)
+    moves_only_free_groups(decision, found.account, request.cut(), registry.policy)
   }
 }
