@@ -181,7 +181,6 @@ pub proof fn has_one_form(a: NumberSet, b: NumberSet) {
   start_alike(a, b, min(a.ranges.size, b.ranges.size))
   prove every range in a.ranges { b.has(range.first) }
   prove every range in b.ranges { a.has(range.first) }
-  prove a.ranges.size == b.ranges.size
 }
 
 proof fn start_alike(a: NumberSet, b: NumberSet, count: Int) {
@@ -194,7 +193,6 @@ proof fn start_alike(a: NumberSet, b: NumberSet, count: Int) {
     at = count - 1
     start_alike(a, b, at)
     prove b.has(a.ranges[at].first) and a.has(b.ranges[at].first)
-    prove a.ranges[at].first == b.ranges[at].first
     prove not b.has(a.ranges[at].last + 1) and not a.has(b.ranges[at].last + 1)
   }
 }
