@@ -22,6 +22,17 @@ The exit code is 0 once every case is judged, whatever the rulings. It's 2 for b
 
 **Rulings and amendments are for the registry's staff.** Don't pass one on as it stands to a requester whose name or postcode didn't match. Nothing is withheld from it, so it may tell of the account's arrears, its services and its other numbers, and an amended date tells when its contract ends.
 
+## All of these, except those
+
+A request may have `except`, a list of the numbers and ranges to leave with the old carrier:
+
+    "numbers": ["+442079460030..+442079460060"],
+    "except": ["+442079460050"]
+
+The *requested* numbers are those in `numbers` that aren't in `except`, and the ruling is the one that listing just those would get. So an excepted number neither moves nor is held, and an objection to it is unsupported. If it's on the account, it stays there, and can be the new main number. Excepting part of a group holds the rest for `splits_group`.
+
+The entries may overlap, and may lie outside `numbers` or off the account. An empty list is the same as none. A request that excepts all of its numbers is refused as bad input.
+
 ## Amendments
 
 With `--amend`, each ruling is followed by an amendment. The third run above prints [examples/amendments.txt](examples/amendments.txt). Its case "dental" asks for a block and a half, and for a number that carries an alarm, and gets:
@@ -34,20 +45,22 @@ With `--amend`, each ruling is followed by an amendment. The third run above pri
 
 **An amendment is only a proposal.** The customer has to agree to the added numbers before the amended request is sent.
 
-A group is the numbers that must stay together, or a lone number. Starting from the request as written, an amendment:
+A group is the numbers that must stay together, or a lone number. Starting from the requested numbers, an amendment:
 
 1. Completes each group that the request has part of.
-2. Leaves out, whole, each group in which some number would be at fault for `not_on_account`, `transfer_pending` or `strands_service`, if that ground is permitted. It never releases a service.
+2. Leaves out, whole, each group in which some number would be at fault for `not_on_account`, `transfer_pending` or `strands_service`, if that ground is permitted. It never releases a service. A group that has an excepted number can't be completed, so it's left out too, for `splits_group`.
 3. Names a new main number, if what remains would leave numbers without one, whether or not `strands_numbers` is permitted. That's the lowest number that stays and isn't pending, or the lowest that stays if all are pending.
 4. Moves the date to the day after the contract ends, if `under_contract` is permitted and true. If the contract ends on 9999-12-31, the date stays.
 
-All else stays as written, even a wrong name or postcode, and objections play no part. For an unknown account, every number is left out for `not_on_account`, and nothing else is listed.
+All else stays as written, even a wrong name or postcode, and objections play no part. For an unknown account, every requested number is left out for `not_on_account`, and nothing else is listed.
+
+An amendment never asks for an excepted number. It doesn't list one as left out either, and taking it out of `numbers` doesn't count as a change.
 
 With `--json` too, each ruling gains `amendment`, which always has these fields. Grounds come in the order of corrections, and services in the account's order.
 
 | Field | What it has |
 |-|-|
-| `request` | The amended request, which can be put in a case as it is, or null if no number remains |
+| `request` | The amended request, which can be put in a case as it is, or null if no number remains. It has the same `except`, sorted and merged, or an empty list |
 | `added` | Its numbers that weren't requested |
 | `left_out` | For each ground that left something out, the `ground` and the requested `numbers` that it left out. A number may be under two grounds |
 | `to_release` | If `strands_service` is permitted, the ids of the unreleased services that stay behind and are on a requested number or its group |
@@ -56,7 +69,7 @@ With `--json` too, each ruling gains `amendment`, which always has these fields.
 
 ## Input
 
-Both files are JSON, and [examples/](examples) has one of each. A number is written `"+442079460000"`, a range `"+442079460000..+442079460099"` and a date `"2027-02-01"`. `numbers` is always a list of numbers and ranges. Fields in brackets may be left out, and unknown fields are refused.
+Both files are JSON, and [examples/](examples) has one of each. A number is written `"+442079460000"`, a range `"+442079460000..+442079460099"` and a date `"2027-02-01"`. `numbers` and `except` are always lists of numbers and ranges. Fields in brackets may be left out, and unknown fields are refused.
 
 | Object | Fields |
 |-|-|
@@ -66,7 +79,7 @@ Both files are JSON, and [examples/](examples) has one of each. A number is writ
 | An account | `carrier`, `id`, `holder`, `numbers`, [`postcode`], [`main_number`], [`blocks`], [`services`], [`pending`], [`is_closed`], [`is_locked`], [`is_in_arrears`], [`contract_ends`] |
 | A service | `id`, `numbers`, and a `link` of `moves_together` (a hunt group) or `stays_behind` (broadband, an alarm) |
 | A case | `id`, `request`, [`objections`] |
-| `request` | `carrier`, `account`, `name`, `date`, `numbers`, [`postcode`], [`released_services`], [`new_main_number`] |
+| `request` | `carrier`, `account`, `name`, `date`, `numbers`, [`except`], [`postcode`], [`released_services`], [`new_main_number`] |
 | An objection | `reason`, which is a ground's name or any other text, and [`numbers`] if it isn't to the whole request |
 
 The registry chooses its permitted grounds from these. It has to include the first two ([NOTES.md](NOTES.md) says why).
@@ -127,7 +140,8 @@ The proofs cover the library, from `Records` and a `Case` to the `Ruling` and th
 - A loaded registry finds each account that it was given, unchanged, and no other.
 
 **Which numbers move**
-- Each requested number either may move or is held, and is in exactly one range of those two lists. No other number is in either.
+- Each requested number either may move or is held, and is in exactly one range of those two lists. No other number is in either, so no excepted number is.
+- A request with `except` gets the same ruling, objections included, as one that lists just the other numbers.
 - The numbers of a block, or of a service that moves together, all move or all stay, on every account in the registry.
 - Only numbers on the named account may move. For an unknown account, all are held by one `not_on_account` correction.
 - Every held number has a correction on a permitted ground, and the carrier's objections never change an outcome.
@@ -152,11 +166,12 @@ The proofs cover the library, from `Records` and a `Case` to the `Ruling` and th
 
 **Amendments**
 - Sent against the same records, the amended request gets corrections on just the grounds that are listed as still needed. If none is listed, all of it may move. Only the six grounds given for `still_needed` above can be listed.
+- It asks for no excepted number, and has the same `except`.
 - It keeps every number that could already move. Each requested number is either in it or listed as left out, never both, and no other number is listed as left out. The added numbers are just those of its numbers that weren't requested.
 - Its numbers are just those that steps 1 and 2 leave, and its new main number and its date are as steps 3 and 4 say. It leaves no number without a main number.
 - The rest of the request is unchanged, so no service is released, and no name or postcode is filled in.
 - A service is listed as stranded just when the amended request would cut it off without releasing it.
-- For an unknown account, every number is left out for `not_on_account`, and nothing else is listed.
+- For an unknown account, every requested number is left out for `not_on_account`, and nothing else is listed.
 - Which ground a number is left out for, which services are to release, what's still needed when no number remains, and the order of the lists are only tested.
 
 **Names and postcodes**
@@ -169,7 +184,7 @@ The proofs cover the library, from `Records` and a `Case` to the `Ruling` and th
 ## What's only tested, or checked at run time
 
 - The proofs don't say which characters Unicode makes letters, punctuation or each other's capitals. So tests try each space, punctuation mark, invisible character, letter and digit in Unicode, and mixtures of awkward ones such as "İ", "ß" and "´". That "İ" matches "i", and that accents are ignored when the policy says so, rests on tests too.
-- Reading the JSON, numbers and ranges, printing the rulings and amendments, and the exit codes are only tested. So is that an amended request reads back from its JSON, and which fault is reported for a refused registry.
+- Reading the JSON, numbers and ranges, printing the rulings and amendments, and the exit codes are only tested. So is that a request which excepts all of its numbers is refused, that an amended request reads back from its JSON, and which fault is reported for a refused registry.
 - Nothing proves that a call ends without a panic. The few indexes and sums that the compiler couldn't prove safe are checked at run time.
 - As a check on the claims themselves, whole rulings and amendments, registries of several accounts and name matching are compared with slow models on generated input.
-- test/large.sh runs the built program on 100,000 accounts and cases, with a range of 10^14 numbers and a chain of 50,000 blocks, with and without `--amend`. test/amendments.sh runs it on one request that has part of 150,000 blocks, test/objections.sh on 200,000 objections to one request, and test/reasons.sh on as many whose reasons aren't exact names.
+- test/large.sh runs the built program on 100,000 accounts and cases, with a range of 10^14 numbers and a chain of 50,000 blocks, with and without `--amend`. test/amendments.sh runs it on one request that has part of 150,000 blocks, test/except.sh on one that excepts 150,000 scattered numbers, test/objections.sh on 200,000 objections to one request, and test/reasons.sh on as many whose reasons aren't exact names.
