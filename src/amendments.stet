@@ -178,19 +178,25 @@ fn amend_for_account(grouped: GroupedAccount, request: Request, policy: Policy) 
   // What's still needed is just what's permitted and true of the amended request.
   claim if result.request is some(amended) {
     every ground: Ground {
-      result.still_needed.has(ground) == stands(ground, grouped.account, amended.cut(), policy)
+      result.still_needed.has(ground) == stands(ground, grouped.account, amended, policy)
     }
   }
 
   claim every ground in result.still_needed { remedy(ground) == :ask_customer }
 
   account = grouped.account
-  cut = request.cut()
+  requested = request.requested()
 
   // Faults are looked for once the groups are complete, since an added number may have its own.
   // The date has moved by then too, so `under_contract` is found only if it had to stay.
   date = amended_date(account, request, policy)
-  completed = Request { ..cut, numbers: grouped.widen(cut.numbers), date }
+  completed = Request {
+    ..request,
+    numbers: grouped.widen(requested),
+    except: NumberSet.empty(),
+    date,
+  }
+
   corrections = find_corrections(grouped, completed, policy)
   exclusions = find_exclusions(corrections, request.except, grouped, completed)
   remaining = completed.numbers.without(held_by(exclusions))
@@ -202,7 +208,7 @@ fn amend_for_account(grouped: GroupedAccount, request: Request, policy: Policy) 
   listed = Amendment {
     left_out: exclusions.map(exclusion => LeftOut {
       ground: exclusion.ground,
-      numbers: cut.numbers.intersection(exclusion.holds),
+      numbers: requested.intersection(exclusion.holds),
     }),
     to_release: if policy.permits(:strands_service) {
       stranded_ids(account, completed)
@@ -219,13 +225,10 @@ fn amend_for_account(grouped: GroupedAccount, request: Request, policy: Policy) 
   spec whole = completed
   var amended = Request { ..completed, numbers: remaining }
   amended.new_main_number = amended_main_number(account, amended)
+  amended.except = request.except
   proof cures_all_it_can(amended, whole, account, policy)
-  Amendment {
-    ..listed,
-    request: Request { ..amended, except: request.except },
-    added: remaining.without(cut.numbers),
-    would_strand: stranded_ids(account, amended),
-  }
+  would_strand = stranded_ids(account, amended)
+  Amendment { ..listed, request: amended, added: remaining.without(requested), would_strand }
 }
 
 // The corrections whose groups are left out, in the order of the grounds. A group that has an

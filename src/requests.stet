@@ -1,7 +1,7 @@
 // What a customer asks for.
 import json { Json }
 import time
-import ./number_set { NumberSet, SomeNumbers, covers, has_one_form, overlap }
+import ./number_set { NumberSet, SomeNumbers, covers, overlap }
 import ./numbers { PhoneNumber }
 
 pub data Request {
@@ -28,13 +28,7 @@ pub fn Request.requested(self) -> SomeNumbers {
   claim every n: Int { result.has(n) == (@numbers.has(n) and not @except.has(n)) }
   claim if not overlap(@numbers, @except) { result == @numbers }
 
-  if @except.is_empty() { return @numbers }
-  remaining = @numbers.without(@except)
-  prove if not overlap(@numbers, @except) { remaining == @numbers } by {
-    has_one_form(remaining, @numbers)
-  }
-
-  remaining
+  if @except.overlaps(@numbers) { @numbers.without(@except) } else { @numbers }
 }
 
 // The same request, with its ranges cut around the excepted numbers. Faults, corrections and

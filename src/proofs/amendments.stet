@@ -74,8 +74,12 @@ proof fn leaves_out_just_barred_groups(
 
 // A ground that's about the whole account doesn't depend on which numbers are requested.
 proof fn cures_all_it_can(amended: Request, completed: Request, account: Account, policy: Policy) {
-  require amended
-    == Request { ..completed, numbers: amended.numbers, new_main_number: amended.new_main_number }
+  require amended == Request {
+    ..completed,
+    numbers: amended.numbers,
+    except: amended.except,
+    new_main_number: amended.new_main_number,
+  }
 
   require are_free(amended.numbers, account, amended, policy)
   require not strands_any_number(account, amended, amended.numbers)
@@ -127,6 +131,13 @@ spec fn is_decision_on(
     }
 }
 
+proof fn decides_on_cut_request(registry: Registry, request: Request) {
+  claim if registry.find(request.carrier, request.account) is some(found)
+      and decide(registry, request) returns decision {
+    is_decision_on(decision, found.account, request.cut(), registry.policy)
+  }
+}
+
 // A ground that's still needed holds every number, so it can't leave any behind the main number.
 proof fn corrects_only_what_stands(
   decision: Decision,
@@ -156,6 +167,30 @@ proof fn corrects_only_what_stands(
   prove every correction in decision.corrections { correction.ground != :strands_numbers }
 
   corrects_what_stands(decision.corrections, account, request, policy)
+}
+
+// An amended request has nothing left to cut, so it's judged on the grounds that stand against it.
+proof fn stands_as_cut(amended: Request, cut: Request, account: Account, policy: Policy) {
+  require amended == Request { ..cut, except: amended.except }
+
+  claim every ground: Ground {
+    stands(ground, account, amended, policy) == stands(ground, account, cut, policy)
+  }
+
+  claim strands_any_number(account, amended, amended.numbers)
+    == strands_any_number(account, cut, cut.numbers)
+}
+
+proof fn moves_all_unless_corrected(
+  decision: Decision,
+  requested: NumberSet,
+  grounds: [Ground],
+  policy: Policy,
+) {
+  require decision.divides(requested), decision.rests_on(policy)
+  require every correction in decision.corrections { grounds.has(correction.ground) }
+
+  claim if grounds.is_empty() { covers(decision.may_move, requested) }
 }
 
 proof fn moves_only_free_groups(
@@ -190,7 +225,10 @@ pub proof fn goes_through(registry: Registry, request: Request) {
       and amend(registry, request) returns amendment
       and amendment.request is some(amended)
       and decide(registry, amended) returns decision {
+    decides_on_cut_request(registry, amended)
+    stands_as_cut(amended, amended.cut(), found.account, registry.policy)
     corrects_only_what_stands(decision, found.account, amended.cut(), registry.policy)
+    moves_all_unless_corrected(decision, amended.numbers, amendment.still_needed, registry.policy)
   }
 }
 
