@@ -136,7 +136,7 @@ Ranges are never spelled out, so their length costs nothing. Each request does l
 The proofs cover the library, from `Records` and a `Case` to the `Ruling` and the `Amendment`, for every call that returns. They take the standard library as given, including its dates and its Unicode functions.
 
 **The registry**
-- Records are accepted just when they permit the two essential grounds, put no number on two accounts, list no account twice, and give each account a holder, no repeated service and no block, service, pending or main number from outside it.
+- Records are accepted just when they permit `not_on_account` and `splits_group`, list no account twice, put no number on two accounts, and each account is in order. That means that it has a holder, lists no service twice, and mentions only its own numbers in its blocks, services, pending list and main number.
 - A loaded registry finds each account that it was given, unchanged, and no other.
 
 **Which numbers move**
@@ -147,20 +147,20 @@ The proofs cover the library, from `Records` and a `Case` to the `Ruling` and th
 - Every held number has a correction on a permitted ground, and the carrier's objections never change an outcome.
 
 **Grounds, on a known account**
-- Each permitted ground that's true, as the table above defines it, gets a correction that names just the numbers that it's true of. If none is true, all of the request may move.
-- The only other correction is for a main number that would strand numbers which other grounds hold.
-- A correction holds just the requested numbers that it names, and those that must stay with them.
+- Each permitted ground that's true of the request as it's written gets a correction, which names just the numbers at fault. For `splits_group`, those are the ones that the request lacks. If no permitted ground is true, all of the request may move.
+- The only other correction is `strands_numbers`, where other grounds hold some numbers and the main number would leave without them. It isn't given while another ground holds the main number too, so it may first appear once a wrong name, say, is corrected.
+- A correction holds a requested number just when it names that number, or one that must stay with it.
 - `postcode_mismatch` is never true if the record has no postcode, or one of only spacing and punctuation.
 
 **Stranding**
 - A service is reported just when the request would cut it off without releasing it.
 - A number is reported just when the main number would leave it behind with no new one, either as the request is written or once the other grounds have held their part.
-- If the main number may move, each number that's left once the pending transfers are done too is either reported, or has a new main number that's also left.
-- `strands_numbers` holds the main number just when that ground is permitted and such a number exists.
+- If the main number may move, each number that stays and isn't pending is either reported, or has a new main number that stays and isn't pending.
+- `strands_numbers` holds the main number just when that ground is permitted and some number is reported.
 - Where `strands_service` is permitted, what may move cuts off no unreleased service. Where `strands_numbers` is, it leaves no number without a main number.
 
 **Objections**
-- A ground's exact name names just that ground. Any other reason names the grounds whose names it would match as a postcode. That no such reason names two is only tested.
+- A reason names a ground just when it matches the ground's name as a postcode would, apart from case, spacing and punctuation. That it never names two grounds is proved for exact names, and only tested for other spellings.
 - An objection is called permitted just when its reason names a permitted ground, and its review has the reason unchanged.
 - It's upheld for just those of its numbers that are held by a correction on a permitted ground that it names. All its other numbers are reported as unsupported.
 
@@ -175,11 +175,13 @@ The proofs cover the library, from `Records` and a `Case` to the `Ruling` and th
 - Which ground a number is left out for, which services are to release, what's still needed when no number remains, and the order of the lists are only tested.
 
 **Names and postcodes**
-- They match just when the rules in [src/name_rules.stet](src/name_rules.stet) say so, and typos are counted as the edit distance. Those rules follow the same steps as the code, so the claims below check them from the customer's side.
+- They match just when the rules in [src/name_rules.stet](src/name_rules.stet) say so, with typos counted as the fewest characters added, dropped or replaced. Those rules follow the same steps as the code and could share its mistakes, so the rest of this list is proved as a check on them.
 - Two names or postcodes match under any tolerance if, with their spacing and punctuation removed, they're not empty and pair up letter for letter apart from case.
 - A name that matches with no ignored words also matches with any list of them.
-- When ignored words are dropped from a name that's read with its stops left out, each word with a stop between two of its letters is kept, unless an entry has that word with such a stop too. That "M.R. Patel" doesn't pass for "M.S. Patel" by another reading is only tested.
-- Take two names that have words and no full stop, and that differ in more than case, spacing and punctuation. They don't match if the given one, outside its ignored words, has more characters that the holder's lacks altogether than there are typos allowed. With no tolerance, they match only if their words have the same characters in the same order, once case and form are folded.
+- When a name is read with its full stops left out, initials such as "M.R." are never dropped as an ignored word, unless the policy lists that word with stops too. This doesn't cover the reading with stops as spaces, so it's only tested that "M.R. Patel" fails to match "M.S. Patel" when no typo is allowed.
+- Two rules limit what passes for the holder's name, where the names differ in more than case, spacing and punctuation. They're proved only if each name has a word and no full stop, so for "J. Smith" they're only tested.
+  - Each letter or digit that's nowhere in the holder's name costs a typo, unless it's in an ignored word. Case doesn't count here, nor do accents if they're ignored.
+  - With no tolerance, the names have to have the same letters and digits in the same order. Forms of one letter, such as "Ａ" and "a", count as the same.
 
 ## What's only tested, or checked at run time
 
