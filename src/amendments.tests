@@ -2,10 +2,9 @@
 import ./accounts { Service }
 import ./decisions { decide }
 import ./registry { Records }
-import ./samples { ask_dental, dental, example, excepting, naming_main, set, transfer_day }
-
-fn releasing_alarm(request: Request) -> Request {
-  Request { ..request, released_services: ["lift alarm"] }
+import ./samples {
+  ask_dental, dental, example, excepting, naming_main, releasing_alarm, set, transfer_day,
+  with_pending_block,
 }
 
 fn left(ground: Ground, short: Text) -> LeftOut { LeftOut { ground, numbers: dental(short) } }
@@ -91,6 +90,25 @@ test "a pending number is the new main number if all that stay are pending" {
     request: naming_main("099", releasing_alarm(ask_dental("000..098"))),
     left_out: [left(:transfer_pending, "099")],
   }
+}
+
+test "the new main number isn't one that must stay with a pending number" {
+  registry = Registry(with_pending_block())
+  amended = naming_main("050", ask_dental("000..009 020..049 051..099"))
+  expect amend(registry, ask_dental("000..099")) == Amendment {
+    request: amended,
+    left_out: [left(:transfer_pending, "010..019"), left(:strands_service, "050")],
+    to_release: ["lift alarm"],
+  }
+
+  expect decide(registry, amended).may_move == amended.numbers
+  expect amend(registry, naming_main(each("010", "015"), amended)) == Amendment { request: amended }
+}
+
+test "the lowest of a pending group is the new main number if only that group stays" {
+  request = releasing_alarm(ask_dental("000..009 020..099"))
+  expect amend(Registry(with_pending_block()), request)
+    == Amendment { request: naming_main("010", request) }
 }
 
 test "the customer's new main number is replaced only if it won't do" {

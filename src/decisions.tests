@@ -1,7 +1,8 @@
 import ./accounts { Account }
 import ./numbers { PhoneNumber }
 import ./samples {
-  acme, ask, ask_dental, dental, example, excepting, lenient, naming_main, set, strict,
+  acme, ask, ask_dental, dental, example, excepting, lenient, naming_main, releasing_alarm, set,
+  strict, with_pending_block,
 }
 
 test "overlapping ranges are answered once" {
@@ -101,6 +102,51 @@ fn decide_example(request: Request) -> Decision { decide(Registry(example()), re
 
 fn all_moving(short: Text) -> Decision {
   Decision { may_move: dental(short), held: dental(""), corrections: [] }
+}
+
+fn holding_main() -> Correction {
+  Correction { ground: :strands_numbers, numbers: dental("000"), holds: dental("000") }
+}
+
+test "a number that must stay with a pending one can't be the main number of others" {
+  var records = with_pending_block()
+  if each(true, false) {
+    records.policy.permitted_grounds.retain(ground => ground != :transfer_pending)
+  }
+
+  request = naming_main(each("010", "015"), ask_dental("000..009 020..049 051..099"))
+  expect decide(Registry(records), request) == Decision {
+    may_move: dental("001..009 020..049 051..099"),
+    held: dental("000"),
+    corrections: [holding_main()],
+    stranded: Stranded { numbers: dental("050") },
+  }
+}
+
+test "a pending group that stays alone needs a main number, and any of its own will do" {
+  registry = Registry(with_pending_block())
+  request = releasing_alarm(ask_dental("000..009 020..099"))
+  expect decide(registry, naming_main(each("010", "015"), request))
+    == all_moving("000..009 020..099")
+  expect decide(registry, request) == Decision {
+    may_move: dental("001..009 020..099"),
+    held: dental("000"),
+    corrections: [holding_main()],
+    stranded: Stranded { numbers: dental("010..019") },
+  }
+}
+
+test "the correction for a pending number names it alone, and holds its group" {
+  expect decide(Registry(with_pending_block()), ask_dental("000..099")) == Decision {
+    may_move: dental("001..009 020..049 051..099"),
+    held: dental("000 010..019 050"),
+    corrections: [
+      Correction { ground: :transfer_pending, numbers: dental("015"), holds: dental("010..019") },
+      Correction { ground: :strands_service, numbers: dental("050"), holds: dental("050") },
+      holding_main(),
+    ],
+    stranded: Stranded { services: ["lift alarm"], numbers: dental("010..019 050") },
+  }
 }
 
 test "an excepted number neither moves nor is held" {

@@ -70,6 +70,13 @@ const example_registry: [u8] = embed "../examples/registry.json"
 
 pub fn example() -> Records { json.decode_strict<Records>(example_registry) }
 
+// The example, with the pending number moved into the block 010..019.
+pub fn with_pending_block() -> Records {
+  var records = example()
+  records.accounts[0].pending = dental("015")
+  records
+}
+
 // Reads the example's numbers in short, such as "010..019 050", where "010" is +442079460010.
 pub fn dental(short: Text) -> NumberSet {
   set(short.words().map(word => "+442079460" + word.replace("..", "..+442079460")).join(" "))
@@ -88,6 +95,10 @@ pub fn ask_dental(short: Text) -> Request {
 
 pub fn naming_main(short: Text, request: Request) -> Request {
   Request { ..request, new_main_number: PhoneNumber.read("+442079460{short}") }
+}
+
+pub fn releasing_alarm(request: Request) -> Request {
+  Request { ..request, released_services: ["lift alarm"] }
 }
 
 pub fn excepting(short: Text, request: Request) -> Request {
