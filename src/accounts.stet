@@ -78,6 +78,9 @@ pub spec fn Account.drags_along(self, numbers: NumberSet, number: Int) -> Bool {
   }
 }
 
+// Whether a pending transfer takes `number` away, as it does all of a pending number's group.
+pub spec fn Account.is_losing(self, number: Int) -> Bool { @drags_along(@pending, number) }
+
 // An account whose groups have been worked out, once for all of its requests.
 pub type GroupedAccount { pub readonly account: Account, ties: Ties }
   claim are_ties_of(@account, @ties.ties)

@@ -53,7 +53,7 @@ pub spec fn Decision.would_orphan(self, number: Int, account: Account, request: 
 
 // Whether the account still has `number` once this transfer and the pending ones are done.
 spec fn Decision.leaves(self, number: Int, account: Account) -> Bool {
-  account.numbers.has(number) and not @may_move.has(number) and not account.pending.has(number)
+  account.numbers.has(number) and not @may_move.has(number) and not account.is_losing(number)
 }
 
 pub fn decide(registry: Registry, request: Request) -> Decision {

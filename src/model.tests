@@ -375,6 +375,25 @@ test "an amended request goes through, and loses no number unannounced" (drawn: 
   if amendment.still_needed.is_empty() { expect members(decision.may_move) == kept }
 }
 
+// Carries out this transfer and the pending ones, and lists what's then left with no main number.
+fn World.left_without_main(self, moving: [Int], new_main: PhoneNumber?) -> List<Int> {
+  if not moving.any(n => @main == n) { return [] }
+  gone = moving + @with_companions(spell_out(@pending))
+  left = spell_out(@owned()).filter(n => not gone.has(n))
+  if left.any(n => new_main?.value == n) { [] } else { left }
+}
+
+test "once every transfer is done, no number has lost its main number unannounced" (drawn: World) {
+  world = each(drawn.variants())
+  written = world.request()
+  decision = decide(world.registry(), written)
+  expect world.left_without_main(members(decision.may_move), written.new_main_number)
+    .all(n => decision.stranded.numbers.has(n))
+
+  amended = amend(world.registry(), written).request else return
+  expect world.left_without_main(members(amended.numbers), amended.new_main_number).is_empty()
+}
+
 // With so few carriers and ids, two accounts often have one or both in common.
 type Label = x | y
 data Customer { carrier: Label, id: Label, numbers: Ranges }
