@@ -21,6 +21,7 @@
 15. An amendment never releases a service for me, or fills in the name or postcode on record.
 16. A number that I excepted never moves, and no amendment asks for it.
 17. My ruling is the one that I'd get by cutting the ranges by hand.
+18. If my main number may move, each number that stays is reported, goes with a pending transfer, or has a new main number that no pending transfer takes.
 
 In these rules, the numbers that I ask for are those in `numbers` that aren't in `except`.
 

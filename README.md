@@ -49,7 +49,7 @@ A group is the numbers that must stay together, or a lone number. Starting from 
 
 1. Completes each group that the request has part of.
 2. Leaves out, whole, each group in which some number would be at fault for `not_on_account`, `transfer_pending` or `strands_service`, if that ground is permitted. It never releases a service. A group that has an excepted number can't be completed, so it's left out too, for `splits_group`.
-3. Names a new main number, if what remains would leave numbers without one, whether or not `strands_numbers` is permitted. That's the lowest number that stays and isn't pending, or the lowest that stays if all are pending.
+3. Names a new main number, if what remains would leave numbers without one, whether or not `strands_numbers` is permitted. That's the lowest number that stays and isn't pending, or the lowest that stays if all are pending. Here, all of a group that has a pending number counts as pending.
 4. Moves the date to the day after the contract ends, if `under_contract` is permitted and true. If the contract ends on 9999-12-31, the date stays.
 
 All else stays as written, even a wrong name or postcode, and objections play no part. For an unknown account, every requested number is left out for `not_on_account`, and nothing else is listed.
@@ -95,6 +95,8 @@ The registry chooses its permitted grounds from these. It has to include the fir
 | `transfer_pending` | The number is in the account's `pending` list |
 | `strands_service` | The number carries a service that stays behind, and the request doesn't release it |
 | `strands_numbers` | The main number would leave while others stay, and none of those is named as the new one. A pending number can be that only for other pending ones |
+
+Wherever a new main number is chosen or checked, every number of a group that has a pending number counts as pending, since the other transfer takes the whole group. That holds whether or not `transfer_pending` is permitted.
 
 The policy has to give these names exactly. A carrier's reason names a ground if it differs from the name only in case, spacing or punctuation, as a postcode may, so "Name mismatch" is reviewed just as `name_mismatch` is. No typo is allowed, and no other wording is recognized. The ruling shows the reason as the carrier wrote it.
 
@@ -155,7 +157,7 @@ The proofs cover the library, from `Records` and a `Case` to the `Ruling` and th
 **Stranding**
 - A service is reported just when the request would cut it off without releasing it.
 - A number is reported just when the main number would leave it behind with no new one, either as the request is written or once the other grounds have held their part.
-- If the main number may move, each number that stays and isn't pending is either reported, or has a new main number that stays and isn't pending.
+- If the main number may move, each number that stays is reported, goes with a pending transfer, or has a new main number that stays and that no pending transfer takes. A pending transfer takes each of its numbers' whole group.
 - `strands_numbers` holds the main number just when that ground is permitted and some number is reported.
 - Where `strands_service` is permitted, what may move cuts off no unreleased service. Where `strands_numbers` is, it leaves no number without a main number.
 

@@ -82,8 +82,13 @@ pub spec fn Account.drags_along(self, numbers: NumberSet, number: Int) -> Bool {
 pub spec fn Account.is_losing(self, number: Int) -> Bool { @drags_along(@pending, number) }
 
 // An account whose groups have been worked out, once for all of its requests.
-pub type GroupedAccount { pub readonly account: Account, ties: Ties }
+pub type GroupedAccount {
+  pub readonly account: Account,
+  pub readonly outgoing: NumberSet,  // the pending numbers, with the rest of their groups
+  ties: Ties,
+}
   claim are_ties_of(@account, @ties.ties)
+  claim every n: Int { @outgoing.has(n) == @account.is_losing(n) }
 
 spec fn are_ties_of(account: Account, ties: [NumberSet]) -> Bool {
   every numbers: NumberSet {
@@ -94,10 +99,17 @@ spec fn are_ties_of(account: Account, ties: [NumberSet]) -> Bool {
 pub fn GroupedAccount.new(take account: Account) -> GroupedAccount {
   claim result.account == old account
 
+  ties = ties_of(account)
+  outgoing = ties.widen(account.pending)
+  GroupedAccount { account, outgoing, ties }
+}
+
+fn ties_of(account: Account) -> Ties {
+  claim are_ties_of(account, result.ties)
+
   blocks = account.blocks.map(block => NumberSet.of([block]))
   services = account.services.filter(service => service.link == :moves_together)
-  ties = Ties(blocks + services.map(service => service.numbers))
-  GroupedAccount { account, ties }
+  Ties(blocks + services.map(service => service.numbers))
 }
 
 // Returns `numbers` together with every number that must stay with one of them.

@@ -224,7 +224,7 @@ fn amend_for_account(grouped: GroupedAccount, request: Request, policy: Policy) 
 
   spec whole = completed
   var amended = Request { ..completed, numbers: remaining }
-  amended.new_main_number = amended_main_number(account, amended)
+  amended.new_main_number = amended_main_number(grouped, amended)
   amended.except = request.except
   proof cures_all_it_can(amended, whole, account, policy)
   would_strand = stranded_ids(account, amended)
@@ -278,7 +278,7 @@ fn amended_date(account: Account, request: Request, policy: Policy) -> time.Date
 }
 
 // The request's own choice if that strands no number. Otherwise the lowest number that stays, with
-// those that are pending coming last.
+// those that a pending transfer takes coming last.
 spec fn is_amended_main_number(chosen: PhoneNumber?, account: Account, request: Request) -> Bool {
   if not strands_any_number(account, request, request.numbers) {
     return chosen == request.new_main_number
@@ -289,30 +289,30 @@ spec fn is_amended_main_number(chosen: PhoneNumber?, account: Account, request: 
     and not request.numbers.has(main.value)
     and every n: Int {
       if account.numbers.has(n) and not request.numbers.has(n) {
-        if account.pending.has(n) == account.pending.has(main.value) {
+        if account.is_losing(n) == account.is_losing(main.value) {
           main.value <= n
         } else {
-          account.pending.has(n)
+          account.is_losing(n)
         }
       }
     }
 }
 
 // Keeps the request's own choice, unless that would leave numbers without a main number.
-fn amended_main_number(account: Account, request: Request) -> PhoneNumber? {
-  claim is_amended_main_number(result, account, request)
+fn amended_main_number(grouped: GroupedAccount, request: Request) -> PhoneNumber? {
+  claim is_amended_main_number(result, grouped.account, request)
   claim not strands_any_number(
-    account,
+    grouped.account,
     Request { ..request, new_main_number: result },
     request.numbers,
   )
 
-  if needed_main_number(account, request, request.numbers).is_empty() {
+  if needed_main_number(grouped, request, request.numbers).is_empty() {
     return request.new_main_number
   }
 
-  staying = account.numbers.without(request.numbers)
-  staying.without(account.pending).lowest() else staying.lowest()
+  staying = grouped.account.numbers.without(request.numbers)
+  staying.without(grouped.outgoing).lowest() else staying.lowest()
 }
 
 fn stranded_ids(account: Account, request: Request) -> List<Text> {

@@ -166,7 +166,7 @@ fn for_account(grouped: GroupedAccount, request: Request, policy: Policy) -> Dec
 
   held = held_by(corrections)
   may_move = request.numbers.without(held)
-  stranded = find_stranded(grouped.account, request, cleared)
+  stranded = find_stranded(grouped, request, cleared)
   proof splits_no_group(may_move, corrections, grouped.account, request.numbers)
   proof strands_no_more(stranded, may_move, cleared, grouped.account, request)
   proof cuts_off_no_service(may_move, corrections, grouped.account, request, policy)
@@ -212,6 +212,6 @@ fn main_number_correction(
 
   is_main_held = earlier.any(correction => correction.ground == :strands_numbers)
   if earlier.is_empty() or is_main_held or not policy.permits(:strands_numbers) { return none }
-  main = needed_main_number(grouped.account, request, cleared)
+  main = needed_main_number(grouped, request, cleared)
   if main.is_empty() { none } else { Correction(:strands_numbers, main, grouped, request) }
 }

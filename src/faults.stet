@@ -90,7 +90,7 @@ pub fn numbers_at_fault(
     :transfer_pending => request.numbers.intersection(account.pending)
     :splits_group => grouped.widen(request.numbers).without(request.numbers)
     :strands_service => request.numbers.intersection(numbers_of_stranded_services(account, request))
-    :strands_numbers => needed_main_number(account, request, request.numbers)
+    :strands_numbers => needed_main_number(grouped, request, request.numbers)
   }
 }
 

@@ -194,9 +194,13 @@ fn World.orphans(self, leaving: [Int]) -> List<Int> {
   spell_out(@owned()).filter(n => leaving.has(main) and not @has_new_main(n) and not leaving.has(n))
 }
 
+fn World.counts_as_pending(self, number: Int) -> Bool {
+  @with_companions([number]).any(n => lists(@pending, n))
+}
+
 fn World.has_new_main(self, number: Int) -> Bool {
   next = @new_main else return false
-  leaves_sooner = lists(@pending, next) and not lists(@pending, number)
+  leaves_sooner = @counts_as_pending(next) and not @counts_as_pending(number)
   lists(@owned(), next) and not @requested().has(next) and not leaves_sooner
 }
 
@@ -316,7 +320,7 @@ fn World.amended_request(self, remaining: [Int]) -> Request {
   var request = Request { ..@request(), numbers: set_of(remaining) }
 
   staying = spell_out(@owned()).filter(n => not remaining.has(n))
-  lasting = staying.filter(n => not lists(@pending, n))
+  lasting = staying.filter(n => not @counts_as_pending(n))
   candidates = if lasting.is_empty() { staying } else { lasting }
   if @main is some(main) and remaining.has(main) and candidates.first() is some(lowest) {
     if not candidates.any(n => @new_main == n) {

@@ -1,5 +1,5 @@
 // Finds what moving part of an account would leave behind in a broken state.
-import ./accounts { Account, Service }
+import ./accounts { Account, GroupedAccount, Service }
 import ./number_set { NumberSet, covers, overlap }
 import ./numbers { PhoneNumber }
 import ./requests { Request }
@@ -35,7 +35,7 @@ pub spec fn has_a_successor(number: Int, account: Account, request: Request) -> 
   request.new_main_number is some(successor)
     and account.numbers.has(successor.value)
     and not request.numbers.has(successor.value)
-    and (account.pending.has(number) or not account.pending.has(successor.value))
+    and (account.is_losing(number) or not account.is_losing(successor.value))
 }
 
 pub spec fn strands_any_number(account: Account, request: Request, leaving: NumberSet) -> Bool {
@@ -67,7 +67,8 @@ pub spec fn Stranded.invents_no_service(self, account: Account, request: Request
 }
 
 // What would be stranded by the whole request, or by just the part of it that's `cleared` to move.
-pub fn find_stranded(account: Account, request: Request, cleared: NumberSet) -> Stranded {
+pub fn find_stranded(grouped: GroupedAccount, request: Request, cleared: NumberSet) -> Stranded {
+  spec account = grouped.account
   claim result.is_complete_for(account, request, request.numbers)
   claim if covers(request.numbers, cleared) { result.is_complete_for(account, request, cleared) }
   claim result.invents_no_service(account, request)
@@ -77,10 +78,10 @@ pub fn find_stranded(account: Account, request: Request, cleared: NumberSet) -> 
         or is_orphaned(n, account, request, cleared))
   }
 
-  by_request = stranded_numbers(account, request, request.numbers)
+  by_request = stranded_numbers(grouped, request, request.numbers)
   Stranded {
-    services: stranded_services(account, request).map(service => service.id),
-    numbers: by_request.union(stranded_numbers(account, request, cleared)),
+    services: stranded_services(grouped.account, request).map(service => service.id),
+    numbers: by_request.union(stranded_numbers(grouped, request, cleared)),
   }
 }
 
@@ -101,32 +102,39 @@ pub fn stranded_services(account: Account, request: Request) -> List<Service> {
 }
 
 // The numbers that would stay on an account with no main number, if `leaving` left.
-fn stranded_numbers(account: Account, request: Request, leaving: NumberSet) -> NumberSet {
-  claim every n: Int { result.has(n) == is_orphaned(n, account, request, leaving) }
+fn stranded_numbers(grouped: GroupedAccount, request: Request, leaving: NumberSet) -> NumberSet {
+  claim every n: Int {
+    result.has(n) == is_orphaned(n, grouped.account, request, leaving)
+  }
 
+  account = grouped.account
   main = account.main_number else return NumberSet.empty()
   if not leaving.has(main.value) { return NumberSet.empty() }
   successor = new_main_number(account, request) else return account.numbers.without(leaving)
 
   // One that another transfer is taking away will only do for numbers that are going too.
-  if account.pending.has(successor.value) {
-    account.numbers.without(leaving).without(account.pending)
+  if grouped.outgoing.has(successor.value) {
+    account.numbers.without(leaving).without(grouped.outgoing)
   } else {
     NumberSet.empty()
   }
 }
 
 // The main number, if others would be stranded when it left with `leaving`. Otherwise no numbers.
-pub fn needed_main_number(account: Account, request: Request, leaving: NumberSet) -> NumberSet {
+pub fn needed_main_number(
+  grouped: GroupedAccount,
+  request: Request,
+  leaving: NumberSet,
+) -> NumberSet {
   claim every n: Int {
     result.has(n)
-      == (account.main_number is some(main)
+      == (grouped.account.main_number is some(main)
         and main.value == n
-        and strands_any_number(account, request, leaving))
+        and strands_any_number(grouped.account, request, leaving))
   }
 
-  if account.main_number is some(main)
-      and not stranded_numbers(account, request, leaving).is_empty() {
+  if grouped.account.main_number is some(main)
+      and not stranded_numbers(grouped, request, leaving).is_empty() {
     return NumberSet.single(main.value)
   }
 

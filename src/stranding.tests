@@ -16,14 +16,15 @@ test "a released service isn't stranded" {
 }
 
 test "taking the main number strands the numbers that stay, if there are any" {
-  expect stranded_numbers(acme(), ask("+100"), set("+100")) == set("+101..+199")
+  expect stranded_numbers(GroupedAccount(acme()), ask("+100"), set("+100")) == set("+101..+199")
 
   request = ask(each("+101", "+100..+199"))
-  expect stranded_numbers(acme(), request, request.numbers).is_empty()
+  expect stranded_numbers(GroupedAccount(acme()), request, request.numbers).is_empty()
 }
 
 test "a new main number has to stay on the account" {
   value = each(101, 102, 200)
   request = Request { ..ask("+100..+101"), new_main_number: PhoneNumber { value } }
-  expect stranded_numbers(acme(), request, request.numbers).is_empty() == (value == 102)
+  expect stranded_numbers(GroupedAccount(acme()), request, request.numbers).is_empty()
+    == (value == 102)
 }
