@@ -189,6 +189,30 @@ test "a group that has an excepted number is listed under each ground that's tru
   }
 }
 
+// The example with the block 050..059 too, and the alarm on the given numbers.
+fn with_alarm_block(alarm: Text) -> Registry {
+  var records = example()
+  records.accounts[0].blocks.append(dental("050..059").ranges)
+  records.accounts[0].services[1].numbers = dental(alarm)
+  Registry(records)
+}
+
+test "no service is to release for a group that has an excepted number" {
+  registry = with_alarm_block(each("050", "055"))
+  expect amend(registry, excepting("050", ask_dental("030..060"))) == Amendment {
+    request: excepting("050", ask_dental("030..049 060")),
+    left_out: [left(:splits_group, "051..059")],
+  }
+}
+
+test "a service on such a group is still to release for another group's sake" {
+  expect amend(with_alarm_block("050 060"), excepting("050", ask_dental("030..060"))) == Amendment {
+    request: excepting("050", ask_dental("030..049")),
+    left_out: [left(:splits_group, "051..059"), left(:strands_service, "060")],
+    to_release: ["lift alarm"],
+  }
+}
+
 fn day(text: Str) -> time.Date { time.Date.parse(text) else panic("a test's date is wrong") }
 
 // The example with all eleven grounds permitted, and the home account's contract changed.
