@@ -77,6 +77,12 @@ spec fn are_free(numbers: NumberSet, account: Account, request: Request, policy:
   }
 }
 
+// Whether `number` is in a group that the request has part of, and excepts none of.
+spec fn is_wanted(number: Int, account: Account, request: Request) -> Bool {
+  account.drags_along(request.requested(), number)
+    and not account.drags_along(request.except, number)
+}
+
 // Whether the ground is permitted, and true of some number.
 spec fn stands(ground: Ground, account: Account, request: Request, policy: Policy) -> Bool {
   opaque
@@ -173,6 +179,25 @@ fn amend_for_account(grouped: GroupedAccount, request: Request, policy: Policy) 
       == (result.request is some(amended) and any service in grouped.account.services {
         service.id == id and is_cut_off(service, amended, amended.numbers)
       })
+  }
+
+  // Nobody is told to release a service for a group that they excepted part of.
+  claim every id: Text {
+    result.to_release.has(id)
+      == (policy.permits(:strands_service) and any service in grouped.account.services {
+        service.id == id
+          and service.link == :stays_behind
+          and not request.released_services.has(id)
+          and any n: Int {
+            service.numbers.has(n) and is_wanted(n, grouped.account, request)
+          }
+      })
+  }
+
+  claim every entry in result.left_out {
+    entry.ground != :strands_service or every n: Int {
+      not entry.numbers.has(n) or is_wanted(n, grouped.account, request)
+    }
   }
 
   // What's still needed is just what's permitted and true of the amended request.

@@ -379,6 +379,25 @@ test "an amended request goes through, and loses no number unannounced" (drawn: 
   if amendment.still_needed.is_empty() { expect members(decision.may_move) == kept }
 }
 
+test "releasing what an amendment lists frees its numbers, and none is listed in vain" (
+  drawn: World,
+) {
+  // Other grounds could still keep a released service's numbers out, so none is true here.
+  world = World { ..each(drawn.variants()), pending: [] }
+  written = world.request()
+  amendment = amend(world.registry(), written)
+  released_services = written.released_services + amendment.to_release
+  followed = amend(world.registry(), Request { ..written, released_services })
+  kept = members(followed.request?.numbers else NumberSet.empty())
+  for entry in amendment.left_out {
+    if entry.ground == :strands_service { expect members(entry.numbers).all(n => kept.has(n)) }
+  }
+
+  for at, service in world.services {
+    if amendment.to_release.has("{at}") { expect kept.any(n => lists(service.numbers, n)) }
+  }
+}
+
 // Carries out this transfer and the pending ones, and lists what's then left with no main number.
 fn World.left_without_main(self, moving: [Int], new_main: PhoneNumber?) -> List<Int> {
   if not moving.any(n => @main == n) { return [] }
