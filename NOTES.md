@@ -1,7 +1,7 @@
 # Notes
 
 ## Open questions for the owner
-- What should an amendment do if a request has part of a group and excepts another part, as in "020..029, except 025" where 020..029 is a block? Completing the group would break rule 16, and keeping part of it would break rule 13. So for now the whole group is left out, and its requested numbers are listed under `splits_group`.
+None.
 
 ## Rules that must always hold
 1. Every number that I ask for gets exactly one outcome, even if my ranges overlap, and no other number gets one.
@@ -22,6 +22,7 @@
 16. A number that I excepted never moves, and no amendment asks for it.
 17. My ruling is the one that I'd get by cutting the ranges by hand.
 18. If my main number may move, each number that stays is reported, goes with a pending transfer, or has a new main number that no pending transfer takes.
+19. An amendment never tells me to release a service for a group that I excepted part of.
 
 In these rules, the numbers that I ask for are those in `numbers` that aren't in `except`.
 
@@ -58,7 +59,6 @@ In these rules, the numbers that I ask for are those in `numbers` that aren't in
 - A registry is refused if it permits a ground that can't be tested, or repeats an account or an account's service. A request or an objection with an empty list of numbers is refused, and so is a request that excepts all of its numbers.
 - Both ends of a range have the same number of digits, in a ruling too.
 - Where `transfer_pending` isn't permitted, an amendment may add a pending number to complete a group.
-- A group that's left out for an excepted number is listed under any other ground that's true of it too, and its services are listed as to release, even one that's only on the excepted number.
 - A new main number that the customer named is replaced only if the amended request would otherwise leave numbers without one. If none is needed, it stays as written, even if it's among the added numbers.
 - If no number remains, nothing is listed as added or as stranded. A contract that has a day after it isn't listed as still needed then either, so only the ruling tells of it.
 - An amendment's text gives the amended request's numbers, and its date and new main number only where they differ from what was written. It doesn't repeat `except`. Its JSON has the whole request.

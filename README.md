@@ -48,7 +48,7 @@ With `--amend`, each ruling is followed by an amendment. The third run above pri
 A group is the numbers that must stay together, or a lone number. Starting from the requested numbers, an amendment:
 
 1. Completes each group that the request has part of.
-2. Leaves out, whole, each group in which some number would be at fault for `not_on_account`, `transfer_pending` or `strands_service`, if that ground is permitted. It never releases a service. A group that has an excepted number can't be completed, so it's left out too, for `splits_group`.
+2. Leaves out, whole, each group in which some number would be at fault for `not_on_account`, `transfer_pending` or `strands_service`, if that ground is permitted. It never releases a service. A group that has an excepted number can't be completed, so it's left out too, for `splits_group`. It's listed under any other ground that's true of it, but never under `strands_service`.
 3. Names a new main number, if what remains would leave numbers without one, whether or not `strands_numbers` is permitted. That's the lowest number that stays and isn't pending, or the lowest that stays if all are pending. Here, all of a group that has a pending number counts as pending.
 4. Moves the date to the day after the contract ends, if `under_contract` is permitted and true. If the contract ends on 9999-12-31, the date stays.
 
@@ -63,7 +63,7 @@ With `--json` too, each ruling gains `amendment`, which always has these fields.
 | `request` | The amended request, which can be put in a case as it is, or null if no number remains. It has the same `except`, sorted and merged, or an empty list |
 | `added` | Its numbers that weren't requested |
 | `left_out` | For each ground that left something out, the `ground` and the requested `numbers` that it left out. A number may be under two grounds |
-| `to_release` | If `strands_service` is permitted, the ids of the unreleased services that stay behind and are on a requested number or its group |
+| `to_release` | If `strands_service` is permitted, the ids of the unreleased services that stay behind and are on a requested number or its group, unless that group has an excepted number |
 | `would_strand` | The ids of the services that the amended request would strand, as it can where that ground isn't permitted |
 | `still_needed` | The permitted, true grounds that rewriting can't cure: `name_mismatch`, `postcode_mismatch`, `account_closed`, `account_locked`, `unpaid_balance`, and `under_contract` if the date had to stay |
 
@@ -173,8 +173,9 @@ The proofs cover the library, from `Records` and a `Case` to the `Ruling` and th
 - Its numbers are just those that steps 1 and 2 leave, and its new main number and its date are as steps 3 and 4 say. It leaves no number without a main number.
 - The rest of the request is unchanged, so no service is released, and no name or postcode is filled in.
 - A service is listed as stranded just when the amended request would cut it off without releasing it.
+- The services to release are just those that the table gives for `to_release`. So none is listed for the sake of a group that has an excepted number, and no number of such a group is listed under `strands_service`.
 - For an unknown account, every requested number is left out for `not_on_account`, and nothing else is listed.
-- Which ground a number is left out for, which services are to release, what's still needed when no number remains, and the order of the lists are only tested.
+- Apart from that, which ground a number is left out for is only tested. So are what's still needed when no number remains, and the order of the lists.
 
 **Names and postcodes**
 - They match just when the rules in [src/name_rules.stet](src/name_rules.stet) say so, with typos counted as the fewest characters added, dropped or replaced. Those rules follow the same steps as the code and could share its mistakes, so the rest of this list is proved as a check on them.

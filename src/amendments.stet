@@ -223,26 +223,23 @@ fn amend_for_account(grouped: GroupedAccount, request: Request, policy: Policy) 
   }
 
   corrections = find_corrections(grouped, completed, policy)
-  exclusions = find_exclusions(corrections, request.except, grouped, completed)
+  excepted = Correction(:splits_group, request.except, grouped, completed)
+  wanted = completed.numbers.without(excepted.holds)
+  exclusions = find_exclusions(corrections, excepted)
   remaining = completed.numbers.without(held_by(exclusions))
   proof corrects_what_stands(corrections, account, completed, policy)
   proof leaves_out_just_barred_groups(
-    remaining, corrections, exclusions, request.except, account, completed, policy,
+    remaining, corrections, exclusions, excepted, account, completed, policy,
   )
 
   listed = Amendment {
-    left_out: exclusions.map(exclusion => LeftOut {
-      ground: exclusion.ground,
-      numbers: requested.intersection(exclusion.holds),
-    }),
+    left_out: list_left_out(exclusions, requested, wanted),
     to_release: if policy.permits(:strands_service) {
-      stranded_ids(account, completed)
+      stranded_ids(account, request, wanted)
     } else {
       []
     },
-    still_needed: corrections
-      .map(correction => correction.ground)
-      .filter(ground => remedy(ground) == :ask_customer),
+    still_needed: grounds_for_customer(corrections),
   }
 
   if remaining.is_empty() { return listed }
@@ -252,26 +249,56 @@ fn amend_for_account(grouped: GroupedAccount, request: Request, policy: Policy) 
   amended.new_main_number = amended_main_number(grouped, amended)
   amended.except = request.except
   proof cures_all_it_can(amended, whole, account, policy)
-  would_strand = stranded_ids(account, amended)
+  would_strand = stranded_ids(account, request, remaining)
   Amendment { ..listed, request: amended, added: remaining.without(requested), would_strand }
 }
 
 // The corrections whose groups are left out, in the order of the grounds. A group that has an
 // excepted number is among them, since it can be neither completed nor split.
-fn find_exclusions(
-  corrections: [Correction],
-  except: NumberSet,
-  grouped: GroupedAccount,
-  completed: Request,
-) -> List<Correction> {
-  claim are_exclusions(result, corrections, except, grouped.account, completed.numbers)
+fn find_exclusions(corrections: [Correction], excepted: Correction) -> List<Correction> {
+  claim are_exclusions(result, corrections, excepted)
 
   var exclusions = corrections.filter(correction => remedy(correction.ground) == :leave_out)
-  excepted = except.intersection(completed.numbers)
-  if excepted.is_empty() { return exclusions }
-
-  exclusions.push(Correction(:splits_group, excepted, grouped, completed))
+  exclusions.push(excepted)
   exclusions.sorted_by(exclusion => Int(exclusion.ground))
+}
+
+// Only `wanted` numbers are listed under `strands_service`, since no release would free the others.
+fn list_left_out(
+  exclusions: [Correction],
+  requested: NumberSet,
+  wanted: NumberSet,
+) -> List<LeftOut> {
+  claim every n: Int {
+    (any entry in result { entry.numbers.has(n) })
+      == (requested.has(n) and any exclusion in exclusions {
+        exclusion.holds.has(n) and (exclusion.ground != :strands_service or wanted.has(n))
+      })
+  }
+
+  claim every entry in result {
+    entry.ground != :strands_service or covers(wanted, entry.numbers)
+  }
+
+  entries = exclusions.map(exclusion => {
+    held = exclusion.holds.intersection(requested)
+    LeftOut {
+      ground: exclusion.ground,
+      numbers: if exclusion.ground == :strands_service { held.intersection(wanted) } else { held },
+    }
+  })
+
+  entries.filter(entry => not entry.numbers.is_empty())
+}
+
+fn grounds_for_customer(corrections: [Correction]) -> List<Ground> {
+  claim every ground: Ground {
+    result.has(ground)
+      == (remedy(ground) == :ask_customer
+        and any correction in corrections { correction.ground == ground })
+  }
+
+  corrections.map(correction => correction.ground).filter(ground => remedy(ground) == :ask_customer)
 }
 
 // The date moves just if a permitted contract covers it and has a day after it, and then to that
@@ -340,12 +367,12 @@ fn amended_main_number(grouped: GroupedAccount, request: Request) -> PhoneNumber
   staying.without(grouped.outgoing).lowest() else staying.lowest()
 }
 
-fn stranded_ids(account: Account, request: Request) -> List<Text> {
+fn stranded_ids(account: Account, request: Request, leaving: NumberSet) -> List<Text> {
   claim every id: Text {
     result.has(id) == any service in account.services {
-      service.id == id and is_cut_off(service, request, request.numbers)
+      service.id == id and is_cut_off(service, request, leaving)
     }
   }
 
-  stranded_services(account, request).map(service => service.id)
+  stranded_services(account, request, leaving).map(service => service.id)
 }

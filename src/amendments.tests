@@ -176,17 +176,11 @@ test "a group that's excepted whole is no reason to leave anything out" {
     == Amendment { request: excepting("020..029", ask_dental("010..019 030")) }
 }
 
-test "a group that has an excepted number is listed under each ground that's true of it" {
+test "a group that has an excepted number is listed under its other grounds, but not for a service" {
   var records = with_fax()
   records.accounts[0].pending = dental("029")
-  expect amend(Registry(records), excepting("027", ask_dental("020"))) == Amendment {
-    left_out: [
-      left(:transfer_pending, "020"),
-      left(:splits_group, "020"),
-      left(:strands_service, "020"),
-    ],
-    to_release: ["fax"],
-  }
+  expect amend(Registry(records), excepting("027", ask_dental("020")))
+    == Amendment { left_out: [left(:transfer_pending, "020"), left(:splits_group, "020")] }
 }
 
 // The example with the block 050..059 too, and the alarm on the given numbers.

@@ -110,5 +110,6 @@ fn is_under_contract(account: Account, request: Request) -> Bool {
 }
 
 fn numbers_of_stranded_services(account: Account, request: Request) -> NumberSet {
-  NumberSet.union_of(stranded_services(account, request).map(service => service.numbers))
+  services = stranded_services(account, request, request.numbers)
+  NumberSet.union_of(services.map(service => service.numbers))
 }

@@ -295,14 +295,19 @@ fn SmallService.stops_without(self, numbers: [Int]) -> Bool {
   @link == :stays_behind and not @is_released and numbers.any(n => lists(@numbers, n))
 }
 
+fn World.is_in_excepted_group(self, number: Int) -> Bool {
+  @with_companions([number]).any(n => lists(@except, n))
+}
+
 // Whether an amendment leaves out the group that `number` is in, for this ground.
 fn World.leaves_out(self, number: Int, ground: Ground) -> Bool {
   group = @with_companions([number])
   @permitted().has(ground) and match ground {
     :not_on_account => group.any(n => not lists(@owned(), n))
     :transfer_pending => group.any(n => lists(@pending, n))
-    :splits_group => group.any(n => lists(@except, n))
-    :strands_service => @services.any(service => service.stops_without(group))
+    :splits_group => @is_in_excepted_group(number)
+    :strands_service =>
+      not @is_in_excepted_group(number) and @services.any(service => service.stops_without(group))
     else => false
   }
 }
@@ -339,6 +344,7 @@ fn World.amended_request(self, remaining: [Int]) -> Request {
 fn World.amendment(self) -> Amendment {
   asked = @requested()
   completed = @with_companions(asked)
+  wanted = completed.filter(n => not @is_in_excepted_group(n))
   remaining = completed.filter(n => not Ground.all.any(ground => @leaves_out(n, ground)))
   Amendment {
     request: if remaining.is_empty() { none } else { @amended_request(remaining) },
@@ -347,7 +353,7 @@ fn World.amendment(self) -> Amendment {
       .map(ground => LeftOut { ground, numbers: set_of(asked.filter(n => @leaves_out(n, ground))) })
       .filter(entry => not entry.numbers.is_empty()),
     to_release: @service_ids(
-      service => @permitted().has(:strands_service) and service.stops_without(completed)
+      service => @permitted().has(:strands_service) and service.stops_without(wanted)
     ),
     would_strand: @service_ids(service => service.stops_without(remaining)),
     still_needed: @permitted().filter(ground => @still_needs(ground)),
@@ -383,7 +389,7 @@ test "releasing what an amendment lists frees its numbers, and none is listed in
   drawn: World,
 ) {
   // Other grounds could still keep a released service's numbers out, so none is true here.
-  world = World { ..each(drawn.variants()), pending: [] }
+  world = each(World { ..drawn, pending: [] }.variants())
   written = world.request()
   amendment = amend(world.registry(), written)
   released_services = written.released_services + amendment.to_release

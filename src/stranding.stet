@@ -79,16 +79,17 @@ pub fn find_stranded(grouped: GroupedAccount, request: Request, cleared: NumberS
   }
 
   by_request = stranded_numbers(grouped, request, request.numbers)
+  services = stranded_services(grouped.account, request, request.numbers)
   Stranded {
-    services: stranded_services(grouped.account, request).map(service => service.id),
+    services: services.map(service => service.id),
     numbers: by_request.union(stranded_numbers(grouped, request, cleared)),
   }
 }
 
-// The services that would stop if the requested numbers left, and that the request doesn't release.
-pub fn stranded_services(account: Account, request: Request) -> List<Service> {
+// The services that would stop if `leaving` left, and that the request doesn't release.
+pub fn stranded_services(account: Account, request: Request, leaving: NumberSet) -> List<Service> {
   claim every service in account.services {
-    result.has(service) == is_cut_off(service, request, request.numbers)
+    result.has(service) == is_cut_off(service, request, leaving)
   }
 
   claim every service in result { account.services.has(service) }
@@ -97,7 +98,7 @@ pub fn stranded_services(account: Account, request: Request) -> List<Service> {
   account.services.filter(service => {
     service.link == :stays_behind
       and not released.has(service.id)
-      and service.numbers.overlaps(request.numbers)
+      and service.numbers.overlaps(leaving)
   })
 }
 

@@ -2,7 +2,7 @@ import ./numbers { PhoneNumber }
 import ./samples { acme, ask, set }
 
 fn stranded_ids(request: Request) -> List<Text> {
-  stranded_services(acme(), request).map(service => service.id)
+  stranded_services(acme(), request, request.numbers).map(service => service.id)
 }
 
 test "a service that stays behind is stranded when any of its numbers leaves" {

@@ -68,6 +68,8 @@ pub fn Ties.widen(self, numbers: NumberSet) -> NumberSet {
     if keeps_all_whole(other, @ties) and overlap(other, result) { overlap(other, numbers) }
   }
 
+  if numbers.is_empty() { return numbers }  // This saves a look at every tie.
+
   touched = @groups_touched_by(numbers)
   widened = numbers.union(@numbers_in(touched))
 

@@ -11,28 +11,19 @@ proof fn bars_are_faults(account: Account, request: Request, policy: Policy) {
   }
 }
 
-// Whether `exclusions` hold just the groups that a correction leaves out or that have an excepted
-// number.
+// Whether `exclusions` are just `excepted` and the corrections whose groups are left out.
 spec fn are_exclusions(
   exclusions: [Correction],
   corrections: [Correction],
-  except: NumberSet,
-  account: Account,
-  requested: NumberSet,
+  excepted: Correction,
 ) -> Bool {
-  (every correction in corrections {
-    if remedy(correction.ground) == :leave_out { exclusions.has(correction) }
-  })
-    and (every n: Int {
-      if requested.has(n) and except.has(n) {
-        any exclusion in exclusions { exclusion.holds.has(n) }
-      }
+  exclusions.has(excepted)
+    and (every correction in corrections {
+      if remedy(correction.ground) == :leave_out { exclusions.has(correction) }
     })
     and every exclusion in exclusions {
-      (corrections.has(exclusion) and remedy(exclusion.ground) == :leave_out)
-        or (covers(except, exclusion.numbers)
-          and exclusion.fits(account, requested)
-          and exclusion.spares_other_groups(account))
+      exclusion == excepted
+        or (corrections.has(exclusion) and remedy(exclusion.ground) == :leave_out)
     }
 }
 
@@ -40,7 +31,7 @@ proof fn leaves_out_just_barred_groups(
   remaining: NumberSet,
   corrections: [Correction],
   exclusions: [Correction],
-  except: NumberSet,
+  excepted: Correction,
   account: Account,
   request: Request,
   policy: Policy,
@@ -54,18 +45,47 @@ proof fn leaves_out_just_barred_groups(
       and correction.spares_other_groups(account)
   }
 
-  require are_exclusions(exclusions, corrections, except, account, request.numbers)
+  require excepted.fits(account, request.numbers), excepted.spares_other_groups(account)
+  require are_exclusions(exclusions, corrections, excepted)
   require every n: Int {
     remaining.has(n)
       == (request.numbers.has(n) and not any exclusion in exclusions { exclusion.holds.has(n) })
   }
 
-  claim are_free(remaining, account, request, policy), not overlap(remaining, except)
+  claim are_free(remaining, account, request, policy), not overlap(remaining, excepted.numbers)
   claim every free: NumberSet {
-    if are_free(free, account, request, policy) and not overlap(free, except) {
+    if are_free(free, account, request, policy) and not overlap(free, excepted.numbers) {
       every n: Int {
         if free.has(n) and request.numbers.has(n) { remaining.has(n) }
       }
+    }
+  }
+
+  prove every exclusion in exclusions {
+    exclusion.fits(account, request.numbers) and exclusion.spares_other_groups(account)
+  }
+
+  bars_are_held(corrections, account, request, policy)
+}
+
+// The numbers that a correction leaves a group out for are just those that are barred.
+proof fn bars_are_held(
+  corrections: [Correction],
+  account: Account,
+  request: Request,
+  policy: Policy,
+) {
+  require every ground: Ground { is_dealt_with(ground, corrections, account, request, policy) }
+  require every correction in corrections {
+    policy.permits(correction.ground) and correction.is_true(account, request, policy)
+  }
+
+  claim every ground: Ground {
+    every n: Int {
+      (request.numbers.has(n) and bars(ground, n, account, request, policy))
+        == (remedy(ground) == :leave_out and any correction in corrections {
+          correction.ground == ground and correction.numbers.has(n)
+        })
     }
   }
 
