@@ -136,6 +136,34 @@ test "with the surname first, spacing still doesn't count and a typo is still on
   expect name_outcome(strict_tolerance, "John McDonald", "Mc Donald, John") == :held
 }
 
+test "a typo on a sharp s is one typo, and its other spelling is none" {
+  name = each("Hans WeiB", "Hans Wei", "Mr Hans WeiB", "WeiB, Hans", "Hans Weis", "Hanz Weiss")
+  expect name_outcome(example_tolerance, "Hans Weiß", name) == :moves
+}
+
+test "a sharp s earns no more typos than the policy allows" {
+  expect name_outcome(example_tolerance, "Hans Weiß", each("Hans We", "Hanz WeiB")) == :held
+  expect name_outcome(example_tolerance, "Hans Weiss", "Hans Wei") == :held
+
+  no_typos = Tolerance { ..example_tolerance, max_typos: 0 }
+  expect name_outcome(no_typos, "Hans Weiß", "HANS WEISS") == :moves
+  expect name_outcome(no_typos, "Hans Weiß", "Hans WeiB") == :held
+}
+
+test "a typo on any letter that can be spelled as two is one typo, whether or not accents count" {
+  tolerance = Tolerance { ..example_tolerance, ignores_accents: each(true, false) }
+  for (holder, name) in [
+    ("Jürgen Großmann", "Jürgen Gromann"),
+    ("Hans Wei", "Hans Weiß"),
+    ("Søren Kjær", "Søren Kjør"),
+    ("Anne Lebœuf", "Anne Lebauf"),
+    ("สมชาย น้ำคำ", "สมชาย น้ำค"),
+    ("Սևակ", "Սակ"),
+  ] {
+    expect name_outcome(tolerance, holder, name) == :moves
+  }
+}
+
 test "a full-width stop is a full stop" {
   expect name_outcome(strict_tolerance, "John Smith", "Mr\u{ff0e}John Smith") == :moves
 }
