@@ -229,6 +229,76 @@ test "every letter and digit in Unicode counts, and is enough to make a name" {
   }
 }
 
+test "adding, dropping or replacing any letter in Unicode is one typo" {
+  tolerance = Tolerance { max_typos: 1, ignores_accents: each(false, true) }
+  for c in chars_where(unicode.is_letter) {
+    name = "7{c}7"
+    expect tolerance.matches("77", name) and tolerance.matches(name, "77")
+    expect tolerance.matches("7æ7", name)
+  }
+}
+
+// Letters that are more than one character in some form. `retyped` is the same letter again.
+table Wide   | typed: Str | retyped: Str {
+  plain      | "b"        | "B"
+  accented   | "ü"        | "U\u{308}"
+  sharp_s    | "ß"        | "ẞ"
+  ash        | "æ"        | "Æ"
+  ligature   | "ĳ"        | "Ĳ"
+  dotted_l   | "ŀ"        | "Ŀ"
+  yoruba     | "ọ\u{300}" | "O\u{300}\u{323}"
+  thai       | "ำ"        | "ำ"
+  armenian   | "և"        | "և"
+  bengali    | "\u{9df}"  | "\u{9af}\u{9bc}"
+  hebrew     | "\u{fb2a}" | "\u{5e9}\u{5c1}"
+  arabic     | "\u{fefb}" | "\u{fefc}"
+  half_width | "\u{ff76}" | "\u{30ab}"
+  voicing    | "\u{ff9e}" | "\u{ff9e}"
+}
+
+type WideWord = List<Wide> where 1 <= it.size <= 3
+
+// Each way to add, drop or replace one of the letters.
+fn with_one_typo(letters: [Wide], other: Wide) -> List<List<Wide>> {
+  var found: List<List<Wide>> = [letters + [other]]
+  for at in 0..letters.size {
+    found.push(letters[..at] + [other] + letters[at..])
+    found.push(letters[..at] + letters[at + 1..])
+    found.push(letters[..at] + [other] + letters[at + 1..])
+  }
+
+  found
+}
+
+test "one written letter is one typo, beside a title, a surname put first or another case" (
+  forename: WideWord,
+  surname: WideWord,
+  other: Wide,
+  ignores_accents: Bool,
+) {
+  tolerance = Tolerance { ..example_tolerance, ignores_accents }
+  first = "Zo" + forename.map(letter => letter.typed).join("")
+  holder = "{first} Ny{surname.map(letter => letter.typed).join("")}"
+  for letters in with_one_typo(surname, other) {
+    last = "NY" + letters.map(letter => letter.retyped).join("")
+    for name in ["{first} {last}", "Mr {first}-{last}", "Ms.{first} {last}", "{last}, Mr {first}"] {
+      expect tolerance.matches(name, holder) and tolerance.matches(holder, name)
+    }
+  }
+}
+
+test "each written letter that's added costs a typo" (
+  name: WideWord,
+  added: WideWord,
+  ignores_accents: Bool,
+) {
+  tolerance = Tolerance { ..example_tolerance, ignores_accents }
+  holder = "Zo" + name.map(letter => letter.typed).join("")
+  longer = holder + added.map(letter => "7{letter.typed}").join("")
+  expect not Tolerance { ..tolerance, max_typos: 2 * added.size - 1 }.matches(longer, holder)
+  expect Tolerance { ..tolerance, max_typos: 2 * added.size }.matches(longer, holder)
+}
+
 // A word, and how each of two names punctuates it. With none, that name lacks the word.
 data Part { word: SampleWord, in_given: Punctuation?, in_recorded: Punctuation? }
 type Parts = List<Part> where it.size <= 4
