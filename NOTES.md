@@ -23,6 +23,7 @@ None.
 17. My ruling is the one that I'd get by cutting the ranges by hand.
 18. If my main number may move, each number that stays is reported, goes with a pending transfer, or has a new main number that no pending transfer takes.
 19. An amendment never tells me to release a service for a group that I excepted part of.
+20. One letter added, dropped or replaced in the holder's name costs one typo at most, whichever letter it is.
 
 In these rules, the numbers that I ask for are those in `numbers` that aren't in `except`.
 
@@ -47,7 +48,8 @@ In these rules, the numbers that I ask for are those in `numbers` that aren't in
 - Symbols count as punctuation, unless they stand for letters or digits, as "Ⓐ" does.
 - Invisible characters, such as a soft hyphen, a zero-width space or a direction mark, count as punctuation that doesn't end a word. So do the apostrophes U+02BB and U+02BC, which Unicode calls letters.
 - Where nothing else differs, "I" is the capital of both "i" and "ı", with or without an accent, "İ" is the capital of "i", with or without a separate dot, and an accent that stands alone, as in "O´Neil", is punctuation. Beside a typo, a dropped word or a changed order, these may count as typos unless accents are ignored.
-- A typo is one character added, dropped or replaced, so swapping two is two typos.
+- A typo is one written letter or digit added, dropped or replaced, so swapping two is two typos.
+- A written letter includes its accents, its Hebrew or Arabic points and a nukta, even if they're typed separately. A vowel sign or a tone mark in a script such as Hindi's or Thai's is a letter of its own.
 - If word order is ignored, the names may match as written, with their words in alphabetical order, or with the first words of either moved to its end, as "Smith, John" becomes "John Smith".
 - The policy's ignored words have one reading, with their full stops left out, so the entry "P.L.C." doesn't drop a lone "C".
 - A word is dotted if a full stop has one of its letters somewhere before it and another somewhere after it. A digit isn't a letter. The stops of a dotted word and its entry needn't be in the same places, so "P.L.C." drops "P.LC".

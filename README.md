@@ -102,6 +102,8 @@ The policy has to give these names exactly. A carrier's reason names a ground if
 
 Two names match if they're within the tolerance with the ignored words dropped from both, or with those words kept in both. Each name may be read with its full stops left out, as in "P.L.C.", or with all of them taken as spaces, as in "Mr.John". Either reading of one may match either reading of the other. An ignored entry of several words, such as "A/S", is dropped only whole. A misspelled or run-together ignored word isn't dropped, so "Dental Limted" differs from "Dental Ltd", and "MrJohn Smith" from "John Smith".
 
+Adding, dropping or replacing one written letter is one typo, in any script, even if that letter can also be spelled as two. So "Hans WeiB" is one typo from "Hans Weiß", and "HANS WEISS" is none.
+
 **List the dotted forms that you want dropped.** A word with a full stop between two of its letters may be someone's initials, so it's dropped only by an entry in which that word has such a stop too. "Mr" doesn't drop the "M.R." of "M.R. Patel", and "PLC" doesn't drop "P.L.C.". The entry "P.L.C." drops both "P.L.C." and "PLC". A stop at the end of a word, as in "Mr." or "Ltd.", makes no difference.
 
 If word order is ignored, the surname may come first, whatever the spacing and wherever a typo falls. Any other order matches only if the names are within the tolerance with their words sorted.
@@ -110,6 +112,7 @@ Name matching has these limits:
 - Initials without stops are still taken for a title, so "MS Patel" passes for "Mr Patel" if "Mr" and "Ms" are ignored.
 - Initials that are kept are compared like any other letters. So "M.R. Patel" matches "Mr Patel", from which it differs only in case and punctuation, and it's one typo from "M.S. Patel".
 - With its stops taken as spaces, each initial is a word of its own, which an entry of single letters can drop. So "A.S. Hansen" passes for "Hansen" if "A/S" is ignored, and "M.S. Patel" for "S. Patel" if "M" is.
+- A name doesn't get both allowances for letters such as "ß" at once. If it spells one of them as two, a typo on another may count as two. So with one typo allowed, "Großmann-WeiB" passes for "Großmann-Weiß", but "Grossmann-WeiB" doesn't.
 - A typo in a word's first letter can hold a rightful holder if three or more words are also shuffled, as in "An Ban Nguyen" for "Nguyen Van An".
 - If accents count, Turkish capitals beside a title can hold one too, as in "MR ALİ YILMAZ" for "Ali Yılmaz". Ignoring accents settles that.
 
@@ -178,17 +181,17 @@ The proofs cover the library, from `Records` and a `Case` to the `Ruling` and th
 - Apart from that, which ground a number is left out for is only tested. So are what's still needed when no number remains, and the order of the lists.
 
 **Names and postcodes**
-- They match just when the rules in [src/name_rules.stet](src/name_rules.stet) say so, with typos counted as the fewest characters added, dropped or replaced. Those rules follow the same steps as the code and could share its mistakes, so the rest of this list is proved as a check on them.
+- They match just when the rules in [src/name_rules.stet](src/name_rules.stet) say so, with typos counted as the fewest characters, or the fewest written letters, added, dropped or replaced. How a name is split into written letters, and those into words, is only tested. Those rules follow the same steps as the code and could share its mistakes, so the rest of this list is proved as a check on them.
 - Two names or postcodes match under any tolerance if, with their spacing and punctuation removed, they're not empty and pair up letter for letter apart from case.
 - A name that matches with no ignored words also matches with any list of them.
-- When a name is read with its full stops left out, initials such as "M.R." are never dropped as an ignored word, unless the policy lists that word with stops too. This doesn't cover the reading with stops as spaces, so it's only tested that "M.R. Patel" fails to match "M.S. Patel" when no typo is allowed.
+- When a name is read with its full stops left out, initials such as "M.R." are never dropped as an ignored word, unless the policy lists that word with stops too. Where typos are counted in written letters, finding those stops is only tested. This doesn't cover the reading with stops as spaces, so it's only tested that "M.R. Patel" fails to match "M.S. Patel" when no typo is allowed.
 - Two rules limit what passes for the holder's name, where the names differ in more than case, spacing and punctuation. They're proved only if each name has a word and no full stop, so for "J. Smith" they're only tested.
-  - Each letter or digit that's nowhere in the holder's name costs a typo, unless it's in an ignored word. Case doesn't count here, nor do accents if they're ignored.
+  - Each letter or digit that's nowhere in the holder's name costs a typo, unless it's in an ignored word. Case doesn't count here, nor do accents if they're ignored. If a name isn't all ASCII, these are counted both in characters and in written letters, and it's the lower count that's proved to be charged.
   - With no tolerance, the names have to have the same letters and digits in the same order. Forms of one letter, such as "Ａ" and "a", count as the same.
 
 ## What's only tested, or checked at run time
 
-- The proofs don't say which characters Unicode makes letters, punctuation or each other's capitals. So tests try each space, punctuation mark, invisible character, letter and digit in Unicode, and mixtures of awkward ones such as "İ", "ß" and "´". That "İ" matches "i", and that accents are ignored when the policy says so, rests on tests too.
+- The proofs don't say which characters Unicode makes letters, punctuation or each other's capitals. So tests try each space, punctuation mark, invisible character, letter and digit in Unicode, and mixtures of awkward ones such as "İ", "ß" and "´". That one typo is enough for any one letter, that "İ" matches "i", and that accents are ignored when the policy says so, rests on tests too.
 - Reading the JSON, numbers and ranges, printing the rulings and amendments, and the exit codes are only tested. So is that a request which excepts all of its numbers is refused, that an amended request reads back from its JSON, and which fault is reported for a refused registry.
 - Nothing proves that a call ends without a panic. The few indexes and sums that the compiler couldn't prove safe are checked at run time.
 - As a check on the claims themselves, whole rulings and amendments, registries of several accounts and name matching are compared with slow models on generated input.

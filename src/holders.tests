@@ -164,6 +164,24 @@ test "a typo on any letter that can be spelled as two is one typo, whether or no
   }
 }
 
+test "a name doesn't get a typo on such a letter and the other spelling of one at once" {
+  holder = "Jürgen Großmann-Weiß"
+  expect name_outcome(example_tolerance, holder, "Jurgen Großmann-WeiB") == :moves
+  expect name_outcome(example_tolerance, holder, "Jürgen Grossmann-WeiB") == :held
+}
+
+test "beside such a typo, initials with stops still aren't taken for a title" {
+  expect name_outcome(example_tolerance, "Hans Weiß", "Mr. Hans WeiB") == :moves
+  expect name_outcome(example_tolerance, "Hans Weiß", "M.R. Hans WeiB") == :held
+}
+
+test "a letter's accents are part of it, but a vowel sign is a letter of its own" {
+  one_typo = Tolerance { max_typos: 1 }
+  expect name_outcome(one_typo, "Adébáyọ\u{300}", "Adébáyo") == :moves
+  expect name_outcome(one_typo, "सुनील", "अनील") == :held
+  expect name_outcome(one_typo, "สมชาย น้ำคำ", "สมชาย น้ำ") == :held
+}
+
 test "a full-width stop is a full stop" {
   expect name_outcome(strict_tolerance, "John Smith", "Mr\u{ff0e}John Smith") == :moves
 }

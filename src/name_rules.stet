@@ -1,7 +1,9 @@
 // Says when two names or postcodes count as the same. Only claims use this, and it calls none of
-// the code in names.stet, so that a slip there can't change it too.
+// the code that matches names, so that a slip there can't change it too. It does share the reading
+// of a name letter by letter, which is only tested.
 import text_search
 import unicode
+import ./letters { readings_by_letter }
 import ./names { Tolerance, Word }
 import ./typos { strange_characters_are_typos, typos_between }
 
@@ -16,6 +18,7 @@ pub spec fn is_same_name(given: Str, recorded: Str, tolerance: Tolerance) -> Boo
     or are_same_as_read(given, with_stops_as_spaces(recorded), tolerance)
     or are_same_as_read(with_stops_as_spaces(given), recorded, tolerance)
     or are_same_as_read(with_stops_as_spaces(given), with_stops_as_spaces(recorded), tolerance)
+    or are_same_by_letter(given, recorded, tolerance)
 }
 
 // No tolerance applies to a postcode.
@@ -57,7 +60,52 @@ pub spec fn are_same_as_read(given: Str, recorded: Str, tolerance: Tolerance) ->
   }
 }
 
-pub spec fn are_within(first: [List<Char>], second: [List<Char>], tolerance: Tolerance) -> Bool {
+// Whether typos are also counted in written letters. In ASCII, those are just the characters.
+pub spec fn counts_letters(given: Str, recorded: Str, tolerance: Tolerance) -> Bool {
+  tolerance.max_typos > 0 and not (given.is_ascii() and recorded.is_ascii())
+}
+
+pub spec fn are_same_by_letter(given: Str, recorded: Str, tolerance: Tolerance) -> Bool {
+  opaque
+
+  counts_letters(given, recorded, tolerance)
+    and any first in readings_by_letter(given, tolerance.ignores_accents) {
+      any second in readings_by_letter(recorded, tolerance.ignores_accents) {
+        are_within_by_letter(first, second, tolerance)
+      }
+    }
+}
+
+// However the names are read, more of the given one's letters are nowhere in the recorded one, and
+// in no ignored word, than typos are allowed.
+pub spec fn has_too_many_strange_letters(given: Str, recorded: Str, tolerance: Tolerance) -> Bool {
+  every first in readings_by_letter(given, tolerance.ignores_accents) {
+    every second in readings_by_letter(recorded, tolerance.ignores_accents) {
+      run_together(lettering(without_ignored(first, tolerance)))
+          .count(letter => not run_together(lettering(second)).has(letter))
+        > tolerance.max_typos
+    }
+  }
+}
+
+pub spec fn are_within_by_letter(first: [Word], second: [Word], tolerance: Tolerance) -> Bool {
+  opaque
+
+  first.size > 0
+    and second.size > 0
+    and (are_within(lettering(first), lettering(second), tolerance)
+      or are_within(
+        lettering(without_ignored(first, tolerance)),
+        lettering(without_ignored(second, tolerance)),
+        tolerance,
+      ))
+}
+
+pub spec fn are_within<T: Exact + Ordered>(
+  first: [List<T>],
+  second: [List<T>],
+  tolerance: Tolerance,
+) -> Bool {
   opaque
 
   typos_in(first, second) <= tolerance.max_typos
@@ -66,28 +114,28 @@ pub spec fn are_within(first: [List<Char>], second: [List<Char>], tolerance: Tol
         or are_within_when_turned(first, second, tolerance)))
 }
 
-pub spec fn are_within_when_turned(
-  first: [List<Char>],
-  second: [List<Char>],
+pub spec fn are_within_when_turned<T: Exact + Equal>(
+  first: [List<T>],
+  second: [List<T>],
   tolerance: Tolerance,
 ) -> Bool {
   (any cut in 1..first.size { typos_in(turned(first, cut), second) <= tolerance.max_typos })
     or any cut in 1..second.size { typos_in(first, turned(second, cut)) <= tolerance.max_typos }
 }
 
-spec fn typos_in(first: [List<Char>], second: [List<Char>]) -> Int {
+spec fn typos_in<T: Exact + Equal>(first: [List<T>], second: [List<T>]) -> Int {
   typos_between(run_together(first), run_together(second))
 }
 
 // The name with its first `cut` words moved to its end.
-spec fn turned(words: [List<Char>], cut: Int) -> [List<Char>] {
+spec fn turned<T: Exact>(words: [List<T>], cut: Int) -> [List<T>] {
   require 0 <= cut <= words.size
   claim is_permutation(result, words), run_together(result).size == run_together(words).size
 
   words[cut..] + words[..cut]
 }
 
-pub spec fn alphabetical(words: [List<Char>]) -> [List<Char>] {
+pub spec fn alphabetical<T: Exact + Ordered>(words: [List<T>]) -> [List<T>] {
   claim is_permutation(result, words)
   claim every i in 1..result.size { result[i - 1] <= result[i] }
 
@@ -97,9 +145,11 @@ pub spec fn alphabetical(words: [List<Char>]) -> [List<Char>] {
   earlier[..at] + [last] + earlier[at..]
 }
 
-pub spec fn run_together(words: [List<Char>]) -> [Char] { words.flat_map(word => word) }
+pub spec fn run_together<T: Exact>(words: [List<T>]) -> [T] { words.flat_map(word => word) }
 
 pub spec fn spellings(words: [Word]) -> [List<Char>] { words.map(word => word.spelling) }
+
+pub spec fn lettering(words: [Word]) -> [List<List<Char>>] { words.map(word => word.letters) }
 
 pub spec fn without_ignored(words: [Word], tolerance: Tolerance) -> [Word] {
   opaque
@@ -140,8 +190,11 @@ pub spec fn begins_with(words: [Word], phrase: [Word]) -> Bool {
 
 // Whether the word is dotted, and no ignored entry has that word with stops.
 pub spec fn are_unlisted_initials(word: Word, tolerance: Tolerance) -> Bool {
-  word.is_dotted
-    and every entry in tolerance.ignored_words { not name_words(entry, tolerance).has(word) }
+  word.is_dotted and every entry in tolerance.ignored_words {
+    every listed in name_words(entry, tolerance) {
+      not (listed.is_dotted and listed.spelling == word.spelling)
+    }
+  }
 }
 
 pub spec fn name_words(name: Str, tolerance: Tolerance) -> [Word] {

@@ -1,29 +1,34 @@
 // Compares what a customer wrote with an account's name and postcode.
 import text_search
 import unicode
+import ./letters { readings_by_letter }
 import ./name_rules {
-  alphabetical, are_one_letter, are_read_as_words, are_same_as_read, are_unlisted_initials,
-  are_within, are_within_when_turned, are_written_alike, begins_with, differ_only_in_case,
-  has_stop_between_letters, is_between_words, is_inside_words, is_part_of, is_right_postcode,
-  is_same_name, is_sign, keeps_initials, keeps_match, kept_before, letters_of,
-  limits_strange_characters, name_words, pairs_up, run_together, spellings, with_stops_as_spaces,
-  without_ignored, word_of, words_in,
+  are_same_by_letter, are_within_by_letter, lettering, alphabetical, are_one_letter,
+  are_read_as_words, are_same_as_read, are_unlisted_initials, are_within, are_within_when_turned,
+  are_written_alike, begins_with, differ_only_in_case, has_stop_between_letters, is_between_words,
+  is_inside_words, is_part_of, is_right_postcode, is_same_name, is_sign, keeps_initials,
+  keeps_match, keeps_match_by_letter, limits_strange_letters, counts_letters,
+  has_too_many_strange_letters, kept_before, letters_of, limits_strange_characters, name_words,
+  pairs_up, run_together, spellings, with_stops_as_spaces, without_ignored, word_of, words_in,
 }
 import ./typos { is_within_edits, no_typos_means_equal }
 
 // How far a name may differ from the one on record. Case, spacing and punctuation never count.
 pub data Tolerance {
-  max_typos: Size = 0,             // characters added, dropped or replaced, in the whole name
+  max_typos: Size = 0,             // letters added, dropped or replaced, in the whole name
   ignored_words: List<Text> = [],  // such as "Ltd" or "Mrs", or a phrase such as "A/S"
   ignores_accents: Bool = false,
   ignores_word_order: Bool = false,
 }
 
-// A word's characters in lower case, without punctuation. Typos are counted in these.
+// The characters of a word or a letter, in lower case and without punctuation. "ß" has two, "ss".
 type Spelling = List<Char>
 
-// A dotted word was written with a full stop between two of its letters, so it may be initials.
-pub data Word { spelling: Spelling, is_dotted: Bool }
+pub data Word {
+  spelling: Spelling,
+  is_dotted: Bool,  // it has a full stop between two of its letters, so it may be initials
+  letters: List<Spelling> = [],  // each written letter's, if the name was read letter by letter
+}
 
 pub fn Tolerance.matches(self, given: Str, recorded: Str) -> Bool {
   claim result == is_same_name(given, recorded, self)
@@ -31,6 +36,7 @@ pub fn Tolerance.matches(self, given: Str, recorded: Str) -> Bool {
   recorded_readings = readings(recorded)
   readings(given).any(first => recorded_readings.any(second => @matches_as_read(first, second)))
     or has_same_letters(given, recorded)
+    or @matches_by_letter(given, recorded)
 }
 
 pub proof fn ignoring_words_refuses_nobody(tolerance: Tolerance, given: Str, recorded: Str) {
@@ -43,6 +49,7 @@ pub proof fn ignoring_words_refuses_nobody(tolerance: Tolerance, given: Str, rec
   keeps_match(given, with_stops_as_spaces(recorded), tolerance)
   keeps_match(with_stops_as_spaces(given), recorded, tolerance)  // The given name has two as well.
   keeps_match(with_stops_as_spaces(given), with_stops_as_spaces(recorded), tolerance)  // Both.
+  keeps_match_by_letter(given, recorded, tolerance)
 }
 
 pub proof fn case_and_signs_never_count(tolerance: Tolerance, given: Str, recorded: Str) {
@@ -55,16 +62,20 @@ pub proof fn case_and_signs_never_count(tolerance: Tolerance, given: Str, record
 }
 
 // Nobody passes for the holder with more strange characters than the typos that are allowed,
-// whichever words are ignored and in whatever order they're put.
+// whichever words are ignored and in whatever order they're put. Where typos are also counted in
+// written letters, there have to be too many of those as well.
 pub proof fn strangers_are_refused(tolerance: Tolerance, given: Str, recorded: Str) {
   require are_read_as_words(given, recorded, tolerance)
 
   spec holder = run_together(spellings(name_words(recorded, tolerance)))
   spec typed = run_together(spellings(without_ignored(name_words(given, tolerance), tolerance)))
-  claim if typed.count(c => not holder.has(c)) > tolerance.max_typos {
+  claim if typed.count(c => not holder.has(c)) > tolerance.max_typos
+      and (not counts_letters(given, recorded, tolerance)
+        or has_too_many_strange_letters(given, recorded, tolerance)) {
     not tolerance.matches(given, recorded)
   }
 
+  limits_strange_letters(given, recorded, tolerance)
   limits_strange_characters(
     name_words(given, tolerance),
     name_words(recorded, tolerance),
@@ -137,6 +148,33 @@ fn Tolerance.matches_as_read(self, given: Str, recorded: Str) -> Bool {
     )
 }
 
+// Folding a whole name spells some letters as two characters, so one slip could cost two typos.
+// Here each written letter is folded alone, and counts as one.
+fn Tolerance.matches_by_letter(self, given: Str, recorded: Str) -> Bool {
+  claim result == are_same_by_letter(given, recorded, self)
+
+  if @max_typos == 0 or (given.is_ascii() and recorded.is_ascii()) { return false }
+
+  recorded_readings = readings_by_letter(recorded, @ignores_accents)
+  readings_by_letter(given, @ignores_accents)
+    .any(first => recorded_readings.any(second => @letters_match(first, second)))
+}
+
+fn Tolerance.letters_match(self, given: List<Word>, recorded: List<Word>) -> Bool {
+  claim result == are_within_by_letter(given, recorded, self)
+
+  if given.is_empty() or recorded.is_empty() { return false }
+
+  @words_match(letters_in(given), letters_in(recorded))
+    or @words_match(letters_in(@significant(given)), letters_in(@significant(recorded)))
+}
+
+fn letters_in(words: [Word]) -> List<List<Spelling>> {
+  claim result == lettering(words)
+
+  words.map(word => word.letters)
+}
+
 // A name that has only ignored words, such as "The Company", keeps them all.
 fn Tolerance.significant(self, words: List<Word>) -> List<Word> {
   claim result == without_ignored(words, self)
@@ -193,7 +231,7 @@ fn Tolerance.words_of(self, name: Str) -> List<Word> {
   }
 }
 
-fn Tolerance.words_match(self, first: [Spelling], second: [Spelling]) -> Bool {
+fn Tolerance.words_match<T: Ordered + Copy>(self, first: [List<T>], second: [List<T>]) -> Bool {
   claim result == are_within(first, second, self)
 
   if @are_close(first, second) { return true }
@@ -204,7 +242,11 @@ fn Tolerance.words_match(self, first: [Spelling], second: [Spelling]) -> Bool {
 }
 
 // Tries each name with its first words moved to its end, as "Smith, John" becomes "John Smith".
-fn Tolerance.are_close_when_turned(self, first: [Spelling], second: [Spelling]) -> Bool {
+fn Tolerance.are_close_when_turned<T: Equal + Copy>(
+  self,
+  first: [List<T>],
+  second: [List<T>],
+) -> Bool {
   claim result == are_within_when_turned(first, second, self)
 
   // Turning keeps the length. Without this test, a very long name would be copied for each word.
@@ -221,7 +263,7 @@ fn Tolerance.are_close_when_turned(self, first: [Spelling], second: [Spelling]) 
   false
 }
 
-fn in_order(words: [Spelling]) -> List<Spelling> {
+fn in_order<T: Ordered + Copy>(words: [List<T>]) -> List<List<T>> {
   claim result == alphabetical(words)
 
   sorted = words.sorted()
@@ -229,7 +271,7 @@ fn in_order(words: [Spelling]) -> List<Spelling> {
   sorted
 }
 
-fn Tolerance.are_close(self, first: [Spelling], second: [Spelling]) -> Bool {
+fn Tolerance.are_close<T: Equal + Copy>(self, first: [List<T>], second: [List<T>]) -> Bool {
   is_within_edits(first.flatten(), second.flatten(), @max_typos)
 }
 
@@ -248,14 +290,17 @@ fn spellings_of(words: [Word]) -> List<Spelling> {
 fn plain_words(text: Str) -> List<Word> {
   claim result == words_in(text)
 
-  folded = unicode.nfkc(unicode.fold_full(unicode.nfkc(text))).char_list()
-  parts = folded.split_where(ends_word)
+  parts = fold_case(text).split_where(ends_word)
   words = parts.map(read_word)
   prove words == parts.map(part => word_of(part))
   words.filter(word => not word.spelling.is_empty())
 }
 
-fn ends_word(c: Char) -> Bool {
+pub fn fold_case(text: Str) -> List<Char> {
+  unicode.nfkc(unicode.fold_full(unicode.nfkc(text))).char_list()
+}
+
+pub fn ends_word(c: Char) -> Bool {
   claim result == is_between_words(c)
 
   (c.is_space() or unicode.is_punctuation_or_symbol(c)) and not is_skipped(c)
@@ -267,7 +312,7 @@ fn read_word(written: [Char]) -> Word {
   Word { spelling: written.filter(c => not is_skipped(c)), is_dotted: has_inner_stop(written) }
 }
 
-fn has_inner_stop(written: [Char]) -> Bool {
+pub fn has_inner_stop(written: [Char]) -> Bool {
   claim result == has_stop_between_letters(written)
 
   first = written.find_where(is_word_letter) else return false
@@ -279,7 +324,7 @@ fn is_word_letter(c: Char) -> Bool { unicode.is_letter(c) and not is_skipped(c) 
 
 // A full stop, an apostrophe or an invisible character doesn't end a word, so that "P.L.C." and
 // "O'Neil" are each one. Unicode files two apostrophes as letters, though people type "'" for them.
-fn is_skipped(c: Char) -> Bool {
+pub fn is_skipped(c: Char) -> Bool {
   claim result == is_inside_words(c)
 
   c is '.' | '\'' | '’' | '\u{2bb}' | '\u{2bc}'

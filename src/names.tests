@@ -371,7 +371,15 @@ test "names match just when the model says so" (rules: Rules, parts: Parts) {
 
   holder = recorded.join("")
   for name in [given.join(""), given.reversed().join("")] {
-    expect rules.tolerance().matches(name, holder) == rules.model_matches(name, holder)
+    expected = rules.model_matches(name, holder)
+    expect rules.tolerance().matches(name, holder) == expected
+
+    // It's the same with a letter that's spelled as two in place of "j".
+    ignored_words = rules.tolerance().ignored_words.map(entry => entry.replace("j", "ĳ"))
+    expect Tolerance { ..rules.tolerance(), ignored_words }.matches(
+      name.replace("j", "ĳ"),
+      holder.replace("j", "ĳ"),
+    ) == expected
   }
 }
 

@@ -1,12 +1,13 @@
-// Counts typos. One typo is one character added, dropped or replaced.
+// Counts typos. One typo is one item of a list, a character or a letter, added, dropped or
+// replaced.
 
 // The fewest typos that turn one list into the other, which is their Levenshtein distance.
-pub spec fn typos_between(first: [Char], second: [Char]) -> Int {
+pub spec fn typos_between<T: Exact + Equal>(first: [T], second: [T]) -> Int {
   prefix_distance(first, second, first.size, second.size)
 }
 
 // The textbook recursion, for `first[..i]` and `second[..j]`.
-spec fn prefix_distance(first: [Char], second: [Char], i: Int, j: Int) -> Int {
+spec fn prefix_distance<T: Exact + Equal>(first: [T], second: [T], i: Int, j: Int) -> Int {
   require 0 <= i <= first.size, 0 <= j <= second.size
   claim result >= i - j, result >= j - i
   decreases i + j
@@ -26,7 +27,7 @@ spec fn stands_for(cell: Int, distance: Int, limit: Int) -> Bool {
 
 // Whether the Levenshtein distance is at most `limit`. Only the cells within `limit` of the table's
 // diagonal can matter, so the time is linear in the names' length.
-pub fn is_within_edits(first: [Char], second: [Char], limit: Size) -> Bool {
+pub fn is_within_edits<T: Equal>(first: [T], second: [T], limit: Size) -> Bool {
   claim result == (typos_between(first, second) <= limit)
 
   if (first.size - second.size).abs() > limit { return false }
@@ -60,13 +61,13 @@ pub fn is_within_edits(first: [Char], second: [Char], limit: Size) -> Bool {
 }
 
 // With no typos allowed, nothing may differ.
-pub proof fn no_typos_means_equal(first: [Char], second: [Char]) {
+pub proof fn no_typos_means_equal<T: Exact + Equal>(first: [T], second: [T]) {
   claim (typos_between(first, second) <= 0) == (first == second)
 
   prefixes_are_equal(first, second, first.size, second.size)
 }
 
-proof fn prefixes_are_equal(first: [Char], second: [Char], i: Int, j: Int) {
+proof fn prefixes_are_equal<T: Exact + Equal>(first: [T], second: [T], i: Int, j: Int) {
   require 0 <= i <= first.size, 0 <= j <= second.size
 
   claim (prefix_distance(first, second, i, j) <= 0)
@@ -76,13 +77,13 @@ proof fn prefixes_are_equal(first: [Char], second: [Char], i: Int, j: Int) {
 }
 
 // Each character of one list that the other doesn't have at all costs a typo.
-pub proof fn strange_characters_are_typos(first: [Char], second: [Char]) {
+pub proof fn strange_characters_are_typos<T: Exact + Equal>(first: [T], second: [T]) {
   claim first.count(c => not second.has(c)) <= typos_between(first, second)
 
   counts_strange_characters(first, second, first.size, second.size)
 }
 
-proof fn counts_strange_characters(first: [Char], second: [Char], i: Int, j: Int) {
+proof fn counts_strange_characters<T: Exact + Equal>(first: [T], second: [T], i: Int, j: Int) {
   require 0 <= i <= first.size, 0 <= j <= second.size
 
   claim first[..i].count(c => not second.has(c)) <= prefix_distance(first, second, i, j)

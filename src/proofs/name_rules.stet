@@ -38,6 +38,24 @@ pub proof fn keeps_match(given: Str, recorded: Str, tolerance: Tolerance) {
   prove are_within(first, second, plain) == are_within(first, second, tolerance)
 }
 
+pub proof fn keeps_match_by_letter(given: Str, recorded: Str, tolerance: Tolerance) {
+  spec plain = Tolerance { ..tolerance, ignored_words: [] }
+  claim if are_same_by_letter(given, recorded, plain) {
+    are_same_by_letter(given, recorded, tolerance)
+  }
+
+  prove every first: List<Word> {
+    every second: List<Word> {
+      if are_within_by_letter(first, second, plain) {
+        are_within_by_letter(first, second, tolerance)
+      }
+    }
+  } by {
+    prove are_within(lettering(first), lettering(second), plain)
+      == are_within(lettering(first), lettering(second), tolerance)
+  }
+}
+
 pub proof fn keeps_initials(end: Int, words: [Word], tolerance: Tolerance) {
   require 0 <= end <= words.size
   claim kept_before(end, words, tolerance).filter(word => are_unlisted_initials(word, tolerance))
@@ -61,7 +79,38 @@ pub proof fn limits_strange_characters(first: [Word], second: [Word], tolerance:
   limits_within(kept, spellings(without_ignored(second, tolerance)), holder, tolerance)
 }
 
-spec fn strange_count(words: [List<Char>], known: [Char]) -> Int {
+pub proof fn limits_strange_letters(given: Str, recorded: Str, tolerance: Tolerance) {
+  claim if are_same_by_letter(given, recorded, tolerance) {
+    not has_too_many_strange_letters(given, recorded, tolerance)
+  }
+
+  prove every first: List<Word> {
+    every second: List<Word> {
+      if are_within_by_letter(first, second, tolerance) {
+        run_together(lettering(without_ignored(first, tolerance)))
+            .count(letter => not run_together(lettering(second)).has(letter))
+          <= tolerance.max_typos
+      }
+    }
+  } by {
+    limits_strange_lettering(first, second, tolerance)
+  }
+}
+
+proof fn limits_strange_lettering(first: [Word], second: [Word], tolerance: Tolerance) {
+  spec holder = run_together(lettering(second))
+  spec kept = lettering(without_ignored(first, tolerance))
+  claim if are_within_by_letter(first, second, tolerance) {
+    run_together(kept).count(letter => not holder.has(letter)) <= tolerance.max_typos
+  }
+
+  counts_by_word(kept, holder)
+  keeps_no_more_strange_letters(first.size, first, holder, tolerance)
+  limits_within(lettering(first), lettering(second), holder, tolerance)
+  limits_within(kept, lettering(without_ignored(second, tolerance)), holder, tolerance)
+}
+
+spec fn strange_count<T: Exact + Equal>(words: [List<T>], known: [T]) -> Int {
   words.sum(word => word.count(c => not known.has(c)))
 }
 
@@ -74,10 +123,26 @@ proof fn keeps_no_more_strange(end: Int, words: [Word], known: [Char], tolerance
   if end > 0 { keeps_no_more_strange(end - 1, words, known, tolerance) }
 }
 
-proof fn limits_within(
-  first: [List<Char>],
-  second: [List<Char>],
-  known: [Char],
+proof fn keeps_no_more_strange_letters(
+  end: Int,
+  words: [Word],
+  known: [List<Char>],
+  tolerance: Tolerance,
+) {
+  require 0 <= end <= words.size
+  claim strange_count(lettering(kept_before(end, words, tolerance)), known)
+    <= strange_count(lettering(words[..end]), known)
+  decreases end
+
+  if end > 0 {
+    keeps_no_more_strange_letters(end - 1, words, known, tolerance)
+  }
+}
+
+proof fn limits_within<T: Exact + Ordered>(
+  first: [List<T>],
+  second: [List<T>],
+  known: [T],
   tolerance: Tolerance,
 ) {
   require every word in second {
@@ -103,7 +168,7 @@ proof fn limits_within(
   }
 }
 
-proof fn counts_as_typos(first: [List<Char>], second: [List<Char>], known: [Char]) {
+proof fn counts_as_typos<T: Exact + Equal>(first: [List<T>], second: [List<T>], known: [T]) {
   require every word in second {
     every c in word { known.has(c) }
   }
@@ -114,6 +179,6 @@ proof fn counts_as_typos(first: [List<Char>], second: [List<Char>], known: [Char
   strange_characters_are_typos(run_together(first), run_together(second))
 }
 
-proof fn counts_by_word(words: [List<Char>], known: [Char]) {
+proof fn counts_by_word<T: Exact + Equal>(words: [List<T>], known: [T]) {
   claim run_together(words).count(c => not known.has(c)) == strange_count(words, known)
 }
