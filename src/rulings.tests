@@ -1,8 +1,12 @@
 import ./accounts { Account }
+import ./corrections { Correction }
 import ./grounds { Ground, Policy }
 import ./registry { Records }
+import ./requests { Request }
+import ./stranding { Stranded }
 import ./samples {
-  acme, ask, ask_dental, dental, example, example_tolerance, excepting, lenient, set, strict,
+  acme, ask, ask_dental, dental, example, example_tolerance, excepting, lenient, releasing_alarm,
+  set, strict,
 }
 
 fn review_of(registry: Registry, numbers: Text, objection: Objection) -> Review {
@@ -81,4 +85,54 @@ test "an objection to the whole request skips an excepted number, and one to it 
     },
     Review { reason, is_permitted: true, upheld: set(""), unsupported: dental("050") },
   ]
+}
+
+fn correction(ground: Ground, short: Text) -> Correction {
+  Correction { ground, numbers: dental(short), holds: dental(short) }
+}
+
+fn objected_to_for_stranding(records: Records, request: Request) -> Ruling {
+  objections: List<Objection> = [Objection { reason: "strands_numbers" }]
+  judge(Registry(records), Case { id: "1", request, objections })
+}
+
+test "a wrong name or postcode doesn't hide the need for a new main number" {
+  whole = releasing_alarm(ask_dental("000..099"))
+  for (ground, request) in [
+    (Ground.name_mismatch, Request { ..whole, name: "Somebody Else" }),
+    (Ground.postcode_mismatch, Request { ..whole, postcode: "N1 9GV" }),
+  ] {
+    Ruling { decision, reviews, .. } = objected_to_for_stranding(example(), request)
+    expect decision == Decision {
+      may_move: dental(""),
+      held: dental("000..099"),
+      corrections: [
+        correction(ground, "000..099"),
+        correction(:transfer_pending, "099"),
+        correction(:strands_numbers, "000"),
+      ],
+      stranded: Stranded { numbers: dental("099") },
+    }
+
+    expect reviews[0].upheld == dental("000") and reviews[0].unsupported == dental("001..099")
+  }
+}
+
+test "a wrong name doesn't invent the need for one either" {
+  var records = example()
+  records.accounts[0].pending = dental("")
+  request = Request { ..releasing_alarm(ask_dental("000..099")), name: "Somebody Else" }
+  Ruling { decision, reviews, .. } = objected_to_for_stranding(records, request)
+  expect decision.corrections == [correction(:name_mismatch, "000..099")]
+  expect decision.stranded == Stranded {} and reviews[0].unsupported == dental("000..099")
+}
+
+test "a main number that's held for a fault of its own leaves nothing behind" {
+  var records = example()
+  records.accounts[0].pending = dental("000")
+  request = Request { ..releasing_alarm(ask_dental("000..099")), name: "Somebody Else" }
+  decision = objected_to_for_stranding(records, request).decision
+  expect decision.corrections
+    == [correction(:name_mismatch, "000..099"), correction(:transfer_pending, "000")]
+  expect decision.stranded == Stranded {}
 }
