@@ -33,15 +33,16 @@ pub spec fn Decision.rests_on(self, policy: Policy) -> Bool {
     }
 }
 
-// Whether the number would move, if nothing were held for `strands_numbers`.
+// Whether the number is requested, and isn't held for a fault in itself or its group.
 pub spec fn Decision.clears(self, number: Int, requested: NumberSet) -> Bool {
   requested.has(number) and every correction in @corrections {
-    correction.ground == :strands_numbers or not correction.holds.has(number)
+    correction.ground is not :not_on_account | :transfer_pending | :splits_group | :strands_service
+      or not correction.holds.has(number)
   }
 }
 
 // Whether the main number would leave `number` behind, either as the request is written or once the
-// other grounds have held their part of it.
+// numbers at fault have been held.
 pub spec fn Decision.would_orphan(self, number: Int, account: Account, request: Request) -> Bool {
   is_orphaned(number, account, request, request.numbers)
     or (account.main_number is some(main)
@@ -174,6 +175,40 @@ fn for_account(grouped: GroupedAccount, request: Request, policy: Policy) -> Dec
     == (policy.permits(:strands_numbers) and not stranded.numbers.is_empty())
   proof orphans_no_number(may_move, corrections, stranded, grouped.account, request)
   Decision { may_move, held, corrections, stranded }
+}
+
+// Whether or not the grounds that hold a whole request count, the other corrections are the same,
+// and so is what's stranded.
+pub proof fn whole_request_grounds_hide_nothing(
+  grouped: GroupedAccount,
+  request: Request,
+  policy: Policy,
+  other: Policy,
+) {
+  require policy.has_essential_grounds(), other.has_essential_grounds()
+  require every ground: Ground {
+    ground.holds_whole_request() or policy.permits(ground) == other.permits(ground)
+  }
+
+  claim if for_account(grouped, request, policy) returns first
+      and for_account(grouped, request, other) returns second {
+    first.is_matched_by(second) and second.is_matched_by(first)
+  }
+}
+
+// Whether `other` reports all that's stranded here, and has each correction that isn't on a ground
+// that holds a whole request.
+spec fn Decision.is_matched_by(self, other: Decision) -> Bool {
+  covers(other.stranded.numbers, @stranded.numbers)
+    and (every id in @stranded.services { other.stranded.services.has(id) })
+    and every correction in @corrections {
+      correction.ground.holds_whole_request() or any twin in other.corrections {
+        twin.ground == correction.ground and every n: Int {
+          twin.numbers.has(n) == correction.numbers.has(n)
+            and twin.holds.has(n) == correction.holds.has(n)
+        }
+      }
+    }
 }
 
 // The numbers that would move if the main number weren't held for the sake of those that stay.

@@ -17,6 +17,12 @@ pub table Ground    | advice: Str {
   strands_numbers   | "Name a new main number that stays, or move all of the account at once"
 }
 
+// Such a ground is about the account or its holder, and not about any one number.
+pub fn Ground.holds_whole_request(self) -> Bool {
+  self is :name_mismatch | :postcode_mismatch | :under_contract
+    or self is :account_closed | :account_locked | :unpaid_balance
+}
+
 // A reason may differ from a ground's name as a postcode may. An exact name names no other ground.
 pub spec fn Ground.is_named_by(self, reason: Str) -> Bool {
   if Ground.from_name(reason) is some(exact) {

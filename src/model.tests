@@ -276,6 +276,23 @@ test "a ruling is the one for the ranges cut by hand" (drawn: World) {
     == judge(world.registry(), Case { id: "1", request, objections })
 }
 
+test "a ground that holds a whole request changes no other correction, and nothing stranded" (
+  drawn: World,
+) {
+  world = each(drawn.variants())
+  ground = each(
+    Ground.name_mismatch, Ground.postcode_mismatch, Ground.account_closed, Ground.account_locked,
+    Ground.unpaid_balance, Ground.under_contract,
+  )
+
+  sound = World { ..world, troubles: [] }
+  troubled = World { ..world, troubles: [ground] }
+  expected = decide(sound.registry(), sound.request())
+  decision = decide(troubled.registry(), troubled.request())
+  expect decision.corrections.filter(other => other.ground != ground) == expected.corrections
+  expect decision.stranded == expected.stranded
+}
+
 test "a request is refused just when it excepts all of its numbers" (
   asked: SomeRanges,
   except: Ranges,
