@@ -41,7 +41,7 @@ In these rules, the numbers that I ask for are those in `numbers` that aren't in
 - A correction never shows the name or the postcode on record.
 - Stranding is reported even where it isn't a permitted ground, and then it holds nothing.
 - A service that stays behind is stranded even if all of the account's numbers move.
-- A held number counts as staying behind. So if `strands_numbers` is permitted and part of a whole account is held, the main number is held too.
+- A number that's held for a fault in itself or its group counts as staying behind. So if `strands_numbers` is permitted and part of a whole account is held that way, the main number is held too. A main number that's held that way leaves behind only what wasn't requested.
 - A new main number has to be on the account and not requested. An excepted number will do.
 - A correction for `splits_group` names all that the request lacks of a group, even numbers that it excepts.
 - Case, spacing and punctuation never count in a name or a postcode. With no tolerance set, all else does.

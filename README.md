@@ -96,6 +96,8 @@ The registry chooses its permitted grounds from these. It has to include the fir
 | `strands_service` | The number carries a service that stays behind, and the request doesn't release it |
 | `strands_numbers` | The main number would leave while others stay, and none of those is named as the new one. A pending number can be that only for other pending ones |
 
+Six grounds hold a whole request: `name_mismatch`, `postcode_mismatch`, `account_closed`, `account_locked`, `unpaid_balance` and `under_contract`. They make no difference to the other corrections, or to what's reported as stranded.
+
 Wherever a new main number is chosen or checked, every number of a group that has a pending number counts as pending, since the other transfer takes the whole group. That holds whether or not `transfer_pending` is permitted.
 
 The policy has to give these names exactly. A carrier's reason names a ground if it differs from the name only in case, spacing or punctuation, as a postcode may, so "Name mismatch" is reviewed just as `name_mismatch` is. No typo is allowed, and no other wording is recognized. The ruling shows the reason as the carrier wrote it.
@@ -153,13 +155,14 @@ The proofs cover the library, from `Records` and a `Case` to the `Ruling` and th
 
 **Grounds, on a known account**
 - Each permitted ground that's true of the request as it's written gets a correction, which names just the numbers at fault. For `splits_group`, those are the ones that the request lacks. If no permitted ground is true, all of the request may move.
-- The only other correction is `strands_numbers`, where other grounds hold some numbers and the main number would leave without them. It isn't given while another ground holds the main number too, so it may first appear once a wrong name, say, is corrected.
+- The only other correction is `strands_numbers`, where some numbers are held for a fault in themselves or their group, and the main number would leave without them. It isn't given while the main number is held for such a fault too, so it may first appear once that's corrected.
+- Whether or not the six grounds that hold a whole request are permitted, and so hold it, the other corrections and what's reported as stranded are the same.
 - A correction holds a requested number just when it names that number, or one that must stay with it.
 - `postcode_mismatch` is never true if the record has no postcode, or one of only spacing and punctuation.
 
 **Stranding**
 - A service is reported just when the request would cut it off without releasing it.
-- A number is reported just when the main number would leave it behind with no new one, either as the request is written or once the other grounds have held their part.
+- A number is reported just when the main number would leave it behind with no new one, either as the request is written or once the numbers with a fault in themselves or their group are held.
 - If the main number may move, each number that stays is reported, goes with a pending transfer, or has a new main number that stays and that no pending transfer takes. A pending transfer takes each of its numbers' whole group.
 - `strands_numbers` holds the main number just when that ground is permitted and some number is reported.
 - Where `strands_service` is permitted, what may move cuts off no unreleased service. Where `strands_numbers` is, it leaves no number without a main number.

@@ -2,7 +2,7 @@
 import ./accounts { Account, GroupedAccount }
 import ./corrections { Correction, find_corrections, held_by, is_dealt_with, names_all_left_out }
 import ./grounds { Ground, Policy }
-import ./number_set { NumberSet, covers, overlap }
+import ./number_set { NumberSet, covers, has_one_form, overlap }
 import ./registry { Registry, leaves_others_alone }
 import ./requests { Request }
 import ./stranding {
@@ -159,6 +159,7 @@ fn for_account(grouped: GroupedAccount, request: Request, policy: Policy) -> Dec
 
   var corrections = find_corrections(grouped, request, policy)
   cleared = cleared_numbers(request.numbers, corrections)
+  proof holds_whole_request(corrections, grouped.account, request, policy)
   proof holds_main_number_as_written(corrections, grouped.account, request, policy)
 
   if main_number_correction(corrections, cleared, grouped, request, policy) is some(correction) {
@@ -194,6 +195,14 @@ pub proof fn whole_request_grounds_hide_nothing(
       and for_account(grouped, request, other) returns second {
     first.is_matched_by(second) and second.is_matched_by(first)
   }
+
+  if for_account(grouped, request, policy) returns first
+      and for_account(grouped, request, other) returns second {
+    has_same_own_faults(first, second, grouped.account, request, policy, other)
+    has_same_own_faults(second, first, grouped.account, request, other, policy)
+    follows_from_own_faults(first, second, grouped.account, request, policy, other)
+    follows_from_own_faults(second, first, grouped.account, request, other, policy)
+  }
 }
 
 // Whether `other` reports all that's stranded here, and has each correction that isn't on a ground
@@ -202,25 +211,34 @@ spec fn Decision.is_matched_by(self, other: Decision) -> Bool {
   covers(other.stranded.numbers, @stranded.numbers)
     and (every id in @stranded.services { other.stranded.services.has(id) })
     and every correction in @corrections {
-      correction.ground.holds_whole_request() or any twin in other.corrections {
-        twin.ground == correction.ground and every n: Int {
-          twin.numbers.has(n) == correction.numbers.has(n)
-            and twin.holds.has(n) == correction.holds.has(n)
-        }
-      }
+      correction.ground.holds_whole_request() or other.has_like(correction)
     }
 }
 
-// The numbers that would move if the main number weren't held for the sake of those that stay.
+spec fn Decision.has_like(self, correction: Correction) -> Bool {
+  any twin in @corrections {
+    twin.ground == correction.ground and every n: Int {
+      twin.numbers.has(n) == correction.numbers.has(n)
+        and twin.holds.has(n) == correction.holds.has(n)
+    }
+  }
+}
+
+// The numbers that would move once the grounds that hold a whole request were put right, if the
+// main number weren't held for the sake of those that stay.
 fn cleared_numbers(requested: NumberSet, corrections: [Correction]) -> NumberSet {
   claim every n: Int {
     result.has(n)
-      == (requested.has(n) and not any other in corrections {
-        other.ground != :strands_numbers and other.holds.has(n)
-      })
+      == (requested.has(n)
+        and not any other in corrections { is_own_fault(other.ground) and other.holds.has(n) })
   }
 
-  requested.without(held_by(corrections.filter(other => other.ground != :strands_numbers)))
+  requested.without(held_by(corrections.filter(other => is_own_fault(other.ground))))
+}
+
+// Whether the ground holds a number for a fault in itself or its group.
+fn is_own_fault(ground: Ground) -> Bool {
+  ground != :strands_numbers and not ground.holds_whole_request()
 }
 
 // Holding some numbers can turn a move of the whole account into one that leaves them behind, and

@@ -204,10 +204,10 @@ fn World.has_new_main(self, number: Int) -> Bool {
   lists(@owned(), next) and not @requested().has(next) and not leaves_sooner
 }
 
-// The requested numbers that pass every test but the one for the main number.
+// The requested numbers that aren't held for a fault in themselves or their group.
 fn World.cleared(self) -> List<Int> {
-  held =
-    Ground.all.filter(ground => ground != :strands_numbers).flat_map(ground => @held_for(ground))
+  grounds: List<Ground> = [:not_on_account, :transfer_pending, :splits_group, :strands_service]
+  held = grounds.flat_map(ground => @held_for(ground))
   @requested().filter(n => not held.has(n))
 }
 

@@ -158,7 +158,7 @@ proof fn decides_on_cut_request(registry: Registry, request: Request) {
   }
 }
 
-// A ground that's still needed holds every number, so it can't leave any behind the main number.
+// A ground that's still needed holds a whole request, so it leaves none behind the main number.
 proof fn corrects_only_what_stands(
   decision: Decision,
   account: Account,
@@ -180,8 +180,8 @@ proof fn corrects_only_what_stands(
     correction.ground == :strands_numbers or stands(correction.ground, account, request, policy)
   }
 
-  prove every correction in decision.corrections {
-    correction.ground == :strands_numbers or covers(correction.holds, request.numbers)
+  prove every n: Int {
+    decision.clears(n, request.numbers) == request.numbers.has(n)
   }
 
   prove every correction in decision.corrections { correction.ground != :strands_numbers }

@@ -34,6 +34,21 @@ proof fn strands_no_more(
   claim stranded.is_complete_for(account, request, may_move)
 }
 
+proof fn holds_whole_request(
+  corrections: [Correction],
+  account: Account,
+  request: Request,
+  policy: Policy,
+) {
+  require every correction in corrections {
+    correction.is_true(account, request, policy) and correction.fits(account, request.numbers)
+  }
+
+  claim every correction in corrections {
+    not correction.ground.holds_whole_request() or covers(correction.holds, request.numbers)
+  }
+}
+
 proof fn holds_main_number_as_written(
   corrections: [Correction],
   account: Account,
@@ -91,5 +106,118 @@ proof fn cuts_off_no_service(
 
   claim if policy.permits(:strands_service) {
     every service in account.services { not is_cut_off(service, request, may_move) }
+  }
+}
+
+// Its corrections are those that the policy calls for, and perhaps one for the main number.
+spec fn Decision.corrects(self, account: Account, request: Request, policy: Policy) -> Bool {
+  (every ground: Ground {
+    is_dealt_with(ground, @corrections, account, request, policy)
+  })
+    and every correction in @corrections {
+      policy.permits(correction.ground)
+        and correction.fits(account, request.numbers)
+        and (correction.is_true(account, request, policy) or correction.keeps_main_number(account))
+    }
+}
+
+spec fn Decision.has_own_faults_of(self, other: Decision) -> Bool {
+  every correction in other.corrections {
+    not is_own_fault(correction.ground) or @has_like(correction)
+  }
+}
+
+proof fn has_same_own_faults(
+  first: Decision,
+  second: Decision,
+  account: Account,
+  request: Request,
+  policy: Policy,
+  other: Policy,
+) {
+  require first.corrects(account, request, policy), second.corrects(account, request, other)
+  require every ground: Ground {
+    ground.holds_whole_request() or policy.permits(ground) == other.permits(ground)
+  }
+
+  claim second.has_own_faults_of(first)
+
+  prove every correction in first.corrections {
+    not is_own_fault(correction.ground) or second.has_like(correction)
+  } by {
+    finds_twin(correction, second, account, request, policy, other)
+  }
+}
+
+proof fn finds_twin(
+  correction: Correction,
+  decision: Decision,
+  account: Account,
+  request: Request,
+  policy: Policy,
+  other: Policy,
+) {
+  require is_own_fault(correction.ground), other.permits(correction.ground)
+  require correction.is_true(account, request, policy), correction.fits(account, request.numbers)
+  require decision.corrects(account, request, other)
+
+  claim decision.has_like(correction)
+
+  prove correction.is_true(account, request, other)
+  prove any twin in decision.corrections { twin.ground == correction.ground }
+  prove every twin in decision.corrections {
+    twin.ground != correction.ground or twin.holds == correction.holds
+  } by {
+    has_one_form(twin.numbers, correction.numbers)
+    has_one_form(twin.holds, correction.holds)
+  }
+}
+
+// What it says of stranding follows from the numbers that it clears.
+spec fn Decision.reports(self, account: Account, request: Request, policy: Policy) -> Bool {
+  @stranded.is_complete_for(account, request, request.numbers)
+    and @stranded.invents_no_service(account, request)
+    and (every n: Int {
+      @stranded.numbers.has(n) == @would_orphan(n, account, request)
+    })
+    and (any correction in @corrections { correction.ground == :strands_numbers })
+      == (policy.permits(:strands_numbers) and not @stranded.numbers.is_empty())
+}
+
+proof fn follows_from_own_faults(
+  first: Decision,
+  second: Decision,
+  account: Account,
+  request: Request,
+  policy: Policy,
+  other: Policy,
+) {
+  require first.corrects(account, request, policy), second.corrects(account, request, other)
+  require first.reports(account, request, policy), second.reports(account, request, other)
+  require first.has_own_faults_of(second), second.has_own_faults_of(first)
+  require policy.permits(:strands_numbers) == other.permits(:strands_numbers)
+
+  claim first.is_matched_by(second)
+
+  prove every n: Int {
+    first.clears(n, request.numbers) == second.clears(n, request.numbers)
+  }
+
+  prove every n: Int {
+    first.stranded.numbers.has(n) == second.stranded.numbers.has(n)
+  }
+
+  prove every correction in first.corrections + second.corrections {
+    correction.ground != :strands_numbers or correction.keeps_main_number(account)
+  }
+
+  prove every correction in first.corrections {
+    every twin in second.corrections {
+      if correction.ground == :strands_numbers and twin.ground == :strands_numbers {
+        twin.numbers == correction.numbers
+      }
+    }
+  } by {
+    has_one_form(twin.numbers, correction.numbers)
   }
 }
