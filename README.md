@@ -31,7 +31,7 @@ A request may have `except`, a list of the numbers and ranges to leave with the 
 
 The *requested* numbers are those in `numbers` that aren't in `except`, and the ruling is the one that listing just those would get. So an excepted number neither moves nor is held, and an objection to it is unsupported. If it's on the account, it stays there, and can be the new main number. Excepting part of a group holds the rest for `splits_group`.
 
-The entries may overlap, and may lie outside `numbers` or off the account. An empty list is the same as none. A request that excepts all of its numbers is refused as bad input.
+The entries may overlap, and may lie outside `numbers` or off the account. So a mistyped entry that excepts nothing isn't pointed out, and the number that was meant may move. An empty list is the same as none. A request that excepts all of its numbers is refused as bad input.
 
 ## Amendments
 
@@ -82,6 +82,8 @@ Both files are JSON, and [examples/](examples) has one of each. A number is writ
 | `request` | `carrier`, `account`, `name`, `date`, `numbers`, [`except`], [`postcode`], [`released_services`], [`new_main_number`] |
 | An objection | `reason`, which is a ground's name or any other text, and [`numbers`] if it isn't to the whole request |
 
+Case ids may repeat, and rulings come in the order of the cases. So match them up by position, unless you know that your ids are unique.
+
 The registry chooses its permitted grounds from these. It has to include the first two ([NOTES.md](NOTES.md) says why).
 
 | Ground | It's true when |
@@ -114,6 +116,7 @@ Name matching has these limits:
 - Initials without stops are still taken for a title, so "MS Patel" passes for "Mr Patel" if "Mr" and "Ms" are ignored.
 - Initials that are kept are compared like any other letters. So "M.R. Patel" matches "Mr Patel", from which it differs only in case and punctuation, and it's one typo from "M.S. Patel".
 - With its stops taken as spaces, each initial is a word of its own, which an entry of single letters can drop. So "A.S. Hansen" passes for "Hansen" if "A/S" is ignored, and "M.S. Patel" for "S. Patel" if "M" is.
+- Spaced initials are words of their own, so "P. L. C." is dropped only by an entry that's spaced too, and not by "P.L.C." or "PLC".
 - A name doesn't get both allowances for letters such as "ß" at once. If it spells one of them as two, a typo on another may count as two. So with one typo allowed, "Großmann-WeiB" passes for "Großmann-Weiß", but "Grossmann-WeiB" doesn't.
 - A typo in a word's first letter can hold a rightful holder if three or more words are also shuffled, as in "An Ban Nguyen" for "Nguyen Van An".
 - If accents count, Turkish capitals beside a title can hold one too, as in "MR ALİ YILMAZ" for "Ali Yılmaz". Ignoring accents settles that.
@@ -136,7 +139,9 @@ pub fn movable_numbers(registry_json: Str, case_json: Str) -> Text {
 
 For an amendment, import `amend` from `./amendments`, and call `amend(loaded, case.request)`.
 
-Ranges are never spelled out, so their length costs nothing. Each request does look at all the blocks and services of its own account, which takes about 0.2 ms for 20,000 of them. So 20,000 requests on such an account take up to 5 seconds, and twice as many of both take four times as long. Amending a request takes about as long again as judging it.
+Ranges are never spelled out, so their length costs nothing. Each request does look at all the blocks and services of its own account, and again for each correction. On an account of 20,000 blocks, 20,000 requests have taken about 4 seconds with no corrections, 23 with five each, and 49 when a hunt group had a number in every block. Those are measurements and not limits, and twice as many of both take four times as long. Amending a request takes once or twice as long again as judging it.
+
+A long list of ignored words slows each request. With 1,000 entries, 100,000 requests can take over a minute, where they take about a second with four. A name that doesn't match takes longer if it or the holder's has full stops or isn't all ASCII.
 
 ## What's proved
 
@@ -189,7 +194,7 @@ The proofs cover the library, from `Records` and a `Case` to the `Ruling` and th
 - A name that matches with no ignored words also matches with any list of them.
 - When a name is read with its full stops left out, initials such as "M.R." are never dropped as an ignored word, unless the policy lists that word with stops too. Where typos are counted in written letters, finding those stops is only tested. This doesn't cover the reading with stops as spaces, so it's only tested that "M.R. Patel" fails to match "M.S. Patel" when no typo is allowed.
 - Two rules limit what passes for the holder's name, where the names differ in more than case, spacing and punctuation. They're proved only if each name has a word and no full stop, so for "J. Smith" they're only tested.
-  - Each letter or digit that's nowhere in the holder's name costs a typo, unless it's in an ignored word. Case doesn't count here, nor do accents if they're ignored. If a name isn't all ASCII, these are counted both in characters and in written letters, and it's the lower count that's proved to be charged.
+  - Each letter or digit that's nowhere in the holder's name costs a typo, unless it's in an ignored word. Case doesn't count here, nor do accents if they're ignored. If either name isn't all ASCII, the refusal is proved only where there are too many of them both as characters and as written letters.
   - With no tolerance, the names have to have the same letters and digits in the same order. Forms of one letter, such as "Ａ" and "a", count as the same.
 
 ## What's only tested, or checked at run time

@@ -98,6 +98,11 @@ test "a dotted form is dropped only if the policy lists it with stops" {
   expect name_outcome(ignoring_titles_and("P.L.C."), "Acme", name) == :moves
 }
 
+test "spaced initials are dropped only by an entry that's spaced too" {
+  expect name_outcome(ignoring_titles_and(each("P.L.C.", "PLC")), "Acme", "Acme P. L. C.") == :held
+  expect name_outcome(ignoring_titles_and("P. L. C."), "Acme", "Acme P. L. C.") == :moves
+}
+
 test "initials without stops are still taken for a title" {
   expect name_outcome(ignoring_titles_and("PLC"), "Mr Patel", "MS Patel") == :moves
 }

@@ -69,6 +69,14 @@ test "following the corrections lets the numbers move" with scenarios {
   })
 }
 
+test "cases with one id are each judged, in their order" with scenarios {
+  input = example_cases.replace(`"mobile"`, `"dental"`).utf8_lossy()
+  expected = example_rulings.replace(`"mobile"`, `"dental"`).utf8_lossy()
+  with_tool(() => {
+    expect run_command("registry -", input: input) == CommandResult { stdout: expected }
+  })
+}
+
 test "the example gets its amendments, each after its ruling" with scenarios {
   with_tool(() => {
     expect run_command("--amend registry cases")
