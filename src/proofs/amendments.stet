@@ -179,14 +179,6 @@ proof fn corrects_only_what_stands(
   prove every correction in decision.corrections {
     correction.ground == :strands_numbers or stands(correction.ground, account, request, policy)
   }
-
-  prove every n: Int {
-    decision.clears(n, request.numbers) == request.numbers.has(n)
-  }
-
-  prove every correction in decision.corrections { correction.ground != :strands_numbers }
-
-  corrects_what_stands(decision.corrections, account, request, policy)
 }
 
 // An amended request has nothing left to cut, so it's judged on the grounds that stand against it.

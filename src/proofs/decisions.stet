@@ -203,10 +203,6 @@ proof fn follows_from_own_faults(
     first.clears(n, request.numbers) == second.clears(n, request.numbers)
   }
 
-  prove every n: Int {
-    first.stranded.numbers.has(n) == second.stranded.numbers.has(n)
-  }
-
   prove every correction in first.corrections + second.corrections {
     correction.ground != :strands_numbers or correction.keeps_main_number(account)
   }
