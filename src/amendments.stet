@@ -223,6 +223,8 @@ fn amend_for_account(grouped: GroupedAccount, request: Request, policy: Policy) 
   }
 
   corrections = find_corrections(grouped, completed, policy)
+
+  // A group that has an excepted number can be neither completed nor split, whatever is released.
   excepted = Correction(:splits_group, request.except, grouped, completed)
   wanted = completed.numbers.without(excepted.holds)
   exclusions = find_exclusions(corrections, excepted)
@@ -253,8 +255,7 @@ fn amend_for_account(grouped: GroupedAccount, request: Request, policy: Policy) 
   Amendment { ..listed, request: amended, added: remaining.without(requested), would_strand }
 }
 
-// The corrections whose groups are left out, in the order of the grounds. A group that has an
-// excepted number is among them, since it can be neither completed nor split.
+// The corrections whose groups are left out, `excepted` among them, in the order of the grounds.
 fn find_exclusions(corrections: [Correction], excepted: Correction) -> List<Correction> {
   claim are_exclusions(result, corrections, excepted)
 

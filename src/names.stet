@@ -3,13 +3,13 @@ import text_search
 import unicode
 import ./letters { readings_by_letter }
 import ./name_rules {
-  are_same_by_letter, are_within_by_letter, lettering, alphabetical, are_one_letter,
-  are_read_as_words, are_same_as_read, are_unlisted_initials, are_within, are_within_when_turned,
-  are_written_alike, begins_with, differ_only_in_case, has_stop_between_letters, is_between_words,
-  is_inside_words, is_part_of, is_right_postcode, is_same_name, is_sign, keeps_initials,
-  keeps_match, keeps_match_by_letter, limits_strange_letters, counts_letters,
-  has_too_many_strange_letters, kept_before, letters_of, limits_strange_characters, name_words,
-  pairs_up, run_together, spellings, with_stops_as_spaces, without_ignored, word_of, words_in,
+  alphabetical, are_one_letter, are_read_as_words, are_same_as_read, are_same_by_letter,
+  are_unlisted_initials, are_within, are_within_by_letter, are_within_when_turned,
+  are_written_alike, begins_with, counts_letters, differ_only_in_case, has_stop_between_letters,
+  has_too_many_strange_letters, is_between_words, is_inside_words, is_part_of, is_right_postcode,
+  is_same_name, is_sign, keeps_initials, keeps_match, keeps_match_by_letter, kept_before, lettering,
+  letters_of, limits_strange_characters, limits_strange_letters, name_words, pairs_up, run_together,
+  spellings, with_stops_as_spaces, without_ignored, word_of, words_in,
 }
 import ./typos { is_within_edits, no_typos_means_equal }
 
