@@ -1,8 +1,5 @@
 # Notes
 
-## Open questions for the owner
-None.
-
 ## Rules that must always hold
 1. Every number that I ask for gets exactly one outcome, even if my ranges overlap, and no other number gets one.
 2. Numbers that must stay together all move or all stay, even if I asked for only some of them.
@@ -28,39 +25,39 @@ None.
 In these rules, the numbers that I ask for are those in `numbers` that aren't in `except`.
 
 ## Other rules
-- A registry that doesn't permit `not_on_account` and `splits_group` is refused when it's loaded. Otherwise a stranger's number or half a block would have to move.
-- A true, permitted ground holds a number whether or not the carrier raised it.
+These are the ones that neither SPEC.md nor README.md gives.
+
+**Rulings**
+- A true, permitted ground holds a number whether or not the carrier raised it, and the rest of the request may still move.
 - Each case is judged alone, so two requests for one number may both be told that it can move. Only a transfer that the registry records as pending holds a number.
 - "Exactly once" is about the lists of numbers that may move and that are held. Corrections and objections mention numbers again, to explain those lists.
-- A request isn't all or nothing. The numbers that no correction holds may move.
-- A business range may be cut anywhere outside its blocks. One that can be split in tens is recorded as blocks of ten.
-- Blocks and services that move together make one group if they share a number, and a fault in one number holds its whole group.
-- Corrections are for the request as it's written. Numbers that are added by hand in answer to one may need corrections of their own, which an amendment allows for.
-- A request for an unknown account gets only the correction `not_on_account`, since there's nothing else to compare it with.
-- Rulings are for the registry's staff, so nothing is withheld after a wrong name or postcode.
+- A business range may be cut anywhere outside its blocks, so one that can be split in tens is recorded as blocks of ten.
+- Blocks and services that move together make one group if they share a number.
+- A correction for `splits_group` names all that the request lacks of a group, even numbers that it excepts. Numbers that are then added by hand may need corrections of their own.
 - A correction never shows the name or the postcode on record.
+- An objection to a number that wasn't requested is unsupported.
+
+**Stranding**
 - Stranding is reported even where it isn't a permitted ground, and then it holds nothing.
 - A service that stays behind is stranded even if all of the account's numbers move.
-- A number that's held for a fault in itself or its group counts as staying behind. So if `strands_numbers` is permitted and part of a whole account is held that way, the main number is held too. A main number that's held that way leaves behind only what wasn't requested.
-- A new main number has to be on the account and not requested. An excepted number will do.
-- A correction for `splits_group` names all that the request lacks of a group, even numbers that it excepts.
-- Case, spacing and punctuation never count in a name or a postcode. With no tolerance set, all else does.
-- Symbols count as punctuation, unless they stand for letters or digits, as "Ⓐ" does.
-- Invisible characters, such as a soft hyphen, a zero-width space or a direction mark, count as punctuation that doesn't end a word. So do the apostrophes U+02BB and U+02BC, which Unicode calls letters.
+- A main number that's held for a fault in itself or its group leaves behind only what wasn't requested.
+- A new main number has to be on the account and not requested.
+
+**Names and postcodes**
+- Symbols count as punctuation, unless they stand for letters or digits, as "Ⓐ" does. Invisible characters, such as a soft hyphen, a zero-width space or a direction mark, count as punctuation that doesn't end a word. So do the apostrophes U+02BB and U+02BC, which Unicode calls letters.
 - Where nothing else differs, "I" is the capital of both "i" and "ı", with or without an accent, "İ" is the capital of "i", with or without a separate dot, and an accent that stands alone, as in "O´Neil", is punctuation. Beside a typo, a dropped word or a changed order, these may count as typos unless accents are ignored.
-- A typo is one written letter or digit added, dropped or replaced, so swapping two is two typos.
-- A written letter includes its accents, its Hebrew or Arabic points and a nukta, even if they're typed separately. A vowel sign or a tone mark in a script such as Hindi's or Thai's is a letter of its own.
-- If word order is ignored, the names may match as written, with their words in alphabetical order, or with the first words of either moved to its end, as "Smith, John" becomes "John Smith".
-- The policy's ignored words have one reading, with their full stops left out, so the entry "P.L.C." doesn't drop a lone "C".
-- A word is dotted if a full stop has one of its letters somewhere before it and another somewhere after it. A digit isn't a letter. The stops of a dotted word and its entry needn't be in the same places, so "P.L.C." drops "P.LC".
-- In an ignored entry of several words, each word that's dotted in the name has to be dotted in the entry, or none of them is dropped.
-- An ignored entry of several words, such as "Public Limited Company", needs all of them in a row. To drop one of them alone, list it alone.
-- A name made only of ignored words keeps them. A blank name matches nothing, and a registry with a blank holder is refused.
+- A digit costs a typo as a letter does, and swapping two of either is two typos. A written letter includes its accents, its Hebrew or Arabic points and a nukta, even if they're typed separately. A vowel sign or a tone mark in a script such as Hindi's or Thai's is a letter of its own.
+- If word order is ignored, any number of either name's first words may be moved to its end.
+- An ignored entry is read only with its full stops left out, so "P.L.C." doesn't drop a lone "C". Its words are dropped only where the name has them all in a row, and each that's dotted in the name is dotted in the entry. A name made only of ignored words keeps them.
+- A word is dotted if a full stop has one of its letters somewhere before it and another somewhere after it, and a digit isn't a letter here. The stops of a word and its entry needn't be in the same places, so "P.L.C." drops "P.LC".
+- A blank name matches nothing, and a registry with a blank holder is refused.
+
+**Input**
+- A registry that doesn't permit `not_on_account` and `splits_group` would have to let a stranger's number or half a block move, which is why it's refused.
 - Carriers and ids are compared exactly. Releasing a service that the account doesn't have does nothing.
-- An objection to a number that wasn't requested is unsupported.
-- A registry is refused if it permits a ground that can't be tested, or repeats an account or an account's service. A request or an objection with an empty list of numbers is refused, and so is a request that excepts all of its numbers.
+- A request or an objection with an empty list of numbers is refused.
 - Both ends of a range have the same number of digits, in a ruling too.
-- Where `transfer_pending` isn't permitted, an amendment may add a pending number to complete a group.
-- A new main number that the customer named is replaced only if the amended request would otherwise leave numbers without one. If none is needed, it stays as written, even if it's among the added numbers.
+
+**Amendments**
 - If no number remains, nothing is listed as added or as stranded. A contract that has a day after it isn't listed as still needed then either, so only the ruling tells of it.
-- An amendment's text gives the amended request's numbers, and its date and new main number only where they differ from what was written. It doesn't repeat `except`. Its JSON has the whole request.
+- An amendment's text gives the amended request's numbers, and its date and new main number only where they differ from what was written. It doesn't repeat `except`.
