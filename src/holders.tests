@@ -175,6 +175,19 @@ test "a name doesn't get a typo on such a letter and the other spelling of one a
   expect name_outcome(example_tolerance, holder, "Jürgen Grossmann-WeiB") == :held
 }
 
+test "typos on two such letters need two to be allowed" {
+  holder = "Jürgen Großmann-Weiß"
+  two_typos = Tolerance { ..example_tolerance, max_typos: 2 }
+  for (name, with_two) in [
+    ("Jürgen GroBmann-WeiB", Outcome.moves),
+    ("Jürgen Grossmann-WeiB", Outcome.moves),
+    ("Jürgen GroBmann-We", Outcome.held),
+  ] {
+    expect name_outcome(two_typos, holder, name) == with_two
+    expect name_outcome(example_tolerance, holder, name) == :held
+  }
+}
+
 test "beside such a typo, initials with stops still aren't taken for a title" {
   expect name_outcome(example_tolerance, "Hans Weiß", "Mr. Hans WeiB") == :moves
   expect name_outcome(example_tolerance, "Hans Weiß", "M.R. Hans WeiB") == :held

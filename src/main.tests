@@ -133,6 +133,28 @@ test "taking out the excepted numbers doesn't count as an amendment" with scenar
   })
 }
 
+test "two cases may both move the same numbers, and a mistyped exception excepts nothing"
+    with scenarios {
+  asked = `"numbers":["+442079460030..+442079460045"]`
+  first = dental_case(asked).trim_suffix("]")
+  second = dental_case(asked + `,"except":["+44207946040"]`).trim_prefix("[")
+  answer = "Case \"1\"\n  May move: +442079460030..+442079460045\n"
+    + "  No amendment is needed: the request can go through as it's written\n"
+  with_tool(() => {
+    expect run_command("--amend registry -", input: "{first},{second}")
+      == CommandResult { stdout: "{answer}\n{answer}" }
+  })
+}
+
+test "an empty list of cases gets no rulings" with scenarios {
+  with_tool(() => {
+    for command in ["registry -", "--amend registry -"] {
+      expect run_command(command, input: "[]") == CommandResult {}
+      expect run_command("--json {command}", input: "[]") == CommandResult { stdout: "[]\n" }
+    }
+  })
+}
+
 test "in JSON, an amended request has its `except` in order, or an empty list" with scenarios {
   asked = `"numbers":["+442079460020..+442079460024","+442079460030..+442079460039"]`
   except = `,"except":["+442079460200","+442079460035..+442079460045","+442079460038"]`
