@@ -1,4 +1,5 @@
-import ./samples { acme, set }
+import ./acme_samples { acme }
+import ./samples { set }
 
 test "blocks and services that move together are ties, and other services aren't" {
   grouped = GroupedAccount(acme())

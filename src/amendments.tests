@@ -3,8 +3,8 @@ import ./accounts { Service }
 import ./decisions { decide }
 import ./registry { Records }
 import ./samples {
-  ask_dental, dental, example, excepting, naming_main, releasing_alarm, set, transfer_day,
-  with_pending_block,
+  ask_dental, dental, example, excepting, forbidding, naming_main, releasing_alarm, set,
+  transfer_day, with_pending_block,
 }
 
 fn left(ground: Ground, short: Text) -> LeftOut { LeftOut { ground, numbers: dental(short) } }
@@ -42,8 +42,7 @@ test "a group is left out for a service on a number that wasn't asked for" {
 }
 
 test "where stranding a service isn't a ground, the group is completed with a warning" {
-  var records = with_fax()
-  records.policy.permitted_grounds.retain(ground => ground != :strands_service)
+  records = forbidding(:strands_service, with_fax())
   expect amend(Registry(records), ask_dental("020..024 030")) == Amendment {
     request: ask_dental("020..030"),
     added: dental("025..029"),
@@ -52,9 +51,7 @@ test "where stranding a service isn't a ground, the group is completed with a wa
 }
 
 test "if no number remains, there's no request, but the reasons are given" {
-  var records = example()
-  records.accounts[0].pending = dental("015")
-  expect amend(Registry(records), ask_dental("010..012 100"))
+  expect amend(Registry(with_pending_block()), ask_dental("010..012 100"))
     == Amendment { left_out: [left(:not_on_account, "100"), left(:transfer_pending, "010..012")] }
 }
 
@@ -112,11 +109,7 @@ test "the lowest of a pending group is the new main number if only that group st
 }
 
 test "the customer's new main number is replaced only if it won't do" {
-  var records = example()
-  if each(true, false) {
-    records.policy.permitted_grounds.retain(ground => ground != :strands_numbers)
-  }
-
+  records = each(example(), forbidding(:strands_numbers, example()))
   for (named, proposed) in [("002", "003"), ("099", "003"), ("060", "060")] {
     expect amend(Registry(records), naming_main(named, ask_dental("000..001")))
       == Amendment { request: naming_main(proposed, ask_dental("000..002")), added: dental("002") }

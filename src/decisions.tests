@@ -1,8 +1,9 @@
 import ./accounts { Account }
+import ./acme_samples { acme, ask, lenient, strict }
 import ./numbers { PhoneNumber }
 import ./samples {
-  acme, ask, ask_dental, dental, example, excepting, lenient, naming_main, releasing_alarm, set,
-  strict, with_pending_block,
+  ask_dental, dental, example, excepting, forbidding, holding, naming_main, releasing_alarm, set,
+  with_pending_block,
 }
 
 test "overlapping ranges are answered once" {
@@ -104,21 +105,13 @@ fn all_moving(short: Text) -> Decision {
   Decision { may_move: dental(short), held: dental(""), corrections: [] }
 }
 
-fn holding_main() -> Correction {
-  Correction { ground: :strands_numbers, numbers: dental("000"), holds: dental("000") }
-}
-
 test "a number that must stay with a pending one can't be the main number of others" {
-  var records = with_pending_block()
-  if each(true, false) {
-    records.policy.permitted_grounds.retain(ground => ground != :transfer_pending)
-  }
-
+  records = each(with_pending_block(), forbidding(:transfer_pending, with_pending_block()))
   request = naming_main(each("010", "015"), ask_dental("000..009 020..049 051..099"))
   expect decide(Registry(records), request) == Decision {
     may_move: dental("001..009 020..049 051..099"),
     held: dental("000"),
-    corrections: [holding_main()],
+    corrections: [holding(:strands_numbers, "000")],
     stranded: Stranded { numbers: dental("050") },
   }
 }
@@ -131,7 +124,7 @@ test "a pending group that stays alone needs a main number, and any of its own w
   expect decide(registry, request) == Decision {
     may_move: dental("001..009 020..099"),
     held: dental("000"),
-    corrections: [holding_main()],
+    corrections: [holding(:strands_numbers, "000")],
     stranded: Stranded { numbers: dental("010..019") },
   }
 }
@@ -142,8 +135,8 @@ test "the correction for a pending number names it alone, and holds its group" {
     held: dental("000 010..019 050"),
     corrections: [
       Correction { ground: :transfer_pending, numbers: dental("015"), holds: dental("010..019") },
-      Correction { ground: :strands_service, numbers: dental("050"), holds: dental("050") },
-      holding_main(),
+      holding(:strands_service, "050"),
+      holding(:strands_numbers, "000"),
     ],
     stranded: Stranded { services: ["lift alarm"], numbers: dental("010..019 050") },
   }
@@ -157,11 +150,10 @@ test "an excepted number stays, so it needs a main number, and can be the new on
   request = excepting("050 099", ask_dental("000..099"))
   expect decide_example(naming_main("050", request)) == all_moving("000..049 051..098")
 
-  main = dental("000")
   expect decide_example(request) == Decision {
     may_move: dental("001..049 051..098"),
-    held: main,
-    corrections: [Correction { ground: :strands_numbers, numbers: main, holds: main }],
+    held: dental("000"),
+    corrections: [holding(:strands_numbers, "000")],
     stranded: Stranded { numbers: dental("050 099") },
   }
 }
@@ -180,11 +172,10 @@ test "an excepted number isn't held for being off the account, even an unknown o
   request = excepting("099..101", ask_dental("098..101"))
   expect decide_example(request) == all_moving("098")
 
-  held = dental("098")
   expect decide_example(Request { ..request, account: "B-9" }) == Decision {
     may_move: dental(""),
-    held,
-    corrections: [Correction { ground: :not_on_account, numbers: held, holds: held }],
+    held: dental("098"),
+    corrections: [holding(:not_on_account, "098")],
   }
 }
 

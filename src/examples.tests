@@ -9,7 +9,9 @@ import ./objections { Objection }
 import ./registry { Registry }
 import ./requests { Request }
 import ./rulings { Case, judge }
-import ./samples { ask_dental, dental, example, naming_main, with_pending_block }
+import ./samples {
+  ask_dental, dental, example, forbidding, holding, naming_main, with_pending_block,
+}
 import ./stranding { Stranded }
 
 test "a main number holds its block, until the amendment names a new one" {
@@ -36,9 +38,7 @@ test "a main number holds its block, until the amendment names a new one" {
 }
 
 test "where a pending transfer isn't a ground, a pending number is added to complete its block" {
-  var records = with_pending_block()
-  records.policy.permitted_grounds.retain(ground => ground != :transfer_pending)
-  registry = Registry(records)
+  registry = Registry(forbidding(:transfer_pending, with_pending_block()))
   request = ask_dental("010..012")
   expect decide(registry, request).corrections
     == [Correction { ground: :splits_group, numbers: dental("013..019"), holds: request.numbers }]
@@ -85,11 +85,8 @@ test "a contract that the date can move past isn't still needed, even if no numb
   records.accounts[0].contract_ends = time.Date { year: 2027, month: 12, day: 31 }
   registry = Registry(records)
   request = ask_dental("030 050")
-  expect decide(registry, request).corrections == [
-    Correction { ground: :under_contract, numbers: request.numbers, holds: request.numbers },
-    Correction { ground: :strands_service, numbers: dental("050"), holds: dental("050") },
-  ]
-
+  expect decide(registry, request).corrections
+    == [holding(:under_contract, "030 050"), holding(:strands_service, "050")]
   expect Ground.under_contract.advice == "End the contract, or ask again after its last day"
 
   without_alarm = Amendment {

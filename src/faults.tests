@@ -1,5 +1,6 @@
 import time
-import ./samples { acme, ask, set, transfer_day }
+import ./acme_samples { acme, ask }
+import ./samples { set, transfer_day }
 
 // Lists each ground that's true, with its numbers.
 fn faults(account: Account, request: Request) -> List<Text> {

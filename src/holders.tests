@@ -1,15 +1,19 @@
 // Whole rulings on a holder's name and postcode. Each request is for the one number of an account
 // with nothing else wrong, and the carrier objects on the ground in question.
 import ./accounts { Account }
+import ./acme_samples { ask }
 import ./grounds { Ground, Policy }
 import ./names { Tolerance }
 import ./objections { Objection }
 import ./registry { Records, Registry }
 import ./requests { Request }
 import ./rulings { Case, judge }
-import ./samples { ask, example_tolerance, set, strict_tolerance }
+import ./samples { example_tolerance, set }
 
 type Outcome = moves | held
+
+// No typo is allowed, and accents and word order count.
+const only_ignoring_words = Tolerance { ignored_words: ["Mr", "Ltd", "P.L.C."] }
 
 fn outcome(ground: Ground, tolerance: Tolerance, account: Account, request: Request) -> Outcome {
   policy = Policy { permitted_grounds: Ground.all, name_tolerance: tolerance }
@@ -42,15 +46,15 @@ test "a typo in an ignored word is one typo" {
 }
 
 test "spacing and punctuation beside an ignored word don't count" {
-  tolerance = each(example_tolerance, strict_tolerance)
+  tolerance = each(example_tolerance, only_ignoring_words)
   expect name_outcome(tolerance, "Mr John Smith", each("Mr.John Smith", "MrJohn Smith")) == :moves
   expect name_outcome(tolerance, "Acme Co Ltd", "Acme Co.Ltd") == :moves
 }
 
 test "a misspelled or run-together ignored word isn't dropped" {
   expect name_outcome(example_tolerance, "Harbour Dental Ltd", "Harbour Dental Limted") == :held
-  expect name_outcome(strict_tolerance, "John Smith", "MrJohn Smith") == :held
-  expect name_outcome(strict_tolerance, "Acme Co", "Acme Coltd") == :held
+  expect name_outcome(only_ignoring_words, "John Smith", "MrJohn Smith") == :held
+  expect name_outcome(only_ignoring_words, "Acme Co", "Acme Coltd") == :held
 }
 
 test "part of an ignored entry isn't dropped by itself" {
@@ -62,8 +66,8 @@ test "part of an ignored entry isn't dropped by itself" {
 }
 
 test "a full stop may end an ignored word, or be inside one" {
-  expect name_outcome(strict_tolerance, "John Smith", "Mr.John Smith") == :moves
-  expect name_outcome(strict_tolerance, "Acme Co.Ltd", "Acme Co P.L.C.") == :moves
+  expect name_outcome(only_ignoring_words, "John Smith", "Mr.John Smith") == :moves
+  expect name_outcome(only_ignoring_words, "Acme Co.Ltd", "Acme Co P.L.C.") == :moves
   expect name_outcome(example_tolerance, "Mr.J.R.Hartley", "Hartley, J.R.") == :moves
 }
 
@@ -126,9 +130,9 @@ test "a stop beside a digit isn't between two letters, unless others are around 
 
 test "some differences aren't allowed together" {
   expect name_outcome(example_tolerance, "Nguyen Van An", "An Ban Nguyen") == :held
-  expect name_outcome(strict_tolerance, "Ali Yılmaz", "MR ALİ YILMAZ") == :held
+  expect name_outcome(only_ignoring_words, "Ali Yılmaz", "MR ALİ YILMAZ") == :held
 
-  no_accents = Tolerance { ..strict_tolerance, ignores_accents: true }
+  no_accents = Tolerance { ..only_ignoring_words, ignores_accents: true }
   expect name_outcome(no_accents, "Ali Yılmaz", "MR ALİ YILMAZ") == :moves
 }
 
@@ -138,7 +142,7 @@ test "with the surname first, spacing still doesn't count and a typo is still on
   expect name_outcome(example_tolerance, "Zoë O'Neil", "O´Neil, Ms Zoe") == :moves
   expect name_outcome(example_tolerance, "Erik Karlsson", "Carlsson, Erik") == :moves
   expect name_outcome(example_tolerance, "Erik Karlsson", "Carlson, Erik") == :held
-  expect name_outcome(strict_tolerance, "John McDonald", "Mc Donald, John") == :held
+  expect name_outcome(only_ignoring_words, "John McDonald", "Mc Donald, John") == :held
 }
 
 test "a typo on a sharp s is one typo, and its other spelling is none" {
@@ -201,51 +205,51 @@ test "a letter's accents are part of it, but a vowel sign is a letter of its own
 }
 
 test "a full-width stop is a full stop" {
-  expect name_outcome(strict_tolerance, "John Smith", "Mr\u{ff0e}John Smith") == :moves
+  expect name_outcome(only_ignoring_words, "John Smith", "Mr\u{ff0e}John Smith") == :moves
 }
 
 test "a name's full stops are all taken as spaces or none is, and an ignored word's never are" {
-  expect name_outcome(strict_tolerance, "Acme", "Mr.Acme P.L.C.") == :held
+  expect name_outcome(only_ignoring_words, "Acme", "Mr.Acme P.L.C.") == :held
   expect name_outcome(Tolerance { ignored_words: ["P.L.C."] }, "Acme", "C Acme") == :held
 }
 
 test "Turkish capitals are only a matter of case" {
-  expect name_outcome(strict_tolerance, "Ali Yılmaz", each("ALİ YILMAZ", "ALI YILMAZ")) == :moves
-  expect name_outcome(strict_tolerance, "YILMAZ GROSSHANDEL", "Yılmaz-Großhandel") == :moves
+  expect name_outcome(only_ignoring_words, "Ali Yılmaz", each("ALİ YILMAZ", "ALI YILMAZ")) == :moves
+  expect name_outcome(only_ignoring_words, "YILMAZ GROSSHANDEL", "Yılmaz-Großhandel") == :moves
 }
 
 test "case doesn't count in an i that has a separate dot or accent" {
   // Most software writes the lower case of "İ" as an "i" and a separate dot.
-  expect name_outcome(strict_tolerance, "i\u{307}pek yılmaz", "İPEK YILMAZ") == :moves
-  expect name_outcome(strict_tolerance, "i\u{307}pek çelik", "İPEK ÇELİK") == :moves
-  expect name_outcome(strict_tolerance, "Martı\u{301}nez", "MARTÍNEZ") == :moves
+  expect name_outcome(only_ignoring_words, "i\u{307}pek yılmaz", "İPEK YILMAZ") == :moves
+  expect name_outcome(only_ignoring_words, "i\u{307}pek çelik", "İPEK ÇELİK") == :moves
+  expect name_outcome(only_ignoring_words, "Martı\u{301}nez", "MARTÍNEZ") == :moves
 }
 
 test "a dotted i still differs from a dotless one in the same case" {
-  expect name_outcome(strict_tolerance, "Yılmaz", "Yilmaz") == :held
-  expect name_outcome(strict_tolerance, "İPEK", each("IPEK", "ıpek")) == :held
-  expect name_outcome(strict_tolerance, "ipek", "i\u{307}pek") == :held
+  expect name_outcome(only_ignoring_words, "Yılmaz", "Yilmaz") == :held
+  expect name_outcome(only_ignoring_words, "İPEK", each("IPEK", "ıpek")) == :held
+  expect name_outcome(only_ignoring_words, "ipek", "i\u{307}pek") == :held
 }
 
 test "an accent that's typed for an apostrophe is punctuation" {
-  expect name_outcome(strict_tolerance, "Zoë O'Neil", "Zoë O´Neil") == :moves
-  expect name_outcome(strict_tolerance, "Zoë O'Neil", "Zoe O´Neil") == :held
+  expect name_outcome(only_ignoring_words, "Zoë O'Neil", "Zoë O´Neil") == :moves
+  expect name_outcome(only_ignoring_words, "Zoë O'Neil", "Zoe O´Neil") == :held
 }
 
 test "an apostrophe is punctuation, even the one that Unicode calls a letter" {
-  expect name_outcome(strict_tolerance, "Мар'яна Коваль", "Мар\u{2bc}яна Коваль") == :moves
-  expect name_outcome(strict_tolerance, "Mr Ka\u{2bb}iulani", "Ka'iulani") == :moves
+  expect name_outcome(only_ignoring_words, "Мар'яна Коваль", "Мар\u{2bc}яна Коваль") == :moves
+  expect name_outcome(only_ignoring_words, "Mr Ka\u{2bb}iulani", "Ka'iulani") == :moves
 }
 
 test "spacing that can't be seen doesn't count" {
-  expect name_outcome(strict_tolerance, "علی زاده", "علی\u{200c}زاده") == :moves
-  expect name_outcome(strict_tolerance, "Lüdenscheidt", "Mr Lüden\u{ad}scheidt") == :moves
+  expect name_outcome(only_ignoring_words, "علی زاده", "علی\u{200c}زاده") == :moves
+  expect name_outcome(only_ignoring_words, "Lüdenscheidt", "Mr Lüden\u{ad}scheidt") == :moves
   expect name_outcome(example_tolerance, "John Smith", "\u{202a}John Smith\u{202c}") == :moves
   expect postcode_outcome(each("N1 9GU", "\u{200b}"), "N1 9GU\u{200e}") == :moves
 }
 
 test "a symbol that stands for a letter isn't punctuation" {
-  expect name_outcome(strict_tolerance, "Ⓐ Taxis", "Ⓑ Taxis") == :held
+  expect name_outcome(only_ignoring_words, "Ⓐ Taxis", "Ⓑ Taxis") == :held
 }
 
 fn postcode_outcome(recorded: Text, given: Text) -> Outcome {

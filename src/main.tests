@@ -1,9 +1,8 @@
 // These tests run the real main on a simulated machine.
 import server/scenarios { CommandResult, run_command, write_file }
 import ./objections { Review }
-import ./samples { set }
+import ./samples { example_registry, set }
 
-const example_registry: [u8] = embed "../examples/registry.json"
 const example_cases: [u8] = embed "../examples/cases.json"
 const example_rulings: [u8] = embed "../examples/rulings.txt"
 const example_amendments: [u8] = embed "../examples/amendments.txt"

@@ -3,6 +3,7 @@
 import json
 import time
 import ./accounts { Account, Link, Service }
+import ./acme_samples { ask }
 import ./amendments { Amendment, LeftOut, amend }
 import ./decisions { decide }
 import ./grounds { Ground, Policy }
@@ -12,7 +13,7 @@ import ./registry { Records, Registry }
 import ./requests { Request }
 import ./objections { Objection, Review }
 import ./rulings { Case, Ruling, judge }
-import ./samples { SmallRange, SmallStart, ask, lists, small_numbers, small_set, transfer_day }
+import ./samples { SmallRange, SmallStart, lists, small_numbers, small_set, transfer_day }
 
 type Ranges = List<SmallRange> where it.size <= 3
 type SomeRanges = List<SmallRange> where 1 <= it.size <= 4

@@ -1,5 +1,6 @@
+import ./acme_samples { acme }
 import ./grounds { Ground }
-import ./samples { acme, set }
+import ./samples { set }
 
 fn load(accounts: List<Account>) -> Registry {
   Registry(Records { policy: Policy { permitted_grounds: copy Ground.all }, accounts })

@@ -1,10 +1,11 @@
 import json
 import time
+import ./acme_samples { ask }
 import ./amendments { LeftOut }
 import ./decisions { Decision }
 import ./numbers { PhoneNumber }
 import ./objections { Review }
-import ./samples { ask, set }
+import ./samples { set }
 import ./stranding { Stranded }
 
 // A ruling that has `text` in each place where it shows text from outside.

@@ -1,12 +1,11 @@
 import ./accounts { Account }
-import ./corrections { Correction }
+import ./acme_samples { acme, ask, lenient, strict }
 import ./grounds { Ground, Policy }
 import ./registry { Records }
 import ./requests { Request }
 import ./stranding { Stranded }
 import ./samples {
-  acme, ask, ask_dental, dental, example, example_tolerance, excepting, lenient, releasing_alarm,
-  set, strict,
+  ask_dental, dental, example, example_tolerance, excepting, holding, releasing_alarm, set,
 }
 
 fn review_of(registry: Registry, numbers: Text, objection: Objection) -> Review {
@@ -87,10 +86,6 @@ test "an objection to the whole request skips an excepted number, and one to it 
   ]
 }
 
-fn correction(ground: Ground, short: Text) -> Correction {
-  Correction { ground, numbers: dental(short), holds: dental(short) }
-}
-
 fn objected_to_for_stranding(records: Records, request: Request) -> Ruling {
   objections: List<Objection> = [Objection { reason: "strands_numbers" }]
   judge(Registry(records), Case { id: "1", request, objections })
@@ -107,9 +102,9 @@ test "a wrong name or postcode doesn't hide the need for a new main number" {
       may_move: dental(""),
       held: dental("000..099"),
       corrections: [
-        correction(ground, "000..099"),
-        correction(:transfer_pending, "099"),
-        correction(:strands_numbers, "000"),
+        holding(ground, "000..099"),
+        holding(:transfer_pending, "099"),
+        holding(:strands_numbers, "000"),
       ],
       stranded: Stranded { numbers: dental("099") },
     }
@@ -123,7 +118,7 @@ test "a wrong name doesn't invent the need for one either" {
   records.accounts[0].pending = dental("")
   request = Request { ..releasing_alarm(ask_dental("000..099")), name: "Somebody Else" }
   Ruling { decision, reviews, .. } = objected_to_for_stranding(records, request)
-  expect decision.corrections == [correction(:name_mismatch, "000..099")]
+  expect decision.corrections == [holding(:name_mismatch, "000..099")]
   expect decision.stranded == Stranded {} and reviews[0].unsupported == dental("000..099")
 }
 
@@ -133,6 +128,6 @@ test "a main number that's held for a fault of its own leaves nothing behind" {
   request = Request { ..releasing_alarm(ask_dental("000..099")), name: "Somebody Else" }
   decision = objected_to_for_stranding(records, request).decision
   expect decision.corrections
-    == [correction(:name_mismatch, "000..099"), correction(:transfer_pending, "000")]
+    == [holding(:name_mismatch, "000..099"), holding(:transfer_pending, "000")]
   expect decision.stranded == Stranded {}
 }

@@ -1,45 +1,18 @@
-// Helpers that the other tests share.
+// Helpers that the other tests share. Write a new test on the dental practice of the example
+// registry, with `example`, `ask_dental` and `dental`, since README.md and the tickets use it too.
 import json
 import time
-import ./accounts { Account, Service }
-import ./grounds { Ground, Policy }
+import ./corrections { Correction }
+import ./grounds { Ground }
 import ./names { Tolerance }
 import ./number_set { NumberSet }
 import ./numbers { PhoneNumber, Range }
-import ./registry { Records, Registry }
+import ./registry { Records }
 import ./requests { Request }
 
 // Reads ranges with spaces between them, such as "+10..+19 +25".
 pub fn set(text: Text) -> NumberSet {
   NumberSet.of(text.words().map(word => Range.read(word) else panic("a test's range is wrong")))
-}
-
-// A business with a hundred numbers. Its hunt group ties +150 to the second block.
-pub fn acme() -> Account {
-  Account {
-    carrier: "Oldtel",
-    id: "A1",
-    holder: "Acme Ltd",
-    postcode: "N1 9GU",
-    numbers: set("+100..+199"),
-    main_number: PhoneNumber { value: 100 },
-    blocks: [Range { first: 110, last: 119 }, Range { first: 120, last: 129 }],
-    services: [
-      Service { id: "hunt", link: :moves_together, numbers: set("+125 +150") },
-      Service { id: "alarm", link: :stays_behind, numbers: set("+160 +161") },
-    ],
-  }
-}
-
-// A registry that permits every ground.
-pub fn strict(account: Account) -> Registry {
-  Registry(Records { policy: Policy { permitted_grounds: Ground.all }, accounts: [account] })
-}
-
-// A registry that permits as few grounds as it can.
-pub fn lenient(account: Account) -> Registry {
-  policy = Policy { permitted_grounds: [:not_on_account, :splits_group] }
-  Registry(Records { policy, accounts: [account] })
 }
 
 // The example registry's.
@@ -50,23 +23,9 @@ pub const example_tolerance = Tolerance {
   ignores_word_order: true,
 }
 
-pub const strict_tolerance = Tolerance { ignored_words: ["Mr", "Ltd", "P.L.C."] }
-
 pub const transfer_day = time.Date { year: 2027, month: 2, day: 1 }
 
-// A request that has all of Acme's details right.
-pub fn ask(numbers: Text) -> Request {
-  Request {
-    carrier: "Oldtel",
-    account: "A1",
-    name: "Acme Ltd",
-    postcode: "N1 9GU",
-    date: transfer_day,
-    numbers: set(numbers),
-  }
-}
-
-const example_registry: [u8] = embed "../examples/registry.json"
+pub const example_registry: [u8] = embed "../examples/registry.json"
 
 pub fn example() -> Records { json.decode_strict<Records>(example_registry) }
 
@@ -77,11 +36,18 @@ pub fn with_pending_block() -> Records {
   records
 }
 
+// The same records, with a policy that doesn't permit the ground.
+pub fn forbidding(ground: Ground, take records: Records) -> Records {
+  records.policy.permitted_grounds.retain(other => other != ground)
+  records
+}
+
 // Reads the example's numbers in short, such as "010..019 050", where "010" is +442079460010.
 pub fn dental(short: Text) -> NumberSet {
   set(short.words().map(word => "+442079460" + word.replace("..", "..+442079460")).join(" "))
 }
 
+// A request that has all of the dental practice's details right.
 pub fn ask_dental(short: Text) -> Request {
   Request {
     carrier: "Oldtel",
@@ -103,6 +69,11 @@ pub fn releasing_alarm(request: Request) -> Request {
 
 pub fn excepting(short: Text, request: Request) -> Request {
   Request { ..request, except: dental(short) }
+}
+
+// A correction that holds just the numbers that it names.
+pub fn holding(ground: Ground, short: Text) -> Correction {
+  Correction { ground, numbers: dental(short), holds: dental(short) }
 }
 
 // Generated ranges stay among the numbers 10 to 39, so that they often overlap.

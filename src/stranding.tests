@@ -1,5 +1,6 @@
+import ./acme_samples { acme, ask }
 import ./numbers { PhoneNumber }
-import ./samples { acme, ask, set }
+import ./samples { set }
 
 fn stranded_ids(request: Request) -> List<Text> {
   stranded_services(acme(), request, request.numbers).map(service => service.id)
