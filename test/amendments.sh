@@ -4,12 +4,7 @@
 # takes a second or so, and would take many minutes if each group were looked at separately.
 set -eu
 
-# Prints a list with an item for each three blocks. In the pattern, each %012d is their position.
-list() {
-  awk -v pattern="$1" -v between="${2-,}" 'BEGIN {
-    for (i = 0; i < 50000; i++) printf "%s" pattern, i ? between : "", i, i
-  }'
-}
+. "$(dirname "$0")/list.sh"
 
 cat > registry <<END
 {"policy": {"permitted_grounds": ["not_on_account", "splits_group", "transfer_pending",

@@ -4,12 +4,7 @@
 # second or so, and would take many minutes if the range were cut again for each of them.
 set -eu
 
-# Prints a list of 50,000 items. In the pattern, each %012d is the item's position.
-list() {
-  awk -v pattern="$1" -v between="${2-,}" 'BEGIN {
-    for (i = 0; i < 50000; i++) printf "%s" pattern, i ? between : "", i, i, i, i
-  }'
-}
+. "$(dirname "$0")/list.sh"
 
 cat > registry <<END
 {"policy": {"permitted_grounds": ["not_on_account", "splits_group", "strands_service"]},
