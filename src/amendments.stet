@@ -28,18 +28,6 @@ pub data LeftOut { ground: Ground, numbers: NumberSet }
 
 pub Amendment is Json { writes_null = true }
 
-// What an amendment does about a ground that's permitted and true.
-type Remedy = leave_out | rewrite | ask_customer
-
-table remedy(ground: Ground) -> Remedy {
-  :not_on_account or :transfer_pending                  => :leave_out
-  :strands_service                                      => :leave_out
-  :splits_group or :strands_numbers                     => :rewrite
-  :name_mismatch or :postcode_mismatch                  => :ask_customer
-  :account_closed or :account_locked or :unpaid_balance => :ask_customer
-  :under_contract                                       => :ask_customer
-}
-
 pub spec fn Amendment.keeps(self, number: Int) -> Bool {
   @request is some(amended) and amended.numbers.has(number)
 }
@@ -207,7 +195,7 @@ fn amend_for_account(grouped: GroupedAccount, request: Request, policy: Policy) 
     }
   }
 
-  claim every ground in result.still_needed { remedy(ground) == :ask_customer }
+  claim every ground in result.still_needed { ground.kind() == :whole_request }
 
   account = grouped.account
   requested = request.requested()
@@ -259,7 +247,7 @@ fn amend_for_account(grouped: GroupedAccount, request: Request, policy: Policy) 
 fn find_exclusions(corrections: [Correction], excepted: Correction) -> List<Correction> {
   claim are_exclusions(result, corrections, excepted)
 
-  var exclusions = corrections.filter(correction => remedy(correction.ground) == :leave_out)
+  var exclusions = corrections.filter(correction => correction.ground.kind() == :own_fault)
   exclusions.push(excepted)
   exclusions.sorted_by(exclusion => Int(exclusion.ground))
 }
@@ -295,11 +283,11 @@ fn list_left_out(
 fn grounds_for_customer(corrections: [Correction]) -> List<Ground> {
   claim every ground: Ground {
     result.has(ground)
-      == (remedy(ground) == :ask_customer
+      == (ground.kind() == :whole_request
         and any correction in corrections { correction.ground == ground })
   }
 
-  corrections.map(correction => correction.ground).filter(ground => remedy(ground) == :ask_customer)
+  corrections.map(correction => correction.ground).filter(ground => ground.kind() == :whole_request)
 }
 
 // The date moves just if a permitted contract covers it and has a day after it, and then to that

@@ -33,7 +33,8 @@ pub spec fn Decision.rests_on(self, policy: Policy) -> Bool {
     }
 }
 
-// Whether the number is requested, and isn't held for a fault in itself or its group.
+// Whether the number is requested, and isn't held for a fault in itself or its group. It lists
+// those grounds itself, so that a slip in `Ground.kind` can't change the rule too.
 pub spec fn Decision.clears(self, number: Int, requested: NumberSet) -> Bool {
   requested.has(number) and every correction in @corrections {
     correction.ground is not :not_on_account | :transfer_pending | :splits_group | :strands_service
@@ -159,7 +160,7 @@ fn for_account(grouped: GroupedAccount, request: Request, policy: Policy) -> Dec
 
   var corrections = find_corrections(grouped, request, policy)
   cleared = cleared_numbers(request.numbers, corrections)
-  proof holds_whole_request(corrections, grouped.account, request, policy)
+  proof whole_request_grounds_hold_all(corrections, grouped.account, request, policy)
   proof holds_main_number_as_written(corrections, grouped.account, request, policy)
 
   if main_number_correction(corrections, cleared, grouped, request, policy) is some(correction) {
@@ -188,7 +189,7 @@ pub proof fn whole_request_grounds_hide_nothing(
 ) {
   require policy.has_essential_grounds(), other.has_essential_grounds()
   require every ground: Ground {
-    ground.holds_whole_request() or policy.permits(ground) == other.permits(ground)
+    ground.kind() == :whole_request or policy.permits(ground) == other.permits(ground)
   }
 
   claim if for_account(grouped, request, policy) returns first
@@ -211,7 +212,7 @@ spec fn Decision.is_matched_by(self, other: Decision) -> Bool {
   covers(other.stranded.numbers, @stranded.numbers)
     and (every id in @stranded.services { other.stranded.services.has(id) })
     and every correction in @corrections {
-      correction.ground.holds_whole_request() or other.has_like(correction)
+      correction.ground.kind() == :whole_request or other.has_like(correction)
     }
 }
 
@@ -229,16 +230,12 @@ spec fn Decision.has_like(self, correction: Correction) -> Bool {
 fn cleared_numbers(requested: NumberSet, corrections: [Correction]) -> NumberSet {
   claim every n: Int {
     result.has(n)
-      == (requested.has(n)
-        and not any other in corrections { is_own_fault(other.ground) and other.holds.has(n) })
+      == (requested.has(n) and not any other in corrections {
+        other.ground.kind() == :own_fault and other.holds.has(n)
+      })
   }
 
-  requested.without(held_by(corrections.filter(other => is_own_fault(other.ground))))
-}
-
-// Whether the ground holds a number for a fault in itself or its group.
-fn is_own_fault(ground: Ground) -> Bool {
-  ground != :strands_numbers and not ground.holds_whole_request()
+  requested.without(held_by(corrections.filter(other => other.ground.kind() == :own_fault)))
 }
 
 // Holding some numbers can turn a move of the whole account into one that leaves them behind, and

@@ -2,7 +2,7 @@
 import ./name_rules { is_right_postcode }
 import ./names { Normalized, Tolerance }
 
-// `advice` tells the customer what to do about a correction's numbers.
+// Corrections come in this order. `advice` tells the customer what to do about their numbers.
 pub table Ground    | advice: Str {
   not_on_account    | "Name the account that has these numbers, or leave them out"
   name_mismatch     | "Give the account holder's name"
@@ -17,10 +17,23 @@ pub table Ground    | advice: Str {
   strands_numbers   | "Name a new main number that stays, or move all of the account at once"
 }
 
-// Such a ground is about the account or its holder, and not about any one number.
-pub fn Ground.holds_whole_request(self) -> Bool {
-  self is :name_mismatch | :postcode_mismatch | :under_contract
-    or self is :account_closed | :account_locked | :unpaid_balance
+// What a ground is about, which decides what it holds and what an amendment does about it.
+pub type Kind =
+  // The account or its holder. It holds every requested number, until the customer puts it right.
+  | whole_request
+  // A fault in a number or its group. It holds that group, and an amendment leaves the group out.
+  | own_fault
+  // The numbers that would stay. It holds the main number, and an amendment names a new one.
+  | main_number
+
+// This is the only place where the code sorts the grounds. It has no `else`, so that a new ground
+// has to be given a kind.
+pub table Ground.kind(self) -> Kind {
+  :name_mismatch or :postcode_mismatch or :under_contract => :whole_request
+  :account_closed or :account_locked or :unpaid_balance   => :whole_request
+  :not_on_account or :transfer_pending                    => :own_fault
+  :splits_group or :strands_service                       => :own_fault
+  :strands_numbers                                        => :main_number
 }
 
 // A reason may differ from a ground's name as a postcode may. An exact name names no other ground.

@@ -1,10 +1,13 @@
 part of amendments
 
+// A request for whole groups splits none, so its numbers' own faults are just those that bar them.
 proof fn bars_are_faults(account: Account, request: Request, policy: Policy) {
+  require account.is_kept_together_by(request.numbers)
+
   claim every ground: Ground {
     every n: Int {
       (request.numbers.has(n) and bars(ground, n, account, request, policy))
-        == (remedy(ground) == :leave_out
+        == (ground.kind() == :own_fault
           and policy.permits(ground)
           and is_at_fault(n, ground, account, request, policy.name_tolerance))
     }
@@ -19,11 +22,11 @@ spec fn are_exclusions(
 ) -> Bool {
   exclusions.has(excepted)
     and (every correction in corrections {
-      if remedy(correction.ground) == :leave_out { exclusions.has(correction) }
+      if correction.ground.kind() == :own_fault { exclusions.has(correction) }
     })
     and every exclusion in exclusions {
       exclusion == excepted
-        or (corrections.has(exclusion) and remedy(exclusion.ground) == :leave_out)
+        or (corrections.has(exclusion) and exclusion.ground.kind() == :own_fault)
     }
 }
 
@@ -75,6 +78,7 @@ proof fn bars_are_held(
   request: Request,
   policy: Policy,
 ) {
+  require account.is_kept_together_by(request.numbers)
   require every ground: Ground { is_dealt_with(ground, corrections, account, request, policy) }
   require every correction in corrections {
     policy.permits(correction.ground) and correction.is_true(account, request, policy)
@@ -83,7 +87,7 @@ proof fn bars_are_held(
   claim every ground: Ground {
     every n: Int {
       (request.numbers.has(n) and bars(ground, n, account, request, policy))
-        == (remedy(ground) == :leave_out and any correction in corrections {
+        == (ground.kind() == :own_fault and any correction in corrections {
           correction.ground == ground and correction.numbers.has(n)
         })
     }
@@ -106,7 +110,7 @@ proof fn cures_all_it_can(amended: Request, completed: Request, account: Account
 
   claim every ground: Ground {
     stands(ground, account, amended, policy)
-      == (remedy(ground) == :ask_customer and stands(ground, account, completed, policy))
+      == (ground.kind() == :whole_request and stands(ground, account, completed, policy))
   }
 
   bars_are_faults(account, amended, policy)
@@ -168,7 +172,7 @@ proof fn corrects_only_what_stands(
   require is_decision_on(decision, account, request, policy)
   require not strands_any_number(account, request, request.numbers)
   require every ground: Ground {
-    if stands(ground, account, request, policy) { remedy(ground) == :ask_customer }
+    if stands(ground, account, request, policy) { ground.kind() == :whole_request }
   }
 
   claim every ground: Ground {
@@ -217,8 +221,6 @@ proof fn moves_only_free_groups(
   claim every n: Int {
     not decision.may_move.has(n) or account.drags_along(request.numbers, n)
   }
-
-  bars_are_faults(account, request, policy)
 }
 
 // Sent against the same records, the amended request has corrections on just the grounds that are

@@ -34,7 +34,7 @@ proof fn strands_no_more(
   claim stranded.is_complete_for(account, request, may_move)
 }
 
-proof fn holds_whole_request(
+proof fn whole_request_grounds_hold_all(
   corrections: [Correction],
   account: Account,
   request: Request,
@@ -45,7 +45,7 @@ proof fn holds_whole_request(
   }
 
   claim every correction in corrections {
-    not correction.ground.holds_whole_request() or covers(correction.holds, request.numbers)
+    correction.ground.kind() != :whole_request or covers(correction.holds, request.numbers)
   }
 }
 
@@ -123,7 +123,7 @@ spec fn Decision.corrects(self, account: Account, request: Request, policy: Poli
 
 spec fn Decision.has_own_faults_of(self, other: Decision) -> Bool {
   every correction in other.corrections {
-    not is_own_fault(correction.ground) or @has_like(correction)
+    correction.ground.kind() != :own_fault or @has_like(correction)
   }
 }
 
@@ -137,13 +137,13 @@ proof fn has_same_own_faults(
 ) {
   require first.corrects(account, request, policy), second.corrects(account, request, other)
   require every ground: Ground {
-    ground.holds_whole_request() or policy.permits(ground) == other.permits(ground)
+    ground.kind() == :whole_request or policy.permits(ground) == other.permits(ground)
   }
 
   claim second.has_own_faults_of(first)
 
   prove every correction in first.corrections {
-    not is_own_fault(correction.ground) or second.has_like(correction)
+    correction.ground.kind() != :own_fault or second.has_like(correction)
   } by {
     finds_twin(correction, second, account, request, policy, other)
   }
@@ -157,7 +157,7 @@ proof fn finds_twin(
   policy: Policy,
   other: Policy,
 ) {
-  require is_own_fault(correction.ground), other.permits(correction.ground)
+  require correction.ground.kind() == :own_fault, other.permits(correction.ground)
   require correction.is_true(account, request, policy), correction.fits(account, request.numbers)
   require decision.corrects(account, request, other)
 
