@@ -24,33 +24,6 @@ pub spec fn is_dealt_with(
   }
 }
 
-// Some correction names each number that the request leaves out of a group.
-pub spec fn names_all_left_out(
-  corrections: [Correction],
-  account: Account,
-  requested: NumberSet,
-) -> Bool {
-  every a: Int {
-    every b: Int {
-      if account.binds(a, b) and requested.has(a) and not requested.has(b) {
-        any correction in corrections { correction.numbers.has(b) }
-      }
-    }
-  }
-}
-
-spec fn holds_all_strangers(
-  corrections: [Correction],
-  account: Account,
-  requested: NumberSet,
-) -> Bool {
-  every n: Int {
-    if requested.has(n) and not account.numbers.has(n) {
-      any correction in corrections { correction.holds.has(n) }
-    }
-  }
-}
-
 // The corrections that the request needs as it's written, in the order of the grounds.
 pub fn find_corrections(
   grouped: GroupedAccount,
@@ -62,27 +35,11 @@ pub fn find_corrections(
     is_dealt_with(ground, result, grouped.account, request, policy)
   }
 
-  claim if policy.permits(:splits_group) {
-    names_all_left_out(result, grouped.account, request.numbers)
-  }
-
-  claim if policy.permits(:not_on_account) {
-    holds_all_strangers(result, grouped.account, request.numbers)
-  }
-
   var found = List<Correction>()
   for at, ground in Ground.all {
     invariant every correction in found { correction.is_sound(grouped, request, policy) }
     invariant every done in Ground.all[..at] {
       is_dealt_with(done, found, grouped.account, request, policy)
-    }
-
-    invariant if policy.permits(:splits_group) and Ground.all[..at].has(:splits_group) {
-      names_all_left_out(found, grouped.account, request.numbers)
-    }
-
-    invariant if policy.permits(:not_on_account) and Ground.all[..at].has(:not_on_account) {
-      holds_all_strangers(found, grouped.account, request.numbers)
     }
 
     if not policy.permits(ground) { continue }

@@ -1,6 +1,6 @@
 // Decides which numbers may move. The carrier's objections aren't an input, so they can't sway it.
 import ./accounts { Account, GroupedAccount }
-import ./corrections { Correction, find_corrections, held_by, is_dealt_with, names_all_left_out }
+import ./corrections { Correction, find_corrections, held_by, is_dealt_with }
 import ./grounds { Ground, Policy }
 import ./number_set { NumberSet, covers, has_one_form, overlap }
 import ./registry { Registry, leaves_others_alone }
@@ -170,7 +170,7 @@ fn for_account(grouped: GroupedAccount, request: Request, policy: Policy) -> Dec
   held = held_by(corrections)
   may_move = request.numbers.without(held)
   stranded = find_stranded(grouped, request, cleared)
-  proof splits_no_group(may_move, corrections, grouped.account, request.numbers)
+  proof splits_no_group(may_move, corrections, grouped.account, request, policy)
   proof strands_no_more(stranded, may_move, cleared, grouped.account, request)
   proof cuts_off_no_service(may_move, corrections, grouped.account, request, policy)
   prove (any correction in corrections { correction.ground == :strands_numbers })

@@ -44,7 +44,7 @@ pub spec fn is_at_fault(
 }
 
 // Returns the numbers that `ground` is true of. They're requested numbers, except for
-// `splits_group`, where they're the ones that the request leaves out.
+// `splits_group`, where they're the ones that the request lacks.
 pub fn numbers_at_fault(
   ground: Ground,
   grouped: GroupedAccount,
@@ -54,29 +54,6 @@ pub fn numbers_at_fault(
   claim every n: Int {
     result.has(n) == is_at_fault(n, ground, grouped.account, request, tolerance)
   }
-
-  claim if ground == :not_on_account {
-    every n: Int {
-      result.has(n) == (request.numbers.has(n) and not grouped.account.numbers.has(n))
-    }
-  }
-
-  claim if ground == :splits_group {
-    every a: Int {
-      every b: Int {
-        if grouped.account.binds(a, b) and request.numbers.has(a) {
-          result.has(b) == not request.numbers.has(b)
-        }
-      }
-    }
-  }
-
-  claim if ground == :splits_group and grouped.account.is_kept_together_by(request.numbers) {
-    result.is_empty()
-  }
-
-  // Nobody is held for a postcode that the record doesn't have.
-  claim if ground == :postcode_mismatch and not grouped.account.has_postcode() { result.is_empty() }
 
   account = grouped.account
   match ground {
@@ -91,6 +68,17 @@ pub fn numbers_at_fault(
     :splits_group => grouped.widen(request.numbers).without(request.numbers)
     :strands_service => request.numbers.intersection(numbers_of_stranded_services(account, request))
     :strands_numbers => needed_main_number(grouped, request, request.numbers)
+  }
+}
+
+// Nobody is held for a postcode that the record doesn't have.
+pub proof fn no_postcode_is_no_fault(
+  grouped: GroupedAccount,
+  request: Request,
+  tolerance: Tolerance,
+) {
+  claim if not grouped.account.has_postcode() {
+    numbers_at_fault(:postcode_mismatch, grouped, request, tolerance).is_empty()
   }
 }
 

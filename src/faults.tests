@@ -19,7 +19,7 @@ test "a range may run off the end of the account, or into another transfer" {
     == ["not_on_account +200..+202", "transfer_pending +190..+191"]
 }
 
-test "a split group's fault is the numbers that were left out" {
+test "a split group's fault is the numbers that the request lacks" {
   expect faults(acme(), ask("+110..+114 +150")) == ["splits_group +115..+129"]
 }
 

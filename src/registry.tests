@@ -23,8 +23,8 @@ test "an account is found by its carrier and its id together" {
 }
 
 test "a policy has to permit both essential grounds" {
-  left_out = each(Ground.not_on_account, Ground.splits_group)
-  policy = Policy { permitted_grounds: Ground.all.filter(ground => ground != left_out) }
+  missing = each(Ground.not_on_account, Ground.splits_group)
+  policy = Policy { permitted_grounds: Ground.all.filter(ground => ground != missing) }
   expect Registry(Records { policy, accounts: [] }) fails :essential_ground_missing
   expect "{RegistryError.essential_ground_missing}"
     == "the permitted grounds must include not_on_account and splits_group"

@@ -6,13 +6,15 @@ proof fn splits_no_group(
   may_move: NumberSet,
   corrections: [Correction],
   account: Account,
-  requested: NumberSet,
+  request: Request,
+  policy: Policy,
 ) {
-  require every correction in corrections { correction.fits(account, requested) }
-  require names_all_left_out(corrections, account, requested)
+  require policy.permits(:splits_group)
+  require is_dealt_with(:splits_group, corrections, account, request, policy)
+  require every correction in corrections { correction.fits(account, request.numbers) }
   require every n: Int {
     may_move.has(n)
-      == (requested.has(n) and not any correction in corrections { correction.holds.has(n) })
+      == (request.numbers.has(n) and not any correction in corrections { correction.holds.has(n) })
   }
 
   claim account.is_kept_together_by(may_move)
