@@ -9,7 +9,7 @@ import ./grounds { Ground, Policy }
 import ./number_set { NumberSet, covers, overlap }
 import ./numbers { PhoneNumber }
 import ./registry { Registry }
-import ./requests { Request }
+import ./requests { CutRequest, Request }
 import ./stranding { is_cut_off, needed_main_number, stranded_services, strands_any_number }
 
 part proofs/amendments
@@ -41,7 +41,7 @@ spec fn bars(
   ground: Ground,
   number: Int,
   account: Account,
-  request: Request,
+  request: CutRequest,
   policy: Policy,
 ) -> Bool {
   policy.permits(ground) and match ground {
@@ -57,7 +57,12 @@ spec fn bars(
 }
 
 // Whether `numbers` are whole groups, with no number that's barred.
-spec fn are_free(numbers: NumberSet, account: Account, request: Request, policy: Policy) -> Bool {
+spec fn are_free(
+  numbers: NumberSet,
+  account: Account,
+  request: CutRequest,
+  policy: Policy,
+) -> Bool {
   account.is_kept_together_by(numbers) and every n: Int {
     every ground: Ground {
       not (numbers.has(n) and bars(ground, n, account, request, policy))
@@ -72,7 +77,7 @@ spec fn is_wanted(number: Int, account: Account, request: Request) -> Bool {
 }
 
 // Whether the ground is permitted, and true of some number.
-spec fn stands(ground: Ground, account: Account, request: Request, policy: Policy) -> Bool {
+spec fn stands(ground: Ground, account: Account, request: CutRequest, policy: Policy) -> Bool {
   opaque
 
   policy.permits(ground) and any n: Int {
@@ -93,9 +98,11 @@ pub fn amend(registry: Registry, request: Request) -> Amendment {
   // Nothing else changes. So no service is released, and no name or postcode is filled in.
   claim if result.request is some(amended) {
     amended.except == request.except
-      and amended.cut() == Request {
-        ..request.cut(),
+      and amended.requested() == amended.numbers
+      and amended == Request {
+        ..request,
         numbers: amended.numbers,
+        except: amended.except,
         date: amended.date,
         new_main_number: amended.new_main_number,
       }
@@ -126,9 +133,11 @@ fn amend_for_account(grouped: GroupedAccount, request: Request, policy: Policy) 
 
   claim if result.request is some(amended) {
     amended.except == request.except
-      and amended.cut() == Request {
-        ..request.cut(),
+      and amended.requested() == amended.numbers
+      and amended == Request {
+        ..request,
         numbers: amended.numbers,
+        except: amended.except,
         date: amended.date,
         new_main_number: amended.new_main_number,
       }
@@ -141,12 +150,13 @@ fn amend_for_account(grouped: GroupedAccount, request: Request, policy: Policy) 
   }
 
   claim if result.request is some(amended) {
-    are_free(amended.numbers, grouped.account, request, policy)
+    are_free(amended.numbers, grouped.account, request.cut(), policy)
       and not overlap(amended.numbers, request.except)
   }
 
   claim every free: NumberSet {
-    if are_free(free, grouped.account, request, policy) and not overlap(free, request.except) {
+    if are_free(free, grouped.account, request.cut(), policy)
+        and not overlap(free, request.except) {
       every n: Int {
         if free.has(n) and grouped.account.drags_along(request.requested(), n) { result.keeps(n) }
       }
@@ -154,18 +164,18 @@ fn amend_for_account(grouped: GroupedAccount, request: Request, policy: Policy) 
   }
 
   claim if result.request is some(amended) {
-    is_amended_date(amended.date, grouped.account, request, policy)
-      and is_amended_main_number(amended.new_main_number, grouped.account, Request {
+    is_amended_date(amended.date, grouped.account, request.cut(), policy)
+      and is_amended_main_number(amended.new_main_number, grouped.account, CutRequest {
         ..request.cut(),
-        numbers: amended.numbers,
+        requested: amended.numbers,
       })
-      and not strands_any_number(grouped.account, amended, amended.numbers)
+      and not strands_any_number(grouped.account, amended.cut(), amended.numbers)
   }
 
   claim every id: Text {
     result.would_strand.has(id)
       == (result.request is some(amended) and any service in grouped.account.services {
-        service.id == id and is_cut_off(service, amended, amended.numbers)
+        service.id == id and is_cut_off(service, amended.cut(), amended.numbers)
       })
   }
 
@@ -191,32 +201,27 @@ fn amend_for_account(grouped: GroupedAccount, request: Request, policy: Policy) 
   // What's still needed is just what's permitted and true of the amended request.
   claim if result.request is some(amended) {
     every ground: Ground {
-      result.still_needed.has(ground) == stands(ground, grouped.account, amended, policy)
+      result.still_needed.has(ground) == stands(ground, grouped.account, amended.cut(), policy)
     }
   }
 
   claim every ground in result.still_needed { ground.kind() == :whole_request }
 
   account = grouped.account
-  requested = request.requested()
+  cut = request.cut()
+  requested = cut.requested
 
   // Faults are looked for once the groups are complete, since an added number may have its own.
   // The date has moved by then too, so `under_contract` is found only if it had to stay.
-  date = amended_date(account, request, policy)
-  completed = Request {
-    ..request,
-    numbers: grouped.widen(requested),
-    except: NumberSet.empty(),
-    date,
-  }
-
+  date = amended_date(account, cut, policy)
+  completed = CutRequest { ..cut, requested: grouped.widen(requested), date }
   corrections = find_corrections(grouped, completed, policy)
 
   // A group that has an excepted number can be neither completed nor split, whatever is released.
   excepted = Correction(:splits_group, request.except, grouped, completed)
-  wanted = completed.numbers.without(excepted.holds)
+  wanted = completed.requested.without(excepted.holds)
   exclusions = find_exclusions(corrections, excepted)
-  remaining = completed.numbers.without(held_by(exclusions))
+  remaining = completed.requested.without(held_by(exclusions))
   proof corrects_what_stands(corrections, account, completed, policy)
   proof leaves_out_just_barred_groups(
     remaining, corrections, exclusions, excepted, account, completed, policy,
@@ -225,7 +230,7 @@ fn amend_for_account(grouped: GroupedAccount, request: Request, policy: Policy) 
   listed = Amendment {
     left_out: list_left_out(exclusions, requested, wanted),
     to_release: if policy.permits(:strands_service) {
-      stranded_ids(account, request, wanted)
+      stranded_ids(account, cut, wanted)
     } else {
       []
     },
@@ -234,12 +239,10 @@ fn amend_for_account(grouped: GroupedAccount, request: Request, policy: Policy) 
 
   if remaining.is_empty() { return listed }
 
-  spec whole = completed
-  var amended = Request { ..completed, numbers: remaining }
-  amended.new_main_number = amended_main_number(grouped, amended)
-  amended.except = request.except
-  proof cures_all_it_can(amended, whole, account, policy)
-  would_strand = stranded_ids(account, request, remaining)
+  new_main_number = amended_main_number(grouped, CutRequest { ..cut, requested: remaining })
+  amended = Request { ..request, numbers: remaining, date, new_main_number }
+  proof cures_all_it_can(amended.cut(), completed, account, policy)
+  would_strand = stranded_ids(account, cut, remaining)
   Amendment { ..listed, request: amended, added: remaining.without(requested), would_strand }
 }
 
@@ -295,7 +298,7 @@ fn grounds_for_customer(corrections: [Correction]) -> List<Ground> {
 spec fn is_amended_date(
   date: time.Date,
   account: Account,
-  request: Request,
+  request: CutRequest,
   policy: Policy,
 ) -> Bool {
   if policy.permits(:under_contract)
@@ -308,7 +311,7 @@ spec fn is_amended_date(
   }
 }
 
-fn amended_date(account: Account, request: Request, policy: Policy) -> time.Date {
+fn amended_date(account: Account, request: CutRequest, policy: Policy) -> time.Date {
   claim is_amended_date(result, account, request, policy)
 
   last_day = account.contract_ends else return request.date
@@ -320,16 +323,20 @@ fn amended_date(account: Account, request: Request, policy: Policy) -> time.Date
 
 // The request's own choice if that strands no number. Otherwise the lowest number that stays, with
 // those that a pending transfer takes coming last.
-spec fn is_amended_main_number(chosen: PhoneNumber?, account: Account, request: Request) -> Bool {
-  if not strands_any_number(account, request, request.numbers) {
+spec fn is_amended_main_number(
+  chosen: PhoneNumber?,
+  account: Account,
+  request: CutRequest,
+) -> Bool {
+  if not strands_any_number(account, request, request.requested) {
     return chosen == request.new_main_number
   }
 
   chosen is some(main)
     and account.numbers.has(main.value)
-    and not request.numbers.has(main.value)
+    and not request.requested.has(main.value)
     and every n: Int {
-      if account.numbers.has(n) and not request.numbers.has(n) {
+      if account.numbers.has(n) and not request.requested.has(n) {
         if account.is_losing(n) == account.is_losing(main.value) {
           main.value <= n
         } else {
@@ -340,23 +347,23 @@ spec fn is_amended_main_number(chosen: PhoneNumber?, account: Account, request: 
 }
 
 // Keeps the request's own choice, unless that would leave numbers without a main number.
-fn amended_main_number(grouped: GroupedAccount, request: Request) -> PhoneNumber? {
+fn amended_main_number(grouped: GroupedAccount, request: CutRequest) -> PhoneNumber? {
   claim is_amended_main_number(result, grouped.account, request)
   claim not strands_any_number(
     grouped.account,
-    Request { ..request, new_main_number: result },
-    request.numbers,
+    CutRequest { ..request, new_main_number: result },
+    request.requested,
   )
 
-  if needed_main_number(grouped, request, request.numbers).is_empty() {
+  if needed_main_number(grouped, request, request.requested).is_empty() {
     return request.new_main_number
   }
 
-  staying = grouped.account.numbers.without(request.numbers)
+  staying = grouped.account.numbers.without(request.requested)
   staying.without(grouped.outgoing).lowest() else staying.lowest()
 }
 
-fn stranded_ids(account: Account, request: Request, leaving: NumberSet) -> List<Text> {
+fn stranded_ids(account: Account, request: CutRequest, leaving: NumberSet) -> List<Text> {
   claim every id: Text {
     result.has(id) == any service in account.services {
       service.id == id and is_cut_off(service, request, leaving)

@@ -3,7 +3,7 @@ import ./accounts { Account, GroupedAccount }
 import ./faults { is_at_fault, numbers_at_fault }
 import ./grounds { Ground, Policy }
 import ./number_set { NumberSet, covers, overlap }
-import ./requests { Request }
+import ./requests { CutRequest }
 
 // Something that has to be put right. `numbers` are the ones that the ground's advice is about, and
 // `holds` are the requested numbers that can't move until it's followed.
@@ -14,7 +14,7 @@ pub spec fn is_dealt_with(
   ground: Ground,
   corrections: [Correction],
   account: Account,
-  request: Request,
+  request: CutRequest,
   policy: Policy,
 ) -> Bool {
   every n: Int {
@@ -27,7 +27,7 @@ pub spec fn is_dealt_with(
 // The corrections that the request needs as it's written, in the order of the grounds.
 pub fn find_corrections(
   grouped: GroupedAccount,
-  request: Request,
+  request: CutRequest,
   policy: Policy,
 ) -> List<Correction> {
   claim every correction in result { correction.is_sound(grouped, request, policy) }
@@ -53,18 +53,23 @@ pub fn find_corrections(
 spec fn Correction.is_sound(
   self,
   grouped: GroupedAccount,
-  request: Request,
+  request: CutRequest,
   policy: Policy,
 ) -> Bool {
   policy.permits(@ground)
     and @is_true(grouped.account, request, policy)
-    and @fits(grouped.account, request.numbers)
+    and @fits(grouped.account, request.requested)
     and @spares_other_groups(grouped.account)
     and (@ground != :strands_numbers or @keeps_main_number(grouped.account))
 }
 
 // Its ground is true of some numbers, and it names just those.
-pub spec fn Correction.is_true(self, account: Account, request: Request, policy: Policy) -> Bool {
+pub spec fn Correction.is_true(
+  self,
+  account: Account,
+  request: CutRequest,
+  policy: Policy,
+) -> Bool {
   opaque
 
   not @numbers.is_empty() and every n: Int {
@@ -113,14 +118,14 @@ pub fn Correction.new(
   ground: Ground,
   numbers: NumberSet,
   grouped: GroupedAccount,
-  request: Request,
+  request: CutRequest,
 ) -> Correction {
   claim result.ground == ground,
     result.numbers == numbers,
-    result.fits(grouped.account, request.numbers),
+    result.fits(grouped.account, request.requested),
     result.spares_other_groups(grouped.account)
 
-  Correction { ground, numbers, holds: request.numbers.intersection(grouped.widen(numbers)) }
+  Correction { ground, numbers, holds: request.requested.intersection(grouped.widen(numbers)) }
 }
 
 pub fn held_by(corrections: [Correction]) -> NumberSet {

@@ -4,7 +4,7 @@ import ./corrections { Correction, find_corrections, held_by, is_dealt_with }
 import ./grounds { Ground, Policy }
 import ./number_set { NumberSet, covers, has_one_form, overlap }
 import ./registry { Registry, leaves_others_alone }
-import ./requests { Request }
+import ./requests { CutRequest, Request }
 import ./stranding {
   Stranded, find_stranded, has_a_successor, is_cut_off, is_orphaned, needed_main_number,
   strands_any_number,
@@ -44,13 +44,18 @@ pub spec fn Decision.clears(self, number: Int, requested: NumberSet) -> Bool {
 
 // Whether the main number would leave `number` behind, either as the request is written or once the
 // numbers at fault have been held.
-pub spec fn Decision.would_orphan(self, number: Int, account: Account, request: Request) -> Bool {
-  is_orphaned(number, account, request, request.numbers)
+pub spec fn Decision.would_orphan(
+  self,
+  number: Int,
+  account: Account,
+  request: CutRequest,
+) -> Bool {
+  is_orphaned(number, account, request, request.requested)
     or (account.main_number is some(main)
-      and @clears(main.value, request.numbers)
+      and @clears(main.value, request.requested)
       and not has_a_successor(number, account, request)
       and account.numbers.has(number)
-      and not @clears(number, request.numbers))
+      and not @clears(number, request.requested))
 }
 
 // Whether the account still has `number` once this transfer and the pending ones are done.
@@ -96,7 +101,7 @@ pub fn decide(registry: Registry, request: Request) -> Decision {
 
   cut = request.cut()
   grouped =
-    registry.find(request.carrier, request.account) else return for_unknown_account(cut.numbers)
+    registry.find(request.carrier, request.account) else return for_unknown_account(cut.requested)
   decision = for_account(grouped, cut, registry.policy)
   proof leaves_others_alone(registry, request.carrier, request.account, decision.may_move)
   decision
@@ -107,10 +112,10 @@ fn for_unknown_account(requested: NumberSet) -> Decision {
   Decision { may_move: NumberSet.empty(), held: requested, corrections: [correction] }
 }
 
-fn for_account(grouped: GroupedAccount, request: Request, policy: Policy) -> Decision {
+fn for_account(grouped: GroupedAccount, request: CutRequest, policy: Policy) -> Decision {
   proved require policy.has_essential_grounds()
 
-  claim result.divides(request.numbers), result.rests_on(policy)
+  claim result.divides(request.requested), result.rests_on(policy)
   claim covers(grouped.account.numbers, result.may_move)
   claim grouped.account.is_kept_together_by(result.may_move)
   claim result.stranded.is_complete_for(grouped.account, request, result.may_move)
@@ -120,7 +125,7 @@ fn for_account(grouped: GroupedAccount, request: Request, policy: Policy) -> Dec
 
   // No correction is invented, and none holds more than it has to.
   claim every correction in result.corrections {
-    correction.fits(grouped.account, request.numbers)
+    correction.fits(grouped.account, request.requested)
       and (correction.is_true(grouped.account, request, policy)
         or correction.keeps_main_number(grouped.account))
   }
@@ -130,7 +135,7 @@ fn for_account(grouped: GroupedAccount, request: Request, policy: Policy) -> Dec
     or any correction in result.corrections { correction.is_true(grouped.account, request, policy) }
 
   // All that the request would strand is reported, even if it's held, and nothing without cause.
-  claim result.stranded.is_complete_for(grouped.account, request, request.numbers)
+  claim result.stranded.is_complete_for(grouped.account, request, request.requested)
   claim result.stranded.invents_no_service(grouped.account, request)
   claim every n: Int {
     result.stranded.numbers.has(n) == result.would_orphan(n, grouped.account, request)
@@ -159,7 +164,7 @@ fn for_account(grouped: GroupedAccount, request: Request, policy: Policy) -> Dec
   }
 
   var corrections = find_corrections(grouped, request, policy)
-  cleared = cleared_numbers(request.numbers, corrections)
+  cleared = cleared_numbers(request.requested, corrections)
   proof whole_request_grounds_hold_all(corrections, grouped.account, request, policy)
   proof holds_main_number_as_written(corrections, grouped.account, request, policy)
 
@@ -168,7 +173,7 @@ fn for_account(grouped: GroupedAccount, request: Request, policy: Policy) -> Dec
   }
 
   held = held_by(corrections)
-  may_move = request.numbers.without(held)
+  may_move = request.requested.without(held)
   stranded = find_stranded(grouped, request, cleared)
   proof splits_no_group(may_move, corrections, grouped.account, request, policy)
   proof strands_no_more(stranded, may_move, cleared, grouped.account, request)
@@ -183,7 +188,7 @@ fn for_account(grouped: GroupedAccount, request: Request, policy: Policy) -> Dec
 // and so is what's stranded.
 pub proof fn whole_request_grounds_hide_nothing(
   grouped: GroupedAccount,
-  request: Request,
+  request: CutRequest,
   policy: Policy,
   other: Policy,
 ) {
@@ -244,14 +249,14 @@ fn main_number_correction(
   earlier: [Correction],
   cleared: NumberSet,
   grouped: GroupedAccount,
-  request: Request,
+  request: CutRequest,
   policy: Policy,
 ) -> Correction? {
   claim if result is some(correction) {
     not earlier.is_empty()
       and policy.permits(correction.ground)
       and correction.keeps_main_number(grouped.account)
-      and correction.fits(grouped.account, request.numbers)
+      and correction.fits(grouped.account, request.requested)
   }
 
   claim (result is not none)

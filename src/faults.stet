@@ -5,7 +5,7 @@ import ./grounds { Ground }
 import ./name_rules { is_right_postcode, is_same_name }
 import ./names { Tolerance }
 import ./number_set { NumberSet }
-import ./requests { Request }
+import ./requests { CutRequest }
 import ./stranding { is_cut_off, needed_main_number, stranded_services, strands_any_number }
 
 // Whether `ground` is true of `number`. This is README.md's table of grounds, one number at a time.
@@ -13,15 +13,15 @@ pub spec fn is_at_fault(
   number: Int,
   ground: Ground,
   account: Account,
-  request: Request,
+  request: CutRequest,
   tolerance: Tolerance,
 ) -> Bool {
   opaque
 
-  is_requested = request.numbers.has(number)
+  is_requested = request.requested.has(number)
   match ground {
     :not_on_account => is_requested and not account.numbers.has(number)
-    :splits_group => not is_requested and account.drags_along(request.numbers, number)
+    :splits_group => not is_requested and account.drags_along(request.requested, number)
     :name_mismatch => is_requested and not is_same_name(request.name, account.holder, tolerance)
     :postcode_mismatch => is_requested
       and account.has_postcode()
@@ -35,11 +35,11 @@ pub spec fn is_at_fault(
       and not request.date.is_after(last_day)
     :transfer_pending => is_requested and account.pending.has(number)
     :strands_service => is_requested and any service in account.services {
-      service.numbers.has(number) and is_cut_off(service, request, request.numbers)
+      service.numbers.has(number) and is_cut_off(service, request, request.requested)
     }
     :strands_numbers => account.main_number is some(main)
       and main.value == number
-      and strands_any_number(account, request, request.numbers)
+      and strands_any_number(account, request, request.requested)
   }
 }
 
@@ -48,7 +48,7 @@ pub spec fn is_at_fault(
 pub fn numbers_at_fault(
   ground: Ground,
   grouped: GroupedAccount,
-  request: Request,
+  request: CutRequest,
   tolerance: Tolerance,
 ) -> NumberSet {
   claim every n: Int {
@@ -57,24 +57,25 @@ pub fn numbers_at_fault(
 
   account = grouped.account
   match ground {
-    :not_on_account => request.numbers.without(account.numbers)
+    :not_on_account => request.requested.without(account.numbers)
     :name_mismatch => all_if(not tolerance.matches(request.name, account.holder), request)
     :postcode_mismatch => all_if(has_other_postcode(account, request), request)
     :account_closed => all_if(account.is_closed, request)
     :account_locked => all_if(account.is_locked, request)
     :unpaid_balance => all_if(account.is_in_arrears, request)
     :under_contract => all_if(is_under_contract(account, request), request)
-    :transfer_pending => request.numbers.intersection(account.pending)
-    :splits_group => grouped.widen(request.numbers).without(request.numbers)
-    :strands_service => request.numbers.intersection(numbers_of_stranded_services(account, request))
-    :strands_numbers => needed_main_number(grouped, request, request.numbers)
+    :transfer_pending => request.requested.intersection(account.pending)
+    :splits_group => grouped.widen(request.requested).without(request.requested)
+    :strands_service =>
+      request.requested.intersection(numbers_of_stranded_services(account, request))
+    :strands_numbers => needed_main_number(grouped, request, request.requested)
   }
 }
 
 // Nobody is held for a postcode that the record doesn't have.
 pub proof fn no_postcode_is_no_fault(
   grouped: GroupedAccount,
-  request: Request,
+  request: CutRequest,
   tolerance: Tolerance,
 ) {
   claim if not grouped.account.has_postcode() {
@@ -83,21 +84,21 @@ pub proof fn no_postcode_is_no_fault(
 }
 
 // A ground that's about the whole account is true of every requested number, or of none.
-fn all_if(is_true: Bool, request: Request) -> NumberSet {
-  if is_true { request.numbers } else { NumberSet.empty() }
+fn all_if(is_true: Bool, request: CutRequest) -> NumberSet {
+  if is_true { request.requested } else { NumberSet.empty() }
 }
 
-fn has_other_postcode(account: Account, request: Request) -> Bool {
+fn has_other_postcode(account: Account, request: CutRequest) -> Bool {
   account.postcode is some(recorded)
     and not recorded.char_list().all(names.is_spacing_or_punctuation)
     and not names.is_same_postcode(request.postcode, recorded)
 }
 
-fn is_under_contract(account: Account, request: Request) -> Bool {
+fn is_under_contract(account: Account, request: CutRequest) -> Bool {
   account.contract_ends is some(last_day) and request.date <= last_day
 }
 
-fn numbers_of_stranded_services(account: Account, request: Request) -> NumberSet {
-  services = stranded_services(account, request, request.numbers)
+fn numbers_of_stranded_services(account: Account, request: CutRequest) -> NumberSet {
+  services = stranded_services(account, request, request.requested)
   NumberSet.union_of(services.map(service => service.numbers))
 }

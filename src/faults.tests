@@ -1,11 +1,13 @@
 import time
 import ./acme_samples { acme, ask }
+import ./requests { Request }
 import ./samples { set, transfer_day }
 
 // Lists each ground that's true, with its numbers.
 fn faults(account: Account, request: Request) -> List<Text> {
+  one_typo = Tolerance { max_typos: 1 }
   Ground.all.filter_map(ground => {
-    numbers = numbers_at_fault(ground, GroupedAccount(account), request, Tolerance { max_typos: 1 })
+    numbers = numbers_at_fault(ground, GroupedAccount(account), request.cut(), one_typo)
     if numbers.is_empty() { none } else { "{ground.name} {numbers}" }
   })
 }

@@ -1,4 +1,4 @@
-// What a customer asks for.
+// What a customer asks for: as it's written, and with its ranges cut around the excepted numbers.
 import json { Json }
 import time
 import ./number_set { NumberSet, SomeNumbers, covers, overlap }
@@ -9,8 +9,8 @@ pub data Request {
   account: Text,
   name: Text,
   postcode: Text = "",
-  date: time.Date,  // the day on which the numbers would move
-  numbers: SomeNumbers,
+  date: time.Date,                        // the day on which the numbers would move
+  numbers: SomeNumbers,                   // as written, so some may be excepted
   except: NumberSet = NumberSet.empty(),  // the numbers to leave with the old carrier
   released_services: List<Text> = [],     // the services that the customer accepts will stop
   new_main_number: PhoneNumber? = none,   // for the numbers that stay, if the main one leaves
@@ -31,12 +31,28 @@ pub fn Request.requested(self) -> SomeNumbers {
   if @except.overlaps(@numbers) { @numbers.without(@except) } else { @numbers }
 }
 
-// The same request, with its ranges cut around the excepted numbers. Faults, corrections and
-// stranding are worked out from this form, so they take `numbers` for the requested ones.
-pub fn Request.cut(self) -> Request {
-  // Other claims are stated with this form, so they rely on nothing else having changed.
-  claim result.numbers == @requested(), result.except.is_empty()
-  claim result == Request { ..self, numbers: result.numbers, except: result.except }
+// What a request asks of its account. Faults, corrections and stranding are worked out from this.
+pub data CutRequest {
+  name: Text,
+  postcode: Text,
+  date: time.Date,
+  requested: NumberSet,  // the written numbers that aren't excepted
+  released_services: List<Text>,
+  new_main_number: PhoneNumber?,
+}
 
-  Request { ..self, numbers: @requested(), except: NumberSet.empty() }
+pub fn Request.cut(self) -> CutRequest {
+  // Other claims are stated with this form, so they rely on nothing else having changed.
+  claim result.requested == @requested()
+  claim result.name == @name, result.postcode == @postcode, result.date == @date
+  claim result.released_services == @released_services, result.new_main_number == @new_main_number
+
+  CutRequest {
+    name: @name,
+    postcode: @postcode,
+    date: @date,
+    requested: @requested(),
+    released_services: @released_services,
+    new_main_number: @new_main_number,
+  }
 }

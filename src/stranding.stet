@@ -2,7 +2,7 @@
 import ./accounts { Account, GroupedAccount, Service }
 import ./number_set { NumberSet, covers, overlap }
 import ./numbers { PhoneNumber }
-import ./requests { Request }
+import ./requests { CutRequest }
 
 pub data Stranded {
   services: List<Text> = [],  // those that would stop working, and that the request doesn't release
@@ -10,7 +10,7 @@ pub data Stranded {
 }
 
 // Whether the service would stop if `leaving` left, and the request doesn't release it.
-pub spec fn is_cut_off(service: Service, request: Request, leaving: NumberSet) -> Bool {
+pub spec fn is_cut_off(service: Service, request: CutRequest, leaving: NumberSet) -> Bool {
   service.link == :stays_behind
     and overlap(service.numbers, leaving)
     and not request.released_services.has(service.id)
@@ -20,7 +20,7 @@ pub spec fn is_cut_off(service: Service, request: Request, leaving: NumberSet) -
 pub spec fn is_orphaned(
   number: Int,
   account: Account,
-  request: Request,
+  request: CutRequest,
   leaving: NumberSet,
 ) -> Bool {
   account.main_number is some(main)
@@ -31,14 +31,14 @@ pub spec fn is_orphaned(
 }
 
 // Whether the request names a new main number that stays on the account for as long as `number`.
-pub spec fn has_a_successor(number: Int, account: Account, request: Request) -> Bool {
+pub spec fn has_a_successor(number: Int, account: Account, request: CutRequest) -> Bool {
   request.new_main_number is some(successor)
     and account.numbers.has(successor.value)
-    and not request.numbers.has(successor.value)
+    and not request.requested.has(successor.value)
     and (account.is_losing(number) or not account.is_losing(successor.value))
 }
 
-pub spec fn strands_any_number(account: Account, request: Request, leaving: NumberSet) -> Bool {
+pub spec fn strands_any_number(account: Account, request: CutRequest, leaving: NumberSet) -> Bool {
   any n: Int { is_orphaned(n, account, request, leaving) }
 }
 
@@ -46,7 +46,7 @@ pub spec fn strands_any_number(account: Account, request: Request, leaving: Numb
 pub spec fn Stranded.is_complete_for(
   self,
   account: Account,
-  request: Request,
+  request: CutRequest,
   leaving: NumberSet,
 ) -> Bool {
   (every service in account.services {
@@ -58,28 +58,28 @@ pub spec fn Stranded.is_complete_for(
 }
 
 // Whether each service that it lists is one of the account's that the request would cut off.
-pub spec fn Stranded.invents_no_service(self, account: Account, request: Request) -> Bool {
+pub spec fn Stranded.invents_no_service(self, account: Account, request: CutRequest) -> Bool {
   every id in @services {
     any service in account.services {
-      service.id == id and is_cut_off(service, request, request.numbers)
+      service.id == id and is_cut_off(service, request, request.requested)
     }
   }
 }
 
 // What would be stranded by the whole request, or by just the part of it that's `cleared` to move.
-pub fn find_stranded(grouped: GroupedAccount, request: Request, cleared: NumberSet) -> Stranded {
+pub fn find_stranded(grouped: GroupedAccount, request: CutRequest, cleared: NumberSet) -> Stranded {
   spec account = grouped.account
-  claim result.is_complete_for(account, request, request.numbers)
-  claim if covers(request.numbers, cleared) { result.is_complete_for(account, request, cleared) }
+  claim result.is_complete_for(account, request, request.requested)
+  claim if covers(request.requested, cleared) { result.is_complete_for(account, request, cleared) }
   claim result.invents_no_service(account, request)
   claim every n: Int {
     result.numbers.has(n)
-      == (is_orphaned(n, account, request, request.numbers)
+      == (is_orphaned(n, account, request, request.requested)
         or is_orphaned(n, account, request, cleared))
   }
 
-  by_request = stranded_numbers(grouped, request, request.numbers)
-  services = stranded_services(grouped.account, request, request.numbers)
+  by_request = stranded_numbers(grouped, request, request.requested)
+  services = stranded_services(grouped.account, request, request.requested)
   Stranded {
     services: services.map(service => service.id),
     numbers: by_request.union(stranded_numbers(grouped, request, cleared)),
@@ -87,7 +87,11 @@ pub fn find_stranded(grouped: GroupedAccount, request: Request, cleared: NumberS
 }
 
 // The services that would stop if `leaving` left, and that the request doesn't release.
-pub fn stranded_services(account: Account, request: Request, leaving: NumberSet) -> List<Service> {
+pub fn stranded_services(
+  account: Account,
+  request: CutRequest,
+  leaving: NumberSet,
+) -> List<Service> {
   claim every service in account.services {
     result.has(service) == is_cut_off(service, request, leaving)
   }
@@ -103,7 +107,7 @@ pub fn stranded_services(account: Account, request: Request, leaving: NumberSet)
 }
 
 // The numbers that would stay on an account with no main number, if `leaving` left.
-fn stranded_numbers(grouped: GroupedAccount, request: Request, leaving: NumberSet) -> NumberSet {
+fn stranded_numbers(grouped: GroupedAccount, request: CutRequest, leaving: NumberSet) -> NumberSet {
   claim every n: Int {
     result.has(n) == is_orphaned(n, grouped.account, request, leaving)
   }
@@ -124,7 +128,7 @@ fn stranded_numbers(grouped: GroupedAccount, request: Request, leaving: NumberSe
 // The main number, if others would be stranded when it left with `leaving`. Otherwise no numbers.
 pub fn needed_main_number(
   grouped: GroupedAccount,
-  request: Request,
+  request: CutRequest,
   leaving: NumberSet,
 ) -> NumberSet {
   claim every n: Int {
@@ -143,9 +147,9 @@ pub fn needed_main_number(
 }
 
 // A new main number has to be one that stays, however much of the request goes ahead.
-fn new_main_number(account: Account, request: Request) -> PhoneNumber? {
+fn new_main_number(account: Account, request: CutRequest) -> PhoneNumber? {
   named = try request.new_main_number
-  if account.numbers.has(named.value) and not request.numbers.has(named.value) {
+  if account.numbers.has(named.value) and not request.requested.has(named.value) {
     named
   } else {
     none

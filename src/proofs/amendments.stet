@@ -1,12 +1,12 @@
 part of amendments
 
 // A request for whole groups splits none, so its numbers' own faults are just those that bar them.
-proof fn bars_are_faults(account: Account, request: Request, policy: Policy) {
-  require account.is_kept_together_by(request.numbers)
+proof fn bars_are_faults(account: Account, request: CutRequest, policy: Policy) {
+  require account.is_kept_together_by(request.requested)
 
   claim every ground: Ground {
     every n: Int {
-      (request.numbers.has(n) and bars(ground, n, account, request, policy))
+      (request.requested.has(n) and bars(ground, n, account, request, policy))
         == (ground.kind() == :own_fault
           and policy.permits(ground)
           and is_at_fault(n, ground, account, request, policy.name_tolerance))
@@ -36,36 +36,36 @@ proof fn leaves_out_just_barred_groups(
   exclusions: [Correction],
   excepted: Correction,
   account: Account,
-  request: Request,
+  request: CutRequest,
   policy: Policy,
 ) {
-  require account.is_kept_together_by(request.numbers)
+  require account.is_kept_together_by(request.requested)
   require every ground: Ground { is_dealt_with(ground, corrections, account, request, policy) }
   require every correction in corrections {
     policy.permits(correction.ground)
       and correction.is_true(account, request, policy)
-      and correction.fits(account, request.numbers)
+      and correction.fits(account, request.requested)
       and correction.spares_other_groups(account)
   }
 
-  require excepted.fits(account, request.numbers), excepted.spares_other_groups(account)
+  require excepted.fits(account, request.requested), excepted.spares_other_groups(account)
   require are_exclusions(exclusions, corrections, excepted)
   require every n: Int {
     remaining.has(n)
-      == (request.numbers.has(n) and not any exclusion in exclusions { exclusion.holds.has(n) })
+      == (request.requested.has(n) and not any exclusion in exclusions { exclusion.holds.has(n) })
   }
 
   claim are_free(remaining, account, request, policy), not overlap(remaining, excepted.numbers)
   claim every free: NumberSet {
     if are_free(free, account, request, policy) and not overlap(free, excepted.numbers) {
       every n: Int {
-        if free.has(n) and request.numbers.has(n) { remaining.has(n) }
+        if free.has(n) and request.requested.has(n) { remaining.has(n) }
       }
     }
   }
 
   prove every exclusion in exclusions {
-    exclusion.fits(account, request.numbers) and exclusion.spares_other_groups(account)
+    exclusion.fits(account, request.requested) and exclusion.spares_other_groups(account)
   }
 
   bars_are_held(corrections, account, request, policy)
@@ -75,10 +75,10 @@ proof fn leaves_out_just_barred_groups(
 proof fn bars_are_held(
   corrections: [Correction],
   account: Account,
-  request: Request,
+  request: CutRequest,
   policy: Policy,
 ) {
-  require account.is_kept_together_by(request.numbers)
+  require account.is_kept_together_by(request.requested)
   require every ground: Ground { is_dealt_with(ground, corrections, account, request, policy) }
   require every correction in corrections {
     policy.permits(correction.ground) and correction.is_true(account, request, policy)
@@ -86,7 +86,7 @@ proof fn bars_are_held(
 
   claim every ground: Ground {
     every n: Int {
-      (request.numbers.has(n) and bars(ground, n, account, request, policy))
+      (request.requested.has(n) and bars(ground, n, account, request, policy))
         == (ground.kind() == :own_fault and any correction in corrections {
           correction.ground == ground and correction.numbers.has(n)
         })
@@ -97,16 +97,21 @@ proof fn bars_are_held(
 }
 
 // A ground that's about the whole account doesn't depend on which numbers are requested.
-proof fn cures_all_it_can(amended: Request, completed: Request, account: Account, policy: Policy) {
-  require amended == Request {
+proof fn cures_all_it_can(
+  amended: CutRequest,
+  completed: CutRequest,
+  account: Account,
+  policy: Policy,
+) {
+  require amended == CutRequest {
     ..completed,
-    numbers: amended.numbers,
-    except: amended.except,
+    requested: amended.requested,
     new_main_number: amended.new_main_number,
   }
 
-  require are_free(amended.numbers, account, amended, policy)
-  require not strands_any_number(account, amended, amended.numbers)
+  require not amended.requested.is_empty(), not completed.requested.is_empty()
+  require are_free(amended.requested, account, amended, policy)
+  require not strands_any_number(account, amended, amended.requested)
 
   claim every ground: Ground {
     stands(ground, account, amended, policy)
@@ -119,7 +124,7 @@ proof fn cures_all_it_can(amended: Request, completed: Request, account: Account
 proof fn corrects_what_stands(
   corrections: [Correction],
   account: Account,
-  request: Request,
+  request: CutRequest,
   policy: Policy,
 ) {
   require every ground: Ground { is_dealt_with(ground, corrections, account, request, policy) }
@@ -137,17 +142,17 @@ proof fn corrects_what_stands(
 spec fn is_decision_on(
   decision: Decision,
   account: Account,
-  request: Request,
+  request: CutRequest,
   policy: Policy,
 ) -> Bool {
-  decision.divides(request.numbers)
+  decision.divides(request.requested)
     and decision.rests_on(policy)
     and account.is_kept_together_by(decision.may_move)
     and (every ground: Ground {
       is_dealt_with(ground, decision.corrections, account, request, policy)
     })
     and (every correction in decision.corrections {
-      correction.fits(account, request.numbers)
+      correction.fits(account, request.requested)
         and (correction.is_true(account, request, policy) or correction.keeps_main_number(account))
     })
     and if (any correction in decision.corrections { correction.ground == :strands_numbers }) {
@@ -166,11 +171,11 @@ proof fn decides_on_cut_request(registry: Registry, request: Request) {
 proof fn corrects_only_what_stands(
   decision: Decision,
   account: Account,
-  request: Request,
+  request: CutRequest,
   policy: Policy,
 ) {
   require is_decision_on(decision, account, request, policy)
-  require not strands_any_number(account, request, request.numbers)
+  require not strands_any_number(account, request, request.requested)
   require every ground: Ground {
     if stands(ground, account, request, policy) { ground.kind() == :whole_request }
   }
@@ -183,18 +188,6 @@ proof fn corrects_only_what_stands(
   prove every correction in decision.corrections {
     correction.ground == :strands_numbers or stands(correction.ground, account, request, policy)
   }
-}
-
-// An amended request has nothing left to cut, so it's judged on the grounds that stand against it.
-proof fn stands_as_cut(amended: Request, cut: Request, account: Account, policy: Policy) {
-  require amended == Request { ..cut, except: amended.except }
-
-  claim every ground: Ground {
-    stands(ground, account, amended, policy) == stands(ground, account, cut, policy)
-  }
-
-  claim strands_any_number(account, amended, amended.numbers)
-    == strands_any_number(account, cut, cut.numbers)
 }
 
 proof fn moves_all_unless_corrected(
@@ -212,14 +205,14 @@ proof fn moves_all_unless_corrected(
 proof fn moves_only_free_groups(
   decision: Decision,
   account: Account,
-  request: Request,
+  request: CutRequest,
   policy: Policy,
 ) {
   require is_decision_on(decision, account, request, policy)
 
   claim are_free(decision.may_move, account, request, policy)
   claim every n: Int {
-    not decision.may_move.has(n) or account.drags_along(request.numbers, n)
+    not decision.may_move.has(n) or account.drags_along(request.requested, n)
   }
 }
 
@@ -240,7 +233,6 @@ pub proof fn goes_through(registry: Registry, request: Request) {
       and amendment.request is some(amended)
       and decide(registry, amended) returns decision {
     decides_on_cut_request(registry, amended)
-    stands_as_cut(amended, amended.cut(), found.account, registry.policy)
     corrects_only_what_stands(decision, found.account, amended.cut(), registry.policy)
     moves_all_unless_corrected(decision, amended.numbers, amendment.still_needed, registry.policy)
   }

@@ -6,15 +6,16 @@ proof fn splits_no_group(
   may_move: NumberSet,
   corrections: [Correction],
   account: Account,
-  request: Request,
+  request: CutRequest,
   policy: Policy,
 ) {
   require policy.permits(:splits_group)
   require is_dealt_with(:splits_group, corrections, account, request, policy)
-  require every correction in corrections { correction.fits(account, request.numbers) }
+  require every correction in corrections { correction.fits(account, request.requested) }
   require every n: Int {
     may_move.has(n)
-      == (request.numbers.has(n) and not any correction in corrections { correction.holds.has(n) })
+      == (request.requested.has(n)
+        and not any correction in corrections { correction.holds.has(n) })
   }
 
   claim account.is_kept_together_by(may_move)
@@ -26,7 +27,7 @@ proof fn strands_no_more(
   may_move: NumberSet,
   cleared: NumberSet,
   account: Account,
-  request: Request,
+  request: CutRequest,
 ) {
   require stranded.is_complete_for(account, request, cleared), covers(cleared, may_move)
   require if account.main_number is some(main) and may_move.has(main.value) {
@@ -39,22 +40,22 @@ proof fn strands_no_more(
 proof fn whole_request_grounds_hold_all(
   corrections: [Correction],
   account: Account,
-  request: Request,
+  request: CutRequest,
   policy: Policy,
 ) {
   require every correction in corrections {
-    correction.is_true(account, request, policy) and correction.fits(account, request.numbers)
+    correction.is_true(account, request, policy) and correction.fits(account, request.requested)
   }
 
   claim every correction in corrections {
-    correction.ground.kind() != :whole_request or covers(correction.holds, request.numbers)
+    correction.ground.kind() != :whole_request or covers(correction.holds, request.requested)
   }
 }
 
 proof fn holds_main_number_as_written(
   corrections: [Correction],
   account: Account,
-  request: Request,
+  request: CutRequest,
   policy: Policy,
 ) {
   require is_dealt_with(:strands_numbers, corrections, account, request, policy)
@@ -63,7 +64,8 @@ proof fn holds_main_number_as_written(
   }
 
   claim (any correction in corrections { correction.ground == :strands_numbers })
-    == (policy.permits(:strands_numbers) and strands_any_number(account, request, request.numbers))
+    == (policy.permits(:strands_numbers)
+      and strands_any_number(account, request, request.requested))
 }
 
 // Either the main number is held, or nothing is reported, and the report is complete.
@@ -72,17 +74,18 @@ proof fn orphans_no_number(
   corrections: [Correction],
   stranded: Stranded,
   account: Account,
-  request: Request,
+  request: CutRequest,
 ) {
   require stranded.is_complete_for(account, request, may_move)
   require every correction in corrections {
-    correction.fits(account, request.numbers)
+    correction.fits(account, request.requested)
       and (correction.ground != :strands_numbers or correction.keeps_main_number(account))
   }
 
   require every n: Int {
     may_move.has(n)
-      == (request.numbers.has(n) and not any correction in corrections { correction.holds.has(n) })
+      == (request.requested.has(n)
+        and not any correction in corrections { correction.holds.has(n) })
   }
 
   claim if stranded.numbers.is_empty()
@@ -96,14 +99,15 @@ proof fn cuts_off_no_service(
   may_move: NumberSet,
   corrections: [Correction],
   account: Account,
-  request: Request,
+  request: CutRequest,
   policy: Policy,
 ) {
   require is_dealt_with(:strands_service, corrections, account, request, policy)
-  require every correction in corrections { correction.fits(account, request.numbers) }
+  require every correction in corrections { correction.fits(account, request.requested) }
   require every n: Int {
     may_move.has(n)
-      == (request.numbers.has(n) and not any correction in corrections { correction.holds.has(n) })
+      == (request.requested.has(n)
+        and not any correction in corrections { correction.holds.has(n) })
   }
 
   claim if policy.permits(:strands_service) {
@@ -112,13 +116,13 @@ proof fn cuts_off_no_service(
 }
 
 // Its corrections are those that the policy calls for, and perhaps one for the main number.
-spec fn Decision.corrects(self, account: Account, request: Request, policy: Policy) -> Bool {
+spec fn Decision.corrects(self, account: Account, request: CutRequest, policy: Policy) -> Bool {
   (every ground: Ground {
     is_dealt_with(ground, @corrections, account, request, policy)
   })
     and every correction in @corrections {
       policy.permits(correction.ground)
-        and correction.fits(account, request.numbers)
+        and correction.fits(account, request.requested)
         and (correction.is_true(account, request, policy) or correction.keeps_main_number(account))
     }
 }
@@ -133,7 +137,7 @@ proof fn has_same_own_faults(
   first: Decision,
   second: Decision,
   account: Account,
-  request: Request,
+  request: CutRequest,
   policy: Policy,
   other: Policy,
 ) {
@@ -155,12 +159,12 @@ proof fn finds_twin(
   correction: Correction,
   decision: Decision,
   account: Account,
-  request: Request,
+  request: CutRequest,
   policy: Policy,
   other: Policy,
 ) {
   require correction.ground.kind() == :own_fault, other.permits(correction.ground)
-  require correction.is_true(account, request, policy), correction.fits(account, request.numbers)
+  require correction.is_true(account, request, policy), correction.fits(account, request.requested)
   require decision.corrects(account, request, other)
 
   claim decision.has_like(correction)
@@ -176,8 +180,8 @@ proof fn finds_twin(
 }
 
 // What it says of stranding follows from the numbers that it clears.
-spec fn Decision.reports(self, account: Account, request: Request, policy: Policy) -> Bool {
-  @stranded.is_complete_for(account, request, request.numbers)
+spec fn Decision.reports(self, account: Account, request: CutRequest, policy: Policy) -> Bool {
+  @stranded.is_complete_for(account, request, request.requested)
     and @stranded.invents_no_service(account, request)
     and (every n: Int {
       @stranded.numbers.has(n) == @would_orphan(n, account, request)
@@ -190,7 +194,7 @@ proof fn follows_from_own_faults(
   first: Decision,
   second: Decision,
   account: Account,
-  request: Request,
+  request: CutRequest,
   policy: Policy,
   other: Policy,
 ) {
@@ -202,7 +206,7 @@ proof fn follows_from_own_faults(
   claim first.is_matched_by(second)
 
   prove every n: Int {
-    first.clears(n, request.numbers) == second.clears(n, request.numbers)
+    first.clears(n, request.requested) == second.clears(n, request.requested)
   }
 
   prove every correction in first.corrections + second.corrections {
