@@ -2,9 +2,9 @@
 import json { Json }
 import time
 import ./accounts { Account, GroupedAccount }
-import ./corrections { Correction, find_corrections, held_by, is_dealt_with }
+import ./corrections { is_dealt_with }
 import ./decisions { Decision, decide }
-import ./faults { is_at_fault }
+import ./faults { is_at_fault, numbers_at_fault }
 import ./grounds { Ground, Policy }
 import ./number_set { NumberSet, covers, overlap }
 import ./numbers { PhoneNumber }
@@ -125,6 +125,7 @@ pub fn amend(registry: Registry, request: Request) -> Amendment {
   amend_for_account(grouped, request, registry.policy)
 }
 
+// Its steps are numbered as in README.md.
 fn amend_for_account(grouped: GroupedAccount, request: Request, policy: Policy) -> Amendment {
   claim every n: Int {
     result.leaves_out(n) == (request.requested().has(n) and not result.keeps(n))
@@ -163,6 +164,7 @@ fn amend_for_account(grouped: GroupedAccount, request: Request, policy: Policy) 
     }
   }
 
+  // The date and the new main number are as the last two steps say.
   claim if result.request is some(amended) {
     is_amended_date(amended.date, grouped.account, request.cut(), policy)
       and is_amended_main_number(amended.new_main_number, grouped.account, CutRequest {
@@ -209,88 +211,135 @@ fn amend_for_account(grouped: GroupedAccount, request: Request, policy: Policy) 
 
   account = grouped.account
   cut = request.cut()
-  requested = cut.requested
 
-  // Faults are looked for once the groups are complete, since an added number may have its own.
-  // The date has moved by then too, so `under_contract` is found only if it had to stay.
+  // 1. Complete each group. Faults are looked for afterwards, as an added number may have its own.
+  completed = CutRequest { ..cut, requested: grouped.widen(cut.requested) }
+
+  // 2. Leave out each group that has an excepted number, or a fault.
+  excepted = grouped.widen(request.except)
+  wanted = CutRequest { ..cut, requested: completed.requested.without(excepted) }
+  exclusions = find_exclusions(grouped, completed, wanted, policy)
+  remaining = completed.requested.without(excluded_by(exclusions))
+  proof leaves_out_just_barred_groups(remaining, exclusions, account, completed, wanted, policy)
+
+  // 3. Name a new main number, if what remains needs one.
+  new_main_number = amended_main_number(grouped, CutRequest { ..cut, requested: remaining })
+
+  // 4. Move the date past the contract. `under_contract` is still needed only if it can't move.
   date = amended_date(account, cut, policy)
-  completed = CutRequest { ..cut, requested: grouped.widen(requested), date }
-  corrections = find_corrections(grouped, completed, policy)
-
-  // A group that has an excepted number can be neither completed nor split, whatever is released.
-  excepted = Correction(:splits_group, request.except, grouped, completed)
-  wanted = completed.requested.without(excepted.holds)
-  exclusions = find_exclusions(corrections, excepted)
-  remaining = completed.requested.without(held_by(exclusions))
-  proof corrects_what_stands(corrections, account, completed, policy)
-  proof leaves_out_just_barred_groups(
-    remaining, corrections, exclusions, excepted, account, completed, policy,
-  )
 
   listed = Amendment {
-    left_out: list_left_out(exclusions, requested, wanted),
+    left_out: list_left_out(exclusions, cut.requested),
     to_release: if policy.permits(:strands_service) {
-      stranded_ids(account, cut, wanted)
+      stranded_ids(account, cut, wanted.requested)
     } else {
       []
     },
-    still_needed: grounds_for_customer(corrections),
+    still_needed: grounds_for_customer(grouped, CutRequest { ..cut, date }, policy),
   }
 
   if remaining.is_empty() { return listed }
 
-  new_main_number = amended_main_number(grouped, CutRequest { ..cut, requested: remaining })
   amended = Request { ..request, numbers: remaining, date, new_main_number }
-  proof cures_all_it_can(amended.cut(), completed, account, policy)
+  proof cures_all_it_can(amended.cut(), CutRequest { ..cut, date }, account, policy)
   would_strand = stranded_ids(account, cut, remaining)
-  Amendment { ..listed, request: amended, added: remaining.without(requested), would_strand }
+  Amendment { ..listed, request: amended, added: remaining.without(cut.requested), would_strand }
 }
 
-// The corrections whose groups are left out, `excepted` among them, in the order of the grounds.
-fn find_exclusions(corrections: [Correction], excepted: Correction) -> List<Correction> {
-  claim are_exclusions(result, corrections, excepted)
+// The whole groups that a ground leaves out, with any numbers that were added to complete them.
+data Exclusion { ground: Ground, groups: NumberSet }
 
-  var exclusions = corrections.filter(correction => correction.ground.kind() == :own_fault)
-  exclusions.push(excepted)
-  exclusions.sorted_by(exclusion => Int(exclusion.ground))
+// `wanted` is `completed` without the groups that have an excepted number.
+fn find_exclusions(
+  grouped: GroupedAccount,
+  completed: CutRequest,
+  wanted: CutRequest,
+  policy: Policy,
+) -> List<Exclusion> {
+  proved require asks_for_some_groups_of(wanted, completed, grouped.account)
+
+  claim every exclusion in result {
+    exclusion.is_exact(grouped.account, completed, wanted, policy)
+  }
+
+  claim every ground: Ground {
+    ground.kind() != :own_fault or any exclusion in result { exclusion.ground == ground }
+  }
+
+  Ground.all.filter(ground => ground.kind() == :own_fault).map(ground => {
+    groups = match ground {
+      // A group that has an excepted number can be neither completed nor split.
+      :splits_group => completed.requested.without(wanted.requested)
+      // No release would free such a group, so it's never left out for a service.
+      :strands_service => barred_groups(ground, grouped, wanted, policy)
+      else => barred_groups(ground, grouped, completed, policy)
+    }
+
+    Exclusion { ground, groups }
+  })
 }
 
-// Only `wanted` numbers are listed under `strands_service`, since no release would free the others.
-fn list_left_out(
-  exclusions: [Correction],
-  requested: NumberSet,
-  wanted: NumberSet,
-) -> List<LeftOut> {
+// The groups in which the ground is true of some number, if it's permitted.
+fn barred_groups(
+  ground: Ground,
+  grouped: GroupedAccount,
+  request: CutRequest,
+  policy: Policy,
+) -> NumberSet {
+  proved require ground.kind() == :own_fault, grouped.account.is_kept_together_by(request.requested)
+
+  claim are_barred_groups(result, ground, grouped.account, request, policy)
+
+  proof bars_are_faults(grouped.account, request, policy)
+  if not policy.permits(ground) { return NumberSet.empty() }
+  grouped.widen(numbers_at_fault(ground, grouped, request, policy.name_tolerance))
+}
+
+fn excluded_by(exclusions: [Exclusion]) -> NumberSet {
+  claim every n: Int {
+    result.has(n) == any exclusion in exclusions { exclusion.groups.has(n) }
+  }
+
+  NumberSet.union_of(exclusions.map(exclusion => exclusion.groups))
+}
+
+// The customer is told only of the numbers that they requested.
+fn list_left_out(exclusions: [Exclusion], requested: NumberSet) -> List<LeftOut> {
   claim every n: Int {
     (any entry in result { entry.numbers.has(n) })
-      == (requested.has(n) and any exclusion in exclusions {
-        exclusion.holds.has(n) and (exclusion.ground != :strands_service or wanted.has(n))
-      })
+      == (requested.has(n) and any exclusion in exclusions { exclusion.groups.has(n) })
   }
 
   claim every entry in result {
-    entry.ground != :strands_service or covers(wanted, entry.numbers)
+    any exclusion in exclusions {
+      exclusion.ground == entry.ground and covers(exclusion.groups, entry.numbers)
+    }
   }
 
-  entries = exclusions.map(exclusion => {
-    held = exclusion.holds.intersection(requested)
-    LeftOut {
-      ground: exclusion.ground,
-      numbers: if exclusion.ground == :strands_service { held.intersection(wanted) } else { held },
-    }
+  entries = exclusions.map(exclusion => LeftOut {
+    ground: exclusion.ground,
+    numbers: exclusion.groups.intersection(requested),
   })
 
   entries.filter(entry => not entry.numbers.is_empty())
 }
 
-fn grounds_for_customer(corrections: [Correction]) -> List<Ground> {
+// The permitted, true grounds that hold a whole request.
+fn grounds_for_customer(
+  grouped: GroupedAccount,
+  request: CutRequest,
+  policy: Policy,
+) -> List<Ground> {
   claim every ground: Ground {
     result.has(ground)
-      == (ground.kind() == :whole_request
-        and any correction in corrections { correction.ground == ground })
+      == (ground.kind() == :whole_request and stands(ground, grouped.account, request, policy))
   }
 
-  corrections.map(correction => correction.ground).filter(ground => ground.kind() == :whole_request)
+  Ground.all.filter(ground => {
+    ground.kind() == :whole_request
+      and policy.permits(ground)
+      and not numbers_at_fault(ground, grouped, request, policy.name_tolerance).is_empty()
+  })
 }
 
 // The date moves just if a permitted contract covers it and has a day after it, and then to that

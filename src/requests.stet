@@ -32,12 +32,13 @@ pub fn Request.requested(self) -> SomeNumbers {
 }
 
 // What a request asks of its account. Faults, corrections and stranding are worked out from this.
+// It borrows from the request, so a copy with other numbers costs little.
 pub data CutRequest {
-  name: Text,
-  postcode: Text,
+  name: Str,
+  postcode: Str,
   date: time.Date,
   requested: NumberSet,  // the written numbers that aren't excepted
-  released_services: List<Text>,
+  released_services: [Text],
   new_main_number: PhoneNumber?,
 }
 

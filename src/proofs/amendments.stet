@@ -14,128 +14,102 @@ proof fn bars_are_faults(account: Account, request: CutRequest, policy: Policy) 
   }
 }
 
-// Whether `exclusions` are just `excepted` and the corrections whose groups are left out.
-spec fn are_exclusions(
-  exclusions: [Correction],
-  corrections: [Correction],
-  excepted: Correction,
+// Whether both ask for whole groups, and differ only in that `part` may lack some.
+spec fn asks_for_some_groups_of(part: CutRequest, whole: CutRequest, account: Account) -> Bool {
+  part == CutRequest { ..whole, requested: part.requested }
+    and covers(whole.requested, part.requested)
+    and account.is_kept_together_by(part.requested)
+    and account.is_kept_together_by(whole.requested)
+}
+
+// Whether `groups` are just those of the request's groups in which the ground bars some number.
+spec fn are_barred_groups(
+  groups: NumberSet,
+  ground: Ground,
+  account: Account,
+  request: CutRequest,
+  policy: Policy,
 ) -> Bool {
-  exclusions.has(excepted)
-    and (every correction in corrections {
-      if correction.ground.kind() == :own_fault { exclusions.has(correction) }
+  covers(request.requested, groups)
+    and account.is_kept_together_by(groups)
+    and (every n: Int {
+      if request.requested.has(n) and bars(ground, n, account, request, policy) { groups.has(n) }
     })
-    and every exclusion in exclusions {
-      exclusion == excepted
-        or (corrections.has(exclusion) and exclusion.ground.kind() == :own_fault)
+    and every free: NumberSet {
+      not (are_free(free, account, request, policy) and overlap(free, groups))
     }
+}
+
+// Whether it has just the groups that README.md's second step gives for its ground.
+spec fn Exclusion.is_exact(
+  self,
+  account: Account,
+  completed: CutRequest,
+  wanted: CutRequest,
+  policy: Policy,
+) -> Bool {
+  match @ground {
+    :splits_group => every n: Int {
+      @groups.has(n) == (completed.requested.has(n) and not wanted.requested.has(n))
+    }
+    :strands_service => are_barred_groups(@groups, @ground, account, wanted, policy)
+    else => are_barred_groups(@groups, @ground, account, completed, policy)
+  }
 }
 
 proof fn leaves_out_just_barred_groups(
   remaining: NumberSet,
-  corrections: [Correction],
-  exclusions: [Correction],
-  excepted: Correction,
+  exclusions: [Exclusion],
   account: Account,
-  request: CutRequest,
+  completed: CutRequest,
+  wanted: CutRequest,
   policy: Policy,
 ) {
-  require account.is_kept_together_by(request.requested)
-  require every ground: Ground { is_dealt_with(ground, corrections, account, request, policy) }
-  require every correction in corrections {
-    policy.permits(correction.ground)
-      and correction.is_true(account, request, policy)
-      and correction.fits(account, request.requested)
-      and correction.spares_other_groups(account)
+  require asks_for_some_groups_of(wanted, completed, account)
+  require every exclusion in exclusions { exclusion.is_exact(account, completed, wanted, policy) }
+  require every ground: Ground {
+    ground.kind() != :own_fault or any exclusion in exclusions { exclusion.ground == ground }
   }
 
-  require excepted.fits(account, request.requested), excepted.spares_other_groups(account)
-  require are_exclusions(exclusions, corrections, excepted)
   require every n: Int {
     remaining.has(n)
-      == (request.requested.has(n) and not any exclusion in exclusions { exclusion.holds.has(n) })
+      == (completed.requested.has(n)
+        and not any exclusion in exclusions { exclusion.groups.has(n) })
   }
 
-  claim are_free(remaining, account, request, policy), not overlap(remaining, excepted.numbers)
+  claim are_free(remaining, account, completed, policy), covers(wanted.requested, remaining)
   claim every free: NumberSet {
-    if are_free(free, account, request, policy) and not overlap(free, excepted.numbers) {
+    if are_free(free, account, completed, policy) {
       every n: Int {
-        if free.has(n) and request.requested.has(n) { remaining.has(n) }
+        if free.has(n) and wanted.requested.has(n) { remaining.has(n) }
       }
     }
   }
-
-  prove every exclusion in exclusions {
-    exclusion.fits(account, request.requested) and exclusion.spares_other_groups(account)
-  }
-
-  bars_are_held(corrections, account, request, policy)
 }
 
-// The numbers that a correction leaves a group out for are just those that are barred.
-proof fn bars_are_held(
-  corrections: [Correction],
-  account: Account,
-  request: CutRequest,
-  policy: Policy,
-) {
-  require account.is_kept_together_by(request.requested)
-  require every ground: Ground { is_dealt_with(ground, corrections, account, request, policy) }
-  require every correction in corrections {
-    policy.permits(correction.ground) and correction.is_true(account, request, policy)
-  }
-
-  claim every ground: Ground {
-    every n: Int {
-      (request.requested.has(n) and bars(ground, n, account, request, policy))
-        == (ground.kind() == :own_fault and any correction in corrections {
-          correction.ground == ground and correction.numbers.has(n)
-        })
-    }
-  }
-
-  bars_are_faults(account, request, policy)
-}
-
-// A ground that's about the whole account doesn't depend on which numbers are requested.
+// A ground that holds a whole request doesn't depend on which numbers are requested.
 proof fn cures_all_it_can(
   amended: CutRequest,
-  completed: CutRequest,
+  original: CutRequest,
   account: Account,
   policy: Policy,
 ) {
   require amended == CutRequest {
-    ..completed,
+    ..original,
     requested: amended.requested,
     new_main_number: amended.new_main_number,
   }
 
-  require not amended.requested.is_empty(), not completed.requested.is_empty()
+  require not amended.requested.is_empty(), not original.requested.is_empty()
   require are_free(amended.requested, account, amended, policy)
   require not strands_any_number(account, amended, amended.requested)
 
   claim every ground: Ground {
     stands(ground, account, amended, policy)
-      == (ground.kind() == :whole_request and stands(ground, account, completed, policy))
+      == (ground.kind() == :whole_request and stands(ground, account, original, policy))
   }
 
   bars_are_faults(account, amended, policy)
-}
-
-proof fn corrects_what_stands(
-  corrections: [Correction],
-  account: Account,
-  request: CutRequest,
-  policy: Policy,
-) {
-  require every ground: Ground { is_dealt_with(ground, corrections, account, request, policy) }
-  require every correction in corrections {
-    policy.permits(correction.ground) and correction.is_true(account, request, policy)
-  }
-
-  claim every ground: Ground {
-    stands(ground, account, request, policy)
-      == any correction in corrections { correction.ground == ground }
-  }
 }
 
 // What's needed here of the claims on a decision for a known account.
