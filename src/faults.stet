@@ -1,9 +1,11 @@
 // Tests a request against the facts, one ground at a time. Whether a ground is permitted plays no
 // part here.
 import ./accounts { Account, GroupedAccount }
+import ./characters { is_spacing_or_punctuation }
 import ./grounds { Ground }
 import ./name_rules { is_right_postcode, is_same_name }
 import ./names { Tolerance }
+import ./normalized { is_same_postcode }
 import ./number_set { NumberSet }
 import ./requests { CutRequest }
 import ./stranding { is_cut_off, needed_main_number, stranded_services, strands_any_number }
@@ -90,8 +92,8 @@ fn all_if(is_true: Bool, request: CutRequest) -> NumberSet {
 
 fn has_other_postcode(account: Account, request: CutRequest) -> Bool {
   account.postcode is some(recorded)
-    and not recorded.char_list().all(names.is_spacing_or_punctuation)
-    and not names.is_same_postcode(request.postcode, recorded)
+    and not recorded.char_list().all(is_spacing_or_punctuation)
+    and not is_same_postcode(request.postcode, recorded)
 }
 
 fn is_under_contract(account: Account, request: CutRequest) -> Bool {

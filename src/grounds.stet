@@ -1,6 +1,7 @@
 // The grounds for refusal that can be tested against the records, and which of them count.
 import ./name_rules { is_right_postcode }
-import ./names { Normalized, Tolerance }
+import ./names { Tolerance }
+import ./normalized { Normalized }
 
 // Corrections come in this order. `advice` tells the customer what to do about their numbers.
 pub table Ground    | advice: Str {

@@ -2,7 +2,8 @@
 // letter once it's folded to two characters.
 import text_search
 import unicode
-import ./names { Word, ends_word, fold_case, has_inner_stop, is_skipped }
+import ./characters { ends_word, is_accent, is_skipped }
+import ./words { Word, fold_case, has_inner_stop }
 
 // The name's words with its full stops left out, and if it has any, with them all ending words.
 pub fn readings_by_letter(name: Str, ignores_accents: Bool) -> List<List<Word>> {
@@ -10,21 +11,21 @@ pub fn readings_by_letter(name: Str, ignores_accents: Bool) -> List<List<Word>> 
     fold_case(if ignores_accents { text_search.fold(unicode.nfkc(letter)) } else { letter })
   })
 
-  var readings: List<List<Word>> = [words_of(letters, ends_word)]
+  var readings: List<List<Word>> = [split_into_words(letters, ends_word)]
   if letters.any(letter => letter.has('.')) {
-    readings.push(words_of(letters, c => ends_word(c) or c == '.'))
+    readings.push(split_into_words(letters, c => ends_word(c) or c == '.'))
   }
 
   readings
 }
 
-fn words_of(letters: [List<Char>], is_gap: fn(Char) -> Bool) -> List<Word> {
+fn split_into_words(letters: [List<Char>], is_gap: fn(Char) -> Bool) -> List<Word> {
   // A letter such as "ŀ" folds to a sign as well, but doesn't end a word.
   parts = letters.split_where(letter => letter.any(is_gap) and without_signs(letter).is_empty())
-  parts.map(read_word).filter(word => not word.letters.is_empty())
+  parts.map(word_by_letter).filter(word => not word.letters.is_empty())
 }
 
-fn read_word(written: [List<Char>]) -> Word {
+fn word_by_letter(written: [List<Char>]) -> Word {
   letters = written.map(letter => without_signs(letter)).filter(letter => not letter.is_empty())
   Word { spelling: letters.flatten(), is_dotted: has_inner_stop(written.flatten()), letters }
 }
@@ -42,13 +43,4 @@ fn written_letters(text: Str) -> List<Text> {
   }
 
   letters
-}
-
-// The dot that makes another letter of one in Devanagari, Bengali, Gurmukhi or Odia.
-const nuktas = ['\u{93c}', '\u{9bc}', '\u{a3c}', '\u{b3c}']
-
-// The vowel signs and tone marks of a script such as Hindi's or Thai's are letters of their own.
-fn is_accent(c: Char) -> Bool {
-  unicode.category(c) == :nonspacing_mark
-    and (unicode.script(c) is :inherited | :hebrew or nuktas.has(c))
 }

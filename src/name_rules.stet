@@ -4,8 +4,9 @@
 import text_search
 import unicode
 import ./letters { readings_by_letter }
-import ./names { Tolerance, Word }
+import ./names { Tolerance }
 import ./typos { strange_characters_are_typos, typos_between }
+import ./words { Word }
 
 part proofs/name_rules
 
@@ -31,8 +32,8 @@ pub spec fn is_right_postcode(given: Str, recorded: Str) -> Bool {
 
 // Both names have words and neither has a full stop, and they aren't simply written alike.
 pub spec fn are_read_as_words(given: Str, recorded: Str, tolerance: Tolerance) -> Bool {
-  name_words(given, tolerance).size > 0
-    and name_words(recorded, tolerance).size > 0
+  name_words(given, tolerance.ignores_accents).size > 0
+    and name_words(recorded, tolerance.ignores_accents).size > 0
     and not unicode.nfkc(given).has('.')
     and not unicode.nfkc(recorded).has('.')
     and not are_written_alike(given, recorded)
@@ -46,8 +47,8 @@ pub spec fn with_stops_as_spaces(name: Str) -> Str {
 pub spec fn are_same_as_read(given: Str, recorded: Str, tolerance: Tolerance) -> Bool {
   opaque
 
-  first = name_words(given, tolerance)
-  second = name_words(recorded, tolerance)
+  first = name_words(given, tolerance.ignores_accents)
+  second = name_words(recorded, tolerance.ignores_accents)
   if first.size == 0 or second.size == 0 {
     unicode.trim(given).size > 0 and unicode.trim(given) == unicode.trim(recorded)
   } else {
@@ -171,7 +172,9 @@ pub spec fn kept_before(end: Int, words: [Word], tolerance: Tolerance) -> [Word]
 }
 
 spec fn is_ignored(at: Int, words: [Word], tolerance: Tolerance) -> Bool {
-  any entry in tolerance.ignored_words { is_part_of(name_words(entry, tolerance), at, words) }
+  any entry in tolerance.ignored_words {
+    is_part_of(name_words(entry, tolerance.ignores_accents), at, words)
+  }
 }
 
 // Whether the name has all of the phrase in a row, with `words[at]` as one of its words.
@@ -191,18 +194,14 @@ pub spec fn begins_with(words: [Word], phrase: [Word]) -> Bool {
 // Whether the word is dotted, and no ignored entry has that word with stops.
 pub spec fn are_unlisted_initials(word: Word, tolerance: Tolerance) -> Bool {
   word.is_dotted and every entry in tolerance.ignored_words {
-    every listed in name_words(entry, tolerance) {
+    every listed in name_words(entry, tolerance.ignores_accents) {
       not (listed.is_dotted and listed.spelling == word.spelling)
     }
   }
 }
 
-pub spec fn name_words(name: Str, tolerance: Tolerance) -> [Word] {
-  if tolerance.ignores_accents {
-    words_in(text_search.fold(unicode.nfkc(name)))
-  } else {
-    words_in(name)
-  }
+pub spec fn name_words(name: Str, ignores_accents: Bool) -> [Word] {
+  if ignores_accents { words_in(text_search.fold(unicode.nfkc(name))) } else { words_in(name) }
 }
 
 pub spec fn words_in(text: Str) -> [Word] {

@@ -1,17 +1,17 @@
-// Compares what a customer wrote with an account's name and postcode.
-import text_search
+// Compares what a customer wrote with an account holder's name, within the registry's tolerance.
 import unicode
 import ./letters { readings_by_letter }
 import ./name_rules {
   alphabetical, are_one_letter, are_read_as_words, are_same_as_read, are_same_by_letter,
-  are_unlisted_initials, are_within, are_within_by_letter, are_within_when_turned,
-  are_written_alike, begins_with, counts_letters, differ_only_in_case, has_stop_between_letters,
-  has_too_many_strange_letters, is_between_words, is_inside_words, is_part_of, is_right_postcode,
-  is_same_name, is_sign, keeps_initials, keeps_match, keeps_match_by_letter, kept_before, lettering,
-  letters_of, limits_strange_characters, limits_strange_letters, name_words, pairs_up, run_together,
-  spellings, with_stops_as_spaces, without_ignored, word_of, words_in,
+  are_unlisted_initials, are_within, are_within_by_letter, are_within_when_turned, begins_with,
+  counts_letters, has_too_many_strange_letters, is_part_of, is_same_name, keeps_initials,
+  keeps_match, keeps_match_by_letter, kept_before, lettering, letters_of, limits_strange_characters,
+  limits_strange_letters, name_words, pairs_up, run_together, spellings, with_stops_as_spaces,
+  without_ignored, words_in,
 }
+import ./normalized { has_same_letters, is_same_postcode }
 import ./typos { is_within_edits, no_typos_means_equal }
+import ./words { Spelling, Word, readings, spellings_of, words_by_character }
 
 // How far a name may differ from the one on record. Case, spacing and punctuation never count.
 pub data Tolerance {
@@ -19,15 +19,6 @@ pub data Tolerance {
   ignored_words: List<Text> = [],  // such as "Ltd" or "Mrs", or a phrase such as "A/S"
   ignores_accents: Bool = false,
   ignores_word_order: Bool = false,
-}
-
-// The characters of a word or a letter, in lower case and without punctuation. "ß" has two, "ss".
-type Spelling = List<Char>
-
-pub data Word {
-  spelling: Spelling,
-  is_dotted: Bool,  // it has a full stop between two of its letters, so it may be initials
-  letters: List<Spelling> = [],  // each written letter's, if the name was read letter by letter
 }
 
 pub fn Tolerance.matches(self, given: Str, recorded: Str) -> Bool {
@@ -67,8 +58,10 @@ pub proof fn case_and_signs_never_count(tolerance: Tolerance, given: Str, record
 pub proof fn strangers_are_refused(tolerance: Tolerance, given: Str, recorded: Str) {
   require are_read_as_words(given, recorded, tolerance)
 
-  spec holder = run_together(spellings(name_words(recorded, tolerance)))
-  spec typed = run_together(spellings(without_ignored(name_words(given, tolerance), tolerance)))
+  spec holder = run_together(spellings(name_words(recorded, tolerance.ignores_accents)))
+  spec typed = run_together(
+    spellings(without_ignored(name_words(given, tolerance.ignores_accents), tolerance))
+  )
   claim if typed.count(c => not holder.has(c)) > tolerance.max_typos
       and (not counts_letters(given, recorded, tolerance)
         or has_too_many_strange_letters(given, recorded, tolerance)) {
@@ -77,8 +70,8 @@ pub proof fn strangers_are_refused(tolerance: Tolerance, given: Str, recorded: S
 
   limits_strange_letters(given, recorded, tolerance)
   limits_strange_characters(
-    name_words(given, tolerance),
-    name_words(recorded, tolerance),
+    name_words(given, tolerance.ignores_accents),
+    name_words(recorded, tolerance.ignores_accents),
     tolerance,
   )
 }
@@ -95,45 +88,11 @@ pub proof fn no_tolerance_means_same_characters(given: Str, recorded: Str) {
   )
 }
 
-// Only case, spacing and punctuation may differ.
-pub fn is_same_postcode(given: Str, recorded: Str) -> Bool {
-  claim result == is_right_postcode(given, recorded)
-
-  joined_words(given) == joined_words(recorded) or has_same_letters(given, recorded)
-}
-
-// A text that's compared with many others as a postcode is, without being normalized each time.
-pub type Normalized { pub readonly text: Text, folded: List<Char>, letters: List<Char> }
-  claim joined_words(@text) returns _ and @folded == joined_words(@text)
-  claim letters(@text) returns _ and @letters == letters(@text)
-
-pub fn Normalized.new(text: Str) -> Normalized {
-  claim result.text == text
-
-  Normalized { text, folded: joined_words(text), letters: letters(text) }
-}
-
-pub fn Normalized.matches(self, other: Normalized) -> Bool {
-  claim result == is_right_postcode(@text, other.text)
-
-  @folded == other.folded or are_same_letters(@letters, other.letters)
-}
-
-// A full stop may be inside a word, as in "P.L.C.", or end one, as in "Mr.John".
-fn readings(name: Str) -> List<Text> {
-  claim 1 <= result.size <= 2,
-    result[0] == name,
-    result[result.size - 1] == with_stops_as_spaces(name)
-
-  normal = unicode.nfkc(name)  // This turns other forms of full stop into the plain one.
-  if normal.has('.') { [name, normal.replace(".", " ")] } else { [name] }
-}
-
 fn Tolerance.matches_as_read(self, given: Str, recorded: Str) -> Bool {
   claim result == are_same_as_read(given, recorded, self)
 
-  given_words = @words_of(given)
-  recorded_words = @words_of(recorded)
+  given_words = words_by_character(given, @ignores_accents)
+  recorded_words = words_by_character(recorded, @ignores_accents)
 
   // Without this, a blank name would be within a few typos of any short one.
   if given_words.is_empty() or recorded_words.is_empty() {
@@ -186,7 +145,7 @@ fn Tolerance.significant(self, words: List<Word>) -> List<Word> {
     keeps_initials(words.size, words, self)
   }
 
-  phrases = @ignored_words.map(entry => @words_of(entry))
+  phrases = @ignored_words.map(entry => words_by_character(entry, @ignores_accents))
   var significant = List<Word>()
   for at, word in words {
     invariant significant == kept_before(at, words, self)
@@ -219,16 +178,6 @@ fn starts_with_phrase(words: [Word], phrase: [Word]) -> Bool {
   }
 
   true
-}
-
-fn Tolerance.words_of(self, name: Str) -> List<Word> {
-  claim result == name_words(name, self)
-
-  if @ignores_accents {
-    plain_words(text_search.fold(unicode.nfkc(name)))
-  } else {
-    plain_words(name)
-  }
 }
 
 fn Tolerance.words_match<T: Ordered + Copy>(self, first: [List<T>], second: [List<T>]) -> Bool {
@@ -273,121 +222,4 @@ fn in_order<T: Ordered + Copy>(words: [List<T>]) -> List<List<T>> {
 
 fn Tolerance.are_close<T: Equal + Copy>(self, first: [List<T>], second: [List<T>]) -> Bool {
   is_within_edits(first.flatten(), second.flatten(), @max_typos)
-}
-
-fn joined_words(text: Str) -> List<Char> {
-  claim result == run_together(spellings(words_in(text)))
-
-  spellings_of(plain_words(text)).flatten()
-}
-
-fn spellings_of(words: [Word]) -> List<Spelling> {
-  claim result == spellings(words)
-
-  words.map(word => word.spelling)
-}
-
-fn plain_words(text: Str) -> List<Word> {
-  claim result == words_in(text)
-
-  parts = fold_case(text).split_where(ends_word)
-  words = parts.map(read_word)
-  prove words == parts.map(part => word_of(part))
-  words.filter(word => not word.spelling.is_empty())
-}
-
-pub fn fold_case(text: Str) -> List<Char> {
-  unicode.nfkc(unicode.fold_full(unicode.nfkc(text))).char_list()
-}
-
-pub fn ends_word(c: Char) -> Bool {
-  claim result == is_between_words(c)
-
-  (c.is_space() or unicode.is_punctuation_or_symbol(c)) and not is_skipped(c)
-}
-
-fn read_word(written: [Char]) -> Word {
-  claim result == word_of(written)
-
-  Word { spelling: written.filter(c => not is_skipped(c)), is_dotted: has_inner_stop(written) }
-}
-
-pub fn has_inner_stop(written: [Char]) -> Bool {
-  claim result == has_stop_between_letters(written)
-
-  first = written.find_where(is_word_letter) else return false
-  last = written.find_last_where(is_word_letter) else return false
-  written[first..last].has('.')
-}
-
-fn is_word_letter(c: Char) -> Bool { unicode.is_letter(c) and not is_skipped(c) }
-
-// A full stop, an apostrophe or an invisible character doesn't end a word, so that "P.L.C." and
-// "O'Neil" are each one. Unicode files two apostrophes as letters, though people type "'" for them.
-pub fn is_skipped(c: Char) -> Bool {
-  claim result == is_inside_words(c)
-
-  c is '.' | '\'' | '’' | '\u{2bb}' | '\u{2bc}'
-    or (unicode.is_default_ignorable(c) and not unicode.is_letter(c))
-}
-
-// Whether only case, spacing and punctuation differ. Comparing plain words can miss that, since
-// folding knows nothing of Turkish capitals, and normalizing turns a sign such as "´" into an
-// accent.
-fn has_same_letters(given: Str, recorded: Str) -> Bool {
-  claim result == are_written_alike(given, recorded)
-
-  are_same_letters(letters(given), letters(recorded))
-}
-
-fn are_same_letters(first: [Char], second: [Char]) -> Bool {
-  claim result == (first.size > 0 and differ_only_in_case(first, second, 0, 0))
-
-  var i = 0, j = 0
-  while i < first.size or j < second.size {
-    invariant differ_only_in_case(first, second, i, j) == differ_only_in_case(first, second, 0, 0)
-
-    if i < first.size and j < second.size and is_same_letter(first[i], second[j]) {
-      (i, j) = (i + 1, j + 1)
-    } else if is_dot_of_capital_i(first, i, second, j) {
-      i += 1
-    } else if is_dot_of_capital_i(second, j, first, i) {
-      j += 1
-    } else {
-      return false
-    }
-  }
-
-  not first.is_empty()
-}
-
-// All but the spacing and punctuation, with each accent after its letter. Case is kept, since the
-// lower case of "I" depends on the language. Only the sharp s is still two letters in another case.
-fn letters(text: Str) -> List<Char> {
-  claim result == letters_of(text)
-
-  kept = unicode.nfc(text).char_list().filter(c => not is_spacing_or_punctuation(c))
-  spelled_out = unicode.nfkd(Text.from_chars(kept)).replace("ß", "ss").replace("ẞ", "SS")
-  spelled_out.char_list().filter(c => not is_skipped(c))  // "ŉ" has an apostrophe inside it.
-}
-
-fn is_same_letter(a: Char, b: Char) -> Bool {
-  unicode.fold_char(a) == unicode.fold_char(b) or (a, b) is ('I', 'ı') | ('ı', 'I')
-}
-
-// Whether `capitals[at]` is the dot of an "İ", whose "I" was just paired with an "i" in `other`.
-fn is_dot_of_capital_i(capitals: [Char], at: Int, other: [Char], other_at: Int) -> Bool {
-  capitals.get(at) == '\u{307}' and capitals.get(at - 1) == 'I' and other.get(other_at - 1) == 'i'
-}
-
-// Symbols count as punctuation, unless they stand for letters or digits, as "Ⓐ" does.
-pub fn is_spacing_or_punctuation(c: Char) -> Bool {
-  claim result == is_sign(c)
-
-  if is_skipped(c) { return true }
-
-  (c.is_space() or unicode.is_punctuation_or_symbol(c))
-    and not unicode.nfkc("{c}")
-      .char_list()
-      .any(part => unicode.is_letter(part) or unicode.is_digit(part))
 }

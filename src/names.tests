@@ -1,3 +1,5 @@
+import ./characters { is_spacing_or_punctuation }
+import ./normalized { has_same_letters, is_same_postcode }
 import ./samples { example_tolerance }
 
 const exact = Tolerance {}
@@ -381,13 +383,6 @@ test "names match just when the model says so" (rules: Rules, parts: Parts) {
       holder.replace("j", "ĳ"),
     ) == expected
   }
-}
-
-test is_same_postcode {
-  "sw1a1aa", "SW1A 1AA"  => true
-  "00-950", "00950"      => true
-  "SW1A 1AB", "SW1A 1AA" => false
-  "", "SW1A 1AA"         => false
 }
 
 // Characters whose case or normal form is awkward. Each is fine alone, so these tests mix them.

@@ -33,8 +33,8 @@ pub proof fn keeps_match(given: Str, recorded: Str, tolerance: Tolerance) {
   spec plain = Tolerance { ..tolerance, ignored_words: [] }
   claim if are_same_as_read(given, recorded, plain) { are_same_as_read(given, recorded, tolerance) }
 
-  spec first = spellings(name_words(given, tolerance))
-  spec second = spellings(name_words(recorded, tolerance))
+  spec first = spellings(name_words(given, tolerance.ignores_accents))
+  spec second = spellings(name_words(recorded, tolerance.ignores_accents))
   prove are_within(first, second, plain) == are_within(first, second, tolerance)
 }
 
