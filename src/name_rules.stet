@@ -261,7 +261,7 @@ pub spec fn is_sign(c: Char) -> Bool {
 }
 
 // What's left of a text without its signs, with each accent apart and the sharp s spelled out.
-pub spec fn letters_of(text: Str) -> [Char] {
+pub spec fn characters_of(text: Str) -> [Char] {
   opaque
 
   kept = unicode.nfc(text).char_list().filter(c => not is_sign(c))
@@ -272,20 +272,21 @@ pub spec fn letters_of(text: Str) -> [Char] {
     .filter(c => not is_inside_words(c))
 }
 
-// Whether both have letters, and only case, spacing and punctuation differ.
+// Whether both have more than signs, and only case, spacing and punctuation differ.
 pub spec fn are_written_alike(first: Str, second: Str) -> Bool {
   opaque
 
-  letters_of(first).size > 0 and differ_only_in_case(letters_of(first), letters_of(second), 0, 0)
+  characters_of(first).size > 0
+    and differ_only_in_case(characters_of(first), characters_of(second), 0, 0)
 }
 
-// Whether `first[i..]` and `second[j..]` pair up letter for letter. Only the dot of an "İ" that's
+// Whether `first[i..]` and `second[j..]` pair up one for one. Only the dot of an "İ" that's
 // paired with an "i" may be left over.
 pub spec fn differ_only_in_case(first: [Char], second: [Char], i: Int, j: Int) -> Bool {
   require 0 <= i <= first.size, 0 <= j <= second.size
   decreases first.size + second.size - i - j
 
-  if i < first.size and j < second.size and are_one_letter(first[i], second[j]) {
+  if i < first.size and j < second.size and are_one_character(first[i], second[j]) {
     differ_only_in_case(first, second, i + 1, j + 1)
   } else if 0 < i < first.size
       and 0 < j
@@ -300,21 +301,21 @@ pub spec fn differ_only_in_case(first: [Char], second: [Char], i: Int, j: Int) -
   }
 }
 
-pub spec fn are_one_letter(a: Char, b: Char) -> Bool {
+pub spec fn are_one_character(a: Char, b: Char) -> Bool {
   unicode.fold_char(a) == unicode.fold_char(b) or (a == 'I' and b == 'ı') or (a == 'ı' and b == 'I')
 }
 
-// The letters with their case folded, and without the i's and dots that depend on the language.
-pub spec fn outline(letters: [Char]) -> [Char] {
+// The characters with their case folded, and without the i's and dots that depend on the language.
+pub spec fn outline(chars: [Char]) -> [Char] {
   doubtful = [unicode.fold_char('I'), unicode.fold_char('ı'), unicode.fold_char('\u{307}')]
-  letters.map(c => unicode.fold_char(c)).filter(c => not doubtful.has(c))
+  chars.map(c => unicode.fold_char(c)).filter(c => not doubtful.has(c))
 }
 
 // No other letter, digit or accent is ever overlooked as a matter of case or punctuation.
 pub proof fn alike_means_same_outline(first: Str, second: Str) {
   claim if are_written_alike(first, second) {
-    outline(letters_of(first)) == outline(letters_of(second))
+    outline(characters_of(first)) == outline(characters_of(second))
   }
 
-  keeps_outline(letters_of(first), letters_of(second), 0, 0)
+  keeps_outline(characters_of(first), characters_of(second), 0, 0)
 }

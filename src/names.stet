@@ -2,14 +2,14 @@
 import unicode
 import ./letters { readings_by_letter }
 import ./name_rules {
-  alphabetical, are_one_letter, are_read_as_words, are_same_as_read, are_same_by_letter,
+  alphabetical, are_one_character, are_read_as_words, are_same_as_read, are_same_by_letter,
   are_unlisted_initials, are_within, are_within_by_letter, are_within_when_turned, begins_with,
-  counts_letters, has_too_many_strange_letters, is_part_of, is_same_name, keeps_initials,
-  keeps_match, keeps_match_by_letter, kept_before, lettering, letters_of, limits_strange_characters,
-  limits_strange_letters, name_words, pairs_up, run_together, spellings, with_stops_as_spaces,
-  without_ignored, words_in,
+  characters_of, counts_letters, has_too_many_strange_letters, is_part_of, is_same_name,
+  keeps_initials, keeps_match, keeps_match_by_letter, kept_before, lettering,
+  limits_strange_characters, limits_strange_letters, name_words, pairs_up, run_together, spellings,
+  with_stops_as_spaces, without_ignored, words_in,
 }
-import ./normalized { has_same_letters, is_same_postcode }
+import ./normalized { has_same_characters, is_same_postcode }
 import ./typos { is_within_edits, no_typos_means_equal }
 import ./words { Spelling, Word, readings, spellings_of, words_by_character }
 
@@ -26,7 +26,7 @@ pub fn Tolerance.matches(self, given: Str, recorded: Str) -> Bool {
 
   recorded_readings = readings(recorded)
   readings(given).any(first => recorded_readings.any(second => @matches_as_read(first, second)))
-    or has_same_letters(given, recorded)
+    or has_same_characters(given, recorded)
     or @matches_by_letter(given, recorded)
 }
 
@@ -44,12 +44,12 @@ pub proof fn ignoring_words_refuses_nobody(tolerance: Tolerance, given: Str, rec
 }
 
 pub proof fn case_and_signs_never_count(tolerance: Tolerance, given: Str, recorded: Str) {
-  require letters_of(given).size == letters_of(recorded).size > 0
-  require every at, letter in letters_of(given) { are_one_letter(letter, letters_of(recorded)[at]) }
+  require characters_of(given).size == characters_of(recorded).size > 0
+  require every at, c in characters_of(given) { are_one_character(c, characters_of(recorded)[at]) }
 
   claim tolerance.matches(given, recorded), is_same_postcode(given, recorded)
 
-  pairs_up(letters_of(given), letters_of(recorded), 0)
+  pairs_up(characters_of(given), characters_of(recorded), 0)
 }
 
 // Nobody passes for the holder with more strange characters than the typos that are allowed,

@@ -1,5 +1,5 @@
 import ./characters { is_spacing_or_punctuation }
-import ./normalized { has_same_letters, is_same_postcode }
+import ./normalized { has_same_characters, is_same_postcode }
 import ./samples { example_tolerance }
 
 const exact = Tolerance {}
@@ -227,7 +227,7 @@ test "every letter and digit in Unicode counts, and is enough to make a name" {
     c => (unicode.is_letter(c) or unicode.is_digit(c)) and not apostrophes.has(c)
   ) {
     expect not exact.matches("7{c}7", "77") and not is_same_postcode("7{c}7", "77")
-    expect has_same_letters("{c}", "-{c} ")
+    expect has_same_characters("{c}", "-{c} ")
   }
 }
 

@@ -3,58 +3,67 @@
 import unicode
 import ./characters { is_skipped, is_spacing_or_punctuation }
 import ./name_rules {
-  are_written_alike, differ_only_in_case, is_right_postcode, letters_of, run_together, spellings,
+  are_written_alike, characters_of, differ_only_in_case, is_right_postcode, run_together, spellings,
   words_in,
 }
-import ./words { plain_words, spellings_of }
+import ./words { plain_words }
 
-// Only case, spacing and punctuation may differ.
-pub fn is_same_postcode(given: Str, recorded: Str) -> Bool {
-  claim result == is_right_postcode(given, recorded)
-
-  joined_words(given) == joined_words(recorded) or has_same_letters(given, recorded)
-}
-
-// A text that's compared with many others as a postcode is, without being normalized each time.
-pub type Normalized { pub readonly text: Text, folded: List<Char>, letters: List<Char> }
+// A text in the two forms that are compared. Most matches are settled by the folded one, so the
+// bare one is worked out in advance only for a text that will be compared with many others.
+pub type Normalized { pub readonly text: Text, folded: List<Char>, bare: List<Char>? }
   claim joined_words(@text) returns _ and @folded == joined_words(@text)
-  claim letters(@text) returns _ and @letters == letters(@text)
+  claim if @bare is some(bare) { bare == characters_of(@text) }
 
 pub fn Normalized.new(text: Str) -> Normalized {
   claim result.text == text
 
-  Normalized { text, folded: joined_words(text), letters: letters(text) }
+  Normalized { text, folded: joined_words(text), bare: bare_characters(text) }
+}
+
+fn Normalized.for_one_use(text: Str) -> Normalized {
+  Normalized { text, folded: joined_words(text), bare: none }
 }
 
 pub fn Normalized.matches(self, other: Normalized) -> Bool {
   claim result == is_right_postcode(@text, other.text)
 
-  @folded == other.folded or are_same_letters(@letters, other.letters)
+  @folded == other.folded
+    or @with_bare(first => other.with_bare(second => are_same_but_for_case(first, second)))
+}
+
+fn Normalized.with_bare(self, test: fn([Char]) -> Bool) -> Bool {
+  if @bare is some(bare) { test(bare) } else { test(bare_characters(@text)) }
+}
+
+pub fn is_same_postcode(given: Str, recorded: Str) -> Bool {
+  claim result == is_right_postcode(given, recorded)
+
+  Normalized.for_one_use(given).matches(Normalized.for_one_use(recorded))
 }
 
 fn joined_words(text: Str) -> List<Char> {
   claim result == run_together(spellings(words_in(text)))
 
-  spellings_of(plain_words(text)).flatten()
+  plain_words(text).flat_map(word => word.spelling)
 }
 
 // Whether only case, spacing and punctuation differ. Comparing plain words can miss that, since
 // folding knows nothing of Turkish capitals, and normalizing turns a sign such as "´" into an
 // accent.
-pub fn has_same_letters(given: Str, recorded: Str) -> Bool {
+pub fn has_same_characters(given: Str, recorded: Str) -> Bool {
   claim result == are_written_alike(given, recorded)
 
-  are_same_letters(letters(given), letters(recorded))
+  are_same_but_for_case(bare_characters(given), bare_characters(recorded))
 }
 
-fn are_same_letters(first: [Char], second: [Char]) -> Bool {
+fn are_same_but_for_case(first: [Char], second: [Char]) -> Bool {
   claim result == (first.size > 0 and differ_only_in_case(first, second, 0, 0))
 
   var i = 0, j = 0
   while i < first.size or j < second.size {
     invariant differ_only_in_case(first, second, i, j) == differ_only_in_case(first, second, 0, 0)
 
-    if i < first.size and j < second.size and is_same_letter(first[i], second[j]) {
+    if i < first.size and j < second.size and is_same_character(first[i], second[j]) {
       (i, j) = (i + 1, j + 1)
     } else if is_dot_of_capital_i(first, i, second, j) {
       i += 1
@@ -70,15 +79,15 @@ fn are_same_letters(first: [Char], second: [Char]) -> Bool {
 
 // All but the spacing and punctuation, with each accent after its letter. Case is kept, since the
 // lower case of "I" depends on the language. Only the sharp s is still two letters in another case.
-fn letters(text: Str) -> List<Char> {
-  claim result == letters_of(text)
+fn bare_characters(text: Str) -> List<Char> {
+  claim result == characters_of(text)
 
   kept = unicode.nfc(text).char_list().filter(c => not is_spacing_or_punctuation(c))
   spelled_out = unicode.nfkd(Text.from_chars(kept)).replace("ß", "ss").replace("ẞ", "SS")
   spelled_out.char_list().filter(c => not is_skipped(c))  // "ŉ" has an apostrophe inside it.
 }
 
-fn is_same_letter(a: Char, b: Char) -> Bool {
+fn is_same_character(a: Char, b: Char) -> Bool {
   unicode.fold_char(a) == unicode.fold_char(b) or (a, b) is ('I', 'ı') | ('ı', 'I')
 }
 

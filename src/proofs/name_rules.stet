@@ -2,7 +2,7 @@ part of name_rules
 
 pub proof fn pairs_up(first: [Char], second: [Char], from: Int) {
   require 0 <= from <= first.size == second.size
-  require every at, letter in first { are_one_letter(letter, second[at]) }
+  require every at, c in first { are_one_character(c, second[at]) }
 
   claim differ_only_in_case(first, second, from, from)
   decreases first.size - from
