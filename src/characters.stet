@@ -1,6 +1,6 @@
 // Says what part a character plays in a name, a postcode or a carrier's reason.
 import unicode
-import ./name_rules { is_between_words, is_inside_words, is_sign }
+import ./name_rules { is_between_words, is_inside_words, is_sign, within_words }
 
 // A full stop, an apostrophe or an invisible character doesn't end a word, so that "P.L.C." and
 // "O'Neil" are each one. Unicode files two apostrophes as letters, though people type "'" for them.
@@ -15,6 +15,13 @@ pub fn ends_word(c: Char) -> Bool {
   claim result == is_between_words(c)
 
   (c.is_space() or unicode.is_punctuation_or_symbol(c)) and not is_skipped(c)
+}
+
+// All but the characters that end a word or are skipped inside one.
+pub fn word_characters(chars: [Char]) -> List<Char> {
+  claim result == within_words(chars)
+
+  chars.filter(c => not ends_word(c) and not is_skipped(c))
 }
 
 // Symbols count as punctuation, unless they stand for letters or digits, as "Ⓐ" does.

@@ -15,10 +15,10 @@ pub spec fn is_same_name(given: Str, recorded: Str, tolerance: Tolerance) -> Boo
   opaque
 
   are_written_alike(given, recorded)
-    or are_same_as_read(given, recorded, tolerance)
-    or are_same_as_read(given, with_stops_as_spaces(recorded), tolerance)
-    or are_same_as_read(with_stops_as_spaces(given), recorded, tolerance)
-    or are_same_as_read(with_stops_as_spaces(given), with_stops_as_spaces(recorded), tolerance)
+    or are_same_by_character(given, recorded, tolerance)
+    or are_same_by_character(given, with_stops_as_spaces(recorded), tolerance)
+    or are_same_by_character(with_stops_as_spaces(given), recorded, tolerance)
+    or are_same_by_character(with_stops_as_spaces(given), with_stops_as_spaces(recorded), tolerance)
     or are_same_by_letter(given, recorded, tolerance)
 }
 
@@ -27,7 +27,7 @@ pub spec fn is_right_postcode(given: Str, recorded: Str) -> Bool {
   opaque
 
   are_written_alike(given, recorded)
-    or run_together(spellings(words_in(given))) == run_together(spellings(words_in(recorded)))
+    or run_together(units_of(words_in(given))) == run_together(units_of(words_in(recorded)))
 }
 
 // Both names have words and neither has a full stop, and they aren't simply written alike.
@@ -44,7 +44,7 @@ pub spec fn with_stops_as_spaces(name: Str) -> Str {
 }
 
 // A name that has no words matches only itself, and a blank one matches nothing.
-pub spec fn are_same_as_read(given: Str, recorded: Str, tolerance: Tolerance) -> Bool {
+pub spec fn are_same_by_character(given: Str, recorded: Str, tolerance: Tolerance) -> Bool {
   opaque
 
   first = name_words(given, tolerance.ignores_accents)
@@ -52,12 +52,7 @@ pub spec fn are_same_as_read(given: Str, recorded: Str, tolerance: Tolerance) ->
   if first.size == 0 or second.size == 0 {
     unicode.trim(given).size > 0 and unicode.trim(given) == unicode.trim(recorded)
   } else {
-    are_within(spellings(first), spellings(second), tolerance)
-      or are_within(
-        spellings(without_ignored(first, tolerance)),
-        spellings(without_ignored(second, tolerance)),
-        tolerance,
-      )
+    are_same_words(first, second, tolerance)
   }
 }
 
@@ -72,9 +67,19 @@ pub spec fn are_same_by_letter(given: Str, recorded: Str, tolerance: Tolerance) 
   counts_letters(given, recorded, tolerance)
     and any first in readings_by_letter(given, tolerance.ignores_accents) {
       any second in readings_by_letter(recorded, tolerance.ignores_accents) {
-        are_within_by_letter(first, second, tolerance)
+        are_same_words(first, second, tolerance)
       }
     }
+}
+
+// How many of the first name's units are nowhere in the second, and in no ignored word.
+pub spec fn strange_units<T: Equal + Copy>(
+  first: [Word<T>],
+  second: [Word<T>],
+  tolerance: Tolerance,
+) -> Int {
+  known = run_together(units_of(second))
+  run_together(units_of(without_ignored(first, tolerance))).count(unit => not known.has(unit))
 }
 
 // However the names are read, more of the given one's letters are nowhere in the recorded one, and
@@ -82,22 +87,25 @@ pub spec fn are_same_by_letter(given: Str, recorded: Str, tolerance: Tolerance) 
 pub spec fn has_too_many_strange_letters(given: Str, recorded: Str, tolerance: Tolerance) -> Bool {
   every first in readings_by_letter(given, tolerance.ignores_accents) {
     every second in readings_by_letter(recorded, tolerance.ignores_accents) {
-      run_together(lettering(without_ignored(first, tolerance)))
-          .count(letter => not run_together(lettering(second)).has(letter))
-        > tolerance.max_typos
+      strange_units(first, second, tolerance) > tolerance.max_typos
     }
   }
 }
 
-pub spec fn are_within_by_letter(first: [Word], second: [Word], tolerance: Tolerance) -> Bool {
+// Whether the names are within the tolerance either whole, or without their ignored words.
+pub spec fn are_same_words<T: Ordered + Copy>(
+  first: [Word<T>],
+  second: [Word<T>],
+  tolerance: Tolerance,
+) -> Bool {
   opaque
 
   first.size > 0
     and second.size > 0
-    and (are_within(lettering(first), lettering(second), tolerance)
+    and (are_within(units_of(first), units_of(second), tolerance)
       or are_within(
-        lettering(without_ignored(first, tolerance)),
-        lettering(without_ignored(second, tolerance)),
+        units_of(without_ignored(first, tolerance)),
+        units_of(without_ignored(second, tolerance)),
         tolerance,
       ))
 }
@@ -148,11 +156,9 @@ pub spec fn alphabetical<T: Exact + Ordered>(words: [List<T>]) -> [List<T>] {
 
 pub spec fn run_together<T: Exact>(words: [List<T>]) -> [T] { words.flat_map(word => word) }
 
-pub spec fn spellings(words: [Word]) -> [List<Char>] { words.map(word => word.spelling) }
+pub spec fn units_of<T: Copy>(words: [Word<T>]) -> [List<T>] { words.map(word => word.units) }
 
-pub spec fn lettering(words: [Word]) -> [List<List<Char>>] { words.map(word => word.letters) }
-
-pub spec fn without_ignored(words: [Word], tolerance: Tolerance) -> [Word] {
+pub spec fn without_ignored<T: Equal + Copy>(words: [Word<T>], tolerance: Tolerance) -> [Word<T>] {
   opaque
 
   rest = kept_before(words.size, words, tolerance)
@@ -160,7 +166,11 @@ pub spec fn without_ignored(words: [Word], tolerance: Tolerance) -> [Word] {
 }
 
 // Those of `words[..end]` that aren't ignored.
-pub spec fn kept_before(end: Int, words: [Word], tolerance: Tolerance) -> [Word] {
+pub spec fn kept_before<T: Equal + Copy>(
+  end: Int,
+  words: [Word<T>],
+  tolerance: Tolerance,
+) -> [Word<T>] {
   require 0 <= end <= words.size
   claim every word in result { words.has(word) }
   claim if tolerance.ignored_words.size == 0 { result == words[..end] }
@@ -171,28 +181,28 @@ pub spec fn kept_before(end: Int, words: [Word], tolerance: Tolerance) -> [Word]
   if is_ignored(end - 1, words, tolerance) { earlier } else { earlier + [words[end - 1]] }
 }
 
-spec fn is_ignored(at: Int, words: [Word], tolerance: Tolerance) -> Bool {
+spec fn is_ignored<T>(at: Int, words: [Word<T>], tolerance: Tolerance) -> Bool {
   any entry in tolerance.ignored_words {
     is_part_of(name_words(entry, tolerance.ignores_accents), at, words)
   }
 }
 
 // Whether the name has all of the phrase in a row, with `words[at]` as one of its words.
-pub spec fn is_part_of(phrase: [Word], at: Int, words: [Word]) -> Bool {
+pub spec fn is_part_of<T>(phrase: [Word<Char>], at: Int, words: [Word<T>]) -> Bool {
   any start in 0..words.size {
     start <= at < start + phrase.size and begins_with(words[start..], phrase)
   }
 }
 
 // A dotted word in a name needs a dotted one in the policy's phrase.
-pub spec fn begins_with(words: [Word], phrase: [Word]) -> Bool {
+pub spec fn begins_with<T>(words: [Word<T>], phrase: [Word<Char>]) -> Bool {
   phrase.size <= words.size and every at, listed in phrase {
     listed.spelling == words[at].spelling and (listed.is_dotted or not words[at].is_dotted)
   }
 }
 
 // Whether the word is dotted, and no ignored entry has that word with stops.
-pub spec fn are_unlisted_initials(word: Word, tolerance: Tolerance) -> Bool {
+pub spec fn are_unlisted_initials<T>(word: Word<T>, tolerance: Tolerance) -> Bool {
   word.is_dotted and every entry in tolerance.ignored_words {
     every listed in name_words(entry, tolerance.ignores_accents) {
       not (listed.is_dotted and listed.spelling == word.spelling)
@@ -200,18 +210,18 @@ pub spec fn are_unlisted_initials(word: Word, tolerance: Tolerance) -> Bool {
   }
 }
 
-pub spec fn name_words(name: Str, ignores_accents: Bool) -> [Word] {
+pub spec fn name_words(name: Str, ignores_accents: Bool) -> [Word<Char>] {
   if ignores_accents { words_in(text_search.fold(unicode.nfkc(name))) } else { words_in(name) }
 }
 
-pub spec fn words_in(text: Str) -> [Word] {
+pub spec fn words_in(text: Str) -> [Word<Char>] {
   opaque
 
   unicode.nfkc(unicode.fold_full(unicode.nfkc(text)))
     .char_list()
     .split_where(c => is_between_words(c))
     .map(written => word_of(written))
-    .filter(word => word.spelling.size > 0)
+    .filter(word => word.units.size > 0)
 }
 
 // Any space, punctuation or symbol ends a word, apart from those that may be inside one.
@@ -221,13 +231,11 @@ pub spec fn is_between_words(c: Char) -> Bool {
   (c.is_space() or unicode.is_punctuation_or_symbol(c)) and not is_inside_words(c)
 }
 
-pub spec fn word_of(written: [Char]) -> Word {
+pub spec fn word_of(written: [Char]) -> Word<Char> {
   opaque
 
-  Word {
-    spelling: written.filter(c => not is_inside_words(c)),
-    is_dotted: has_stop_between_letters(written),
-  }
+  spelling = written.filter(c => not is_inside_words(c))
+  Word { units: spelling, spelling, is_dotted: has_stop_between_letters(written) }
 }
 
 // Whether a full stop has a letter somewhere before it, and another somewhere after it.
@@ -239,6 +247,10 @@ pub spec fn has_stop_between_letters(written: [Char]) -> Bool {
 
 spec fn has_letter(chars: [Char]) -> Bool {
   any c in chars { unicode.is_letter(c) and not is_inside_words(c) }
+}
+
+pub spec fn within_words(chars: [Char]) -> [Char] {
+  chars.filter(c => not is_between_words(c) and not is_inside_words(c))
 }
 
 // A full stop, an apostrophe, or a character that isn't seen, such as a soft hyphen.

@@ -2,16 +2,16 @@
 import unicode
 import ./letters { readings_by_letter }
 import ./name_rules {
-  alphabetical, are_one_character, are_read_as_words, are_same_as_read, are_same_by_letter,
-  are_unlisted_initials, are_within, are_within_by_letter, are_within_when_turned, begins_with,
+  alphabetical, are_one_character, are_read_as_words, are_same_by_character, are_same_by_letter,
+  are_same_words, are_unlisted_initials, are_within, are_within_when_turned, begins_with,
   characters_of, counts_letters, has_too_many_strange_letters, is_part_of, is_same_name,
-  keeps_initials, keeps_match, keeps_match_by_letter, kept_before, lettering,
-  limits_strange_characters, limits_strange_letters, name_words, pairs_up, run_together, spellings,
+  keeps_initials, keeps_match, keeps_match_by_letter, kept_before, limits_strange_letters,
+  limits_strange_units, name_words, pairs_up, run_together, strange_units, units_of,
   with_stops_as_spaces, without_ignored, words_in,
 }
 import ./normalized { has_same_characters, is_same_postcode }
 import ./typos { is_within_edits, no_typos_means_equal }
-import ./words { Spelling, Word, readings, spellings_of, words_by_character }
+import ./words { Word, readings, words_by_character }
 
 // How far a name may differ from the one on record. Case, spacing and punctuation never count.
 pub data Tolerance {
@@ -25,7 +25,8 @@ pub fn Tolerance.matches(self, given: Str, recorded: Str) -> Bool {
   claim result == is_same_name(given, recorded, self)
 
   recorded_readings = readings(recorded)
-  readings(given).any(first => recorded_readings.any(second => @matches_as_read(first, second)))
+  readings(given)
+      .any(first => recorded_readings.any(second => @matches_by_character(first, second)))
     or has_same_characters(given, recorded)
     or @matches_by_letter(given, recorded)
 }
@@ -58,38 +59,33 @@ pub proof fn case_and_signs_never_count(tolerance: Tolerance, given: Str, record
 pub proof fn strangers_are_refused(tolerance: Tolerance, given: Str, recorded: Str) {
   require are_read_as_words(given, recorded, tolerance)
 
-  spec holder = run_together(spellings(name_words(recorded, tolerance.ignores_accents)))
-  spec typed = run_together(
-    spellings(without_ignored(name_words(given, tolerance.ignores_accents), tolerance))
-  )
-  claim if typed.count(c => not holder.has(c)) > tolerance.max_typos
+  spec typed = name_words(given, tolerance.ignores_accents)
+  spec holder = name_words(recorded, tolerance.ignores_accents)
+  claim if strange_units(typed, holder, tolerance) > tolerance.max_typos
       and (not counts_letters(given, recorded, tolerance)
         or has_too_many_strange_letters(given, recorded, tolerance)) {
     not tolerance.matches(given, recorded)
   }
 
   limits_strange_letters(given, recorded, tolerance)
-  limits_strange_characters(
-    name_words(given, tolerance.ignores_accents),
-    name_words(recorded, tolerance.ignores_accents),
-    tolerance,
-  )
+  limits_strange_units(typed, holder, tolerance)
 }
 
 pub proof fn no_tolerance_means_same_characters(given: Str, recorded: Str) {
   require are_read_as_words(given, recorded, Tolerance {})
 
   claim Tolerance {}.matches(given, recorded)
-    == (run_together(spellings(words_in(given))) == run_together(spellings(words_in(recorded))))
+    == (run_together(units_of(words_in(given))) == run_together(units_of(words_in(recorded))))
 
   no_typos_means_equal(
-    run_together(spellings(words_in(given))),
-    run_together(spellings(words_in(recorded))),
+    run_together(units_of(words_in(given))),
+    run_together(units_of(words_in(recorded))),
   )
 }
 
-fn Tolerance.matches_as_read(self, given: Str, recorded: Str) -> Bool {
-  claim result == are_same_as_read(given, recorded, self)
+// Counts typos in characters, with each name's full stops read in one way.
+fn Tolerance.matches_by_character(self, given: Str, recorded: Str) -> Bool {
+  claim result == are_same_by_character(given, recorded, self)
 
   given_words = words_by_character(given, @ignores_accents)
   recorded_words = words_by_character(recorded, @ignores_accents)
@@ -99,12 +95,7 @@ fn Tolerance.matches_as_read(self, given: Str, recorded: Str) -> Bool {
     return not unicode.trim(given).is_empty() and unicode.trim(given) == unicode.trim(recorded)
   }
 
-  // A typo or a missing space can hide an ignored word in one name, so they're also tried whole.
-  @words_match(spellings_of(given_words), spellings_of(recorded_words))
-    or @words_match(
-      spellings_of(@significant(given_words)),
-      spellings_of(@significant(recorded_words)),
-    )
+  @words_match(given_words, recorded_words)
 }
 
 // Folding a whole name spells some letters as two characters, so one slip could cost two typos.
@@ -116,26 +107,31 @@ fn Tolerance.matches_by_letter(self, given: Str, recorded: Str) -> Bool {
 
   recorded_readings = readings_by_letter(recorded, @ignores_accents)
   readings_by_letter(given, @ignores_accents)
-    .any(first => recorded_readings.any(second => @letters_match(first, second)))
+    .any(first => recorded_readings.any(second => @words_match(first, second)))
 }
 
-fn Tolerance.letters_match(self, given: List<Word>, recorded: List<Word>) -> Bool {
-  claim result == are_within_by_letter(given, recorded, self)
+fn Tolerance.words_match<T: Ordered + Copy>(
+  self,
+  given: List<Word<T>>,
+  recorded: List<Word<T>>,
+) -> Bool {
+  claim result == are_same_words(given, recorded, self)
 
   if given.is_empty() or recorded.is_empty() { return false }
 
-  @words_match(letters_in(given), letters_in(recorded))
-    or @words_match(letters_in(@significant(given)), letters_in(@significant(recorded)))
+  // A typo or a missing space can hide an ignored word in one name, so they're also tried whole.
+  @units_match(units_in(given), units_in(recorded))
+    or @units_match(units_in(@significant(given)), units_in(@significant(recorded)))
 }
 
-fn letters_in(words: [Word]) -> List<List<Spelling>> {
-  claim result == lettering(words)
+fn units_in<T: Copy>(words: [Word<T>]) -> List<List<T>> {
+  claim result == units_of(words)
 
-  words.map(word => word.letters)
+  words.map(word => word.units)
 }
 
 // A name that has only ignored words, such as "The Company", keeps them all.
-fn Tolerance.significant(self, words: List<Word>) -> List<Word> {
+fn Tolerance.significant<T: Equal + Copy>(self, words: List<Word<T>>) -> List<Word<T>> {
   claim result == without_ignored(words, self)
   claim if @ignored_words.is_empty() { result == words }
 
@@ -146,7 +142,7 @@ fn Tolerance.significant(self, words: List<Word>) -> List<Word> {
   }
 
   phrases = @ignored_words.map(entry => words_by_character(entry, @ignores_accents))
-  var significant = List<Word>()
+  var significant = List<Word<T>>()
   for at, word in words {
     invariant significant == kept_before(at, words, self)
 
@@ -156,7 +152,7 @@ fn Tolerance.significant(self, words: List<Word>) -> List<Word> {
   if significant.is_empty() { words } else { significant }
 }
 
-fn is_in_phrase(at: Size, words: [Word], phrase: [Word]) -> Bool {
+fn is_in_phrase<T>(at: Size, words: [Word<T>], phrase: [Word<Char>]) -> Bool {
   claim result == is_part_of(phrase, at, words)
 
   for start in max(0, at + 1 - phrase.size)..min(at + 1, words.size) {
@@ -167,7 +163,7 @@ fn is_in_phrase(at: Size, words: [Word], phrase: [Word]) -> Bool {
 }
 
 // "P.L.C." in the policy stands for "PLC" too, but "Mr" doesn't stand for the initials "M.R.".
-fn starts_with_phrase(words: [Word], phrase: [Word]) -> Bool {
+fn starts_with_phrase<T>(words: [Word<T>], phrase: [Word<Char>]) -> Bool {
   claim result == begins_with(words, phrase)
 
   if words.size < phrase.size { return false }
@@ -180,7 +176,7 @@ fn starts_with_phrase(words: [Word], phrase: [Word]) -> Bool {
   true
 }
 
-fn Tolerance.words_match<T: Ordered + Copy>(self, first: [List<T>], second: [List<T>]) -> Bool {
+fn Tolerance.units_match<T: Ordered + Copy>(self, first: [List<T>], second: [List<T>]) -> Bool {
   claim result == are_within(first, second, self)
 
   if @are_close(first, second) { return true }

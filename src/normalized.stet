@@ -1,18 +1,20 @@
 // Compares texts in which only case, spacing and punctuation may differ, such as two postcodes, or
 // a carrier's reason and a ground's name.
 import unicode
-import ./characters { is_skipped, is_spacing_or_punctuation }
+import ./characters { is_skipped, is_spacing_or_punctuation, word_characters }
 import ./name_rules {
-  are_written_alike, characters_of, differ_only_in_case, is_right_postcode, run_together, spellings,
-  words_in,
+  are_written_alike, characters_of, differ_only_in_case, is_right_postcode, joins_words,
+  run_together, units_of, words_in,
 }
-import ./words { plain_words }
+import ./words { fold_case }
 
 // A text in the two forms that are compared. Most matches are settled by the folded one, so the
 // bare one is worked out in advance only for a text that will be compared with many others.
 pub type Normalized { pub readonly text: Text, folded: List<Char>, bare: List<Char>? }
   claim joined_words(@text) returns _ and @folded == joined_words(@text)
-  claim if @bare is some(bare) { bare == characters_of(@text) }
+  claim if @bare is some(bare) {
+    bare_characters(@text) returns _ and bare == bare_characters(@text)
+  }
 
 pub fn Normalized.new(text: Str) -> Normalized {
   claim result.text == text
@@ -42,9 +44,11 @@ pub fn is_same_postcode(given: Str, recorded: Str) -> Bool {
 }
 
 fn joined_words(text: Str) -> List<Char> {
-  claim result == run_together(spellings(words_in(text)))
+  claim result == run_together(units_of(words_in(text)))
 
-  plain_words(text).flat_map(word => word.spelling)
+  folded = fold_case(text)
+  proof joins_words(folded)
+  word_characters(folded)
 }
 
 // Whether only case, spacing and punctuation differ. Comparing plain words can miss that, since

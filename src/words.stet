@@ -3,16 +3,17 @@ import text_search
 import unicode
 import ./characters { ends_word, is_skipped }
 import ./name_rules {
-  has_stop_between_letters, name_words, spellings, with_stops_as_spaces, word_of, words_in,
+  has_stop_between_letters, name_words, with_stops_as_spaces, word_of, words_in,
 }
 
 // The characters of a word or a letter, in lower case and without punctuation. "ß" has two, "ss".
 pub type Spelling = List<Char>
 
-pub data Word {
-  spelling: Spelling,
-  is_dotted: Bool,  // it has a full stop between two of its letters, so it may be initials
-  letters: List<Spelling> = [],  // each written letter's, if the name was read letter by letter
+// `T` is the unit that costs a typo: a character, or the Spelling of a written letter.
+pub data Word<T> {
+  units: List<T>,
+  spelling: Spelling,  // the same as characters, which is how an ignored word is recognized
+  is_dotted: Bool,     // it has a full stop between two of its letters, so it may be initials
 }
 
 // A full stop may be inside a word, as in "P.L.C.", or end one, as in "Mr.John".
@@ -25,7 +26,7 @@ pub fn readings(name: Str) -> List<Text> {
   if normal.has('.') { [name, normal.replace(".", " ")] } else { [name] }
 }
 
-pub fn words_by_character(name: Str, ignores_accents: Bool) -> List<Word> {
+pub fn words_by_character(name: Str, ignores_accents: Bool) -> List<Word<Char>> {
   claim result == name_words(name, ignores_accents)
 
   if ignores_accents {
@@ -35,29 +36,25 @@ pub fn words_by_character(name: Str, ignores_accents: Bool) -> List<Word> {
   }
 }
 
-pub fn spellings_of(words: [Word]) -> List<Spelling> {
-  claim result == spellings(words)
-
-  words.map(word => word.spelling)
-}
-
-pub fn plain_words(text: Str) -> List<Word> {
+fn plain_words(text: Str) -> List<Word<Char>> {
   claim result == words_in(text)
 
   parts = fold_case(text).split_where(ends_word)
-  words = parts.map(read_word)
+  var words = parts.map(word_by_character)
   prove words == parts.map(part => word_of(part))
-  words.filter(word => not word.spelling.is_empty())
+  words.retain(word => not word.units.is_empty())
+  words
 }
 
 pub fn fold_case(text: Str) -> List<Char> {
   unicode.nfkc(unicode.fold_full(unicode.nfkc(text))).char_list()
 }
 
-fn read_word(written: [Char]) -> Word {
+fn word_by_character(written: [Char]) -> Word<Char> {
   claim result == word_of(written)
 
-  Word { spelling: written.filter(c => not is_skipped(c)), is_dotted: has_inner_stop(written) }
+  spelling = written.filter(c => not is_skipped(c))
+  Word { units: spelling, spelling, is_dotted: has_inner_stop(written) }
 }
 
 pub fn has_inner_stop(written: [Char]) -> Bool {

@@ -29,13 +29,37 @@ proof fn keeps_outline(first: [Char], second: [Char], i: Int, j: Int) {
   if i < first.size and j < second.size { keeps_outline(first, second, i + 1, j + 1) }
 }
 
+// Taking the spaces and signs out of a text is the same as running its words together.
+pub proof fn joins_words(chars: [Char]) {
+  claim joined(chars.split_where(c => is_between_words(c))) == within_words(chars)
+  decreases chars.size
+
+  if chars.find_where(c => is_between_words(c)) is some(end) {
+    spec rest = chars[end + 1..].split_where(c => is_between_words(c))
+    joins_words(chars[end + 1..])
+    prove chars.split_where(c => is_between_words(c)) == [chars[..end]] + rest
+    prove joined([chars[..end]] + rest) == joined([chars[..end]]) + joined(rest)
+    prove joined([chars[..end]]) == within_words(chars[..end])
+    prove chars == chars[..end] + [chars[end]] + chars[end + 1..]
+    prove within_words(chars) == within_words(chars[..end]) + within_words(chars[end + 1..])
+  }
+}
+
+spec fn joined(parts: [List<Char>]) -> [Char] {
+  run_together(units_of(parts.map(written => word_of(written)).filter(word => word.units.size > 0)))
+}
+
 pub proof fn keeps_match(given: Str, recorded: Str, tolerance: Tolerance) {
   spec plain = Tolerance { ..tolerance, ignored_words: [] }
-  claim if are_same_as_read(given, recorded, plain) { are_same_as_read(given, recorded, tolerance) }
+  claim if are_same_by_character(given, recorded, plain) {
+    are_same_by_character(given, recorded, tolerance)
+  }
 
-  spec first = spellings(name_words(given, tolerance.ignores_accents))
-  spec second = spellings(name_words(recorded, tolerance.ignores_accents))
-  prove are_within(first, second, plain) == are_within(first, second, tolerance)
+  keeps_same_words(
+    name_words(given, tolerance.ignores_accents),
+    name_words(recorded, tolerance.ignores_accents),
+    tolerance,
+  )
 }
 
 pub proof fn keeps_match_by_letter(given: Str, recorded: Str, tolerance: Tolerance) {
@@ -44,19 +68,28 @@ pub proof fn keeps_match_by_letter(given: Str, recorded: Str, tolerance: Toleran
     are_same_by_letter(given, recorded, tolerance)
   }
 
-  prove every first: List<Word> {
-    every second: List<Word> {
-      if are_within_by_letter(first, second, plain) {
-        are_within_by_letter(first, second, tolerance)
-      }
+  prove every first in readings_by_letter(given, tolerance.ignores_accents) {
+    every second in readings_by_letter(recorded, tolerance.ignores_accents) {
+      if are_same_words(first, second, plain) { are_same_words(first, second, tolerance) }
     }
   } by {
-    prove are_within(lettering(first), lettering(second), plain)
-      == are_within(lettering(first), lettering(second), tolerance)
+    keeps_same_words(first, second, tolerance)
   }
 }
 
-pub proof fn keeps_initials(end: Int, words: [Word], tolerance: Tolerance) {
+proof fn keeps_same_words<T: Ordered + Copy>(
+  first: [Word<T>],
+  second: [Word<T>],
+  tolerance: Tolerance,
+) {
+  spec plain = Tolerance { ..tolerance, ignored_words: [] }
+  claim if are_same_words(first, second, plain) { are_same_words(first, second, tolerance) }
+
+  prove are_within(units_of(first), units_of(second), plain)
+    == are_within(units_of(first), units_of(second), tolerance)
+}
+
+pub proof fn keeps_initials<T: Equal + Copy>(end: Int, words: [Word<T>], tolerance: Tolerance) {
   require 0 <= end <= words.size
   claim kept_before(end, words, tolerance).filter(word => are_unlisted_initials(word, tolerance))
     == words[..end].filter(word => are_unlisted_initials(word, tolerance))
@@ -65,78 +98,55 @@ pub proof fn keeps_initials(end: Int, words: [Word], tolerance: Tolerance) {
   if end > 0 { keeps_initials(end - 1, words, tolerance) }
 }
 
-pub proof fn limits_strange_characters(first: [Word], second: [Word], tolerance: Tolerance) {
-  spec holder = run_together(spellings(second))
-  spec kept = spellings(without_ignored(first, tolerance))
-  claim if are_within(spellings(first), spellings(second), tolerance)
-      or are_within(kept, spellings(without_ignored(second, tolerance)), tolerance) {
-    run_together(kept).count(c => not holder.has(c)) <= tolerance.max_typos
-  }
-
-  counts_by_word(kept, holder)
-  keeps_no_more_strange(first.size, first, holder, tolerance)
-  limits_within(spellings(first), spellings(second), holder, tolerance)
-  limits_within(kept, spellings(without_ignored(second, tolerance)), holder, tolerance)
-}
-
 pub proof fn limits_strange_letters(given: Str, recorded: Str, tolerance: Tolerance) {
   claim if are_same_by_letter(given, recorded, tolerance) {
     not has_too_many_strange_letters(given, recorded, tolerance)
   }
 
-  prove every first: List<Word> {
-    every second: List<Word> {
-      if are_within_by_letter(first, second, tolerance) {
-        run_together(lettering(without_ignored(first, tolerance)))
-            .count(letter => not run_together(lettering(second)).has(letter))
-          <= tolerance.max_typos
+  prove every first in readings_by_letter(given, tolerance.ignores_accents) {
+    every second in readings_by_letter(recorded, tolerance.ignores_accents) {
+      if are_same_words(first, second, tolerance) {
+        strange_units(first, second, tolerance) <= tolerance.max_typos
       }
     }
   } by {
-    limits_strange_lettering(first, second, tolerance)
+    limits_strange_units(first, second, tolerance)
   }
 }
 
-proof fn limits_strange_lettering(first: [Word], second: [Word], tolerance: Tolerance) {
-  spec holder = run_together(lettering(second))
-  spec kept = lettering(without_ignored(first, tolerance))
-  claim if are_within_by_letter(first, second, tolerance) {
-    run_together(kept).count(letter => not holder.has(letter)) <= tolerance.max_typos
+pub proof fn limits_strange_units<T: Ordered + Copy>(
+  first: [Word<T>],
+  second: [Word<T>],
+  tolerance: Tolerance,
+) {
+  claim if are_same_words(first, second, tolerance) {
+    strange_units(first, second, tolerance) <= tolerance.max_typos
   }
 
+  spec holder = run_together(units_of(second))
+  spec kept = units_of(without_ignored(first, tolerance))
   counts_by_word(kept, holder)
-  keeps_no_more_strange_letters(first.size, first, holder, tolerance)
-  limits_within(lettering(first), lettering(second), holder, tolerance)
-  limits_within(kept, lettering(without_ignored(second, tolerance)), holder, tolerance)
+  keeps_no_more_strange(first.size, first, holder, tolerance)
+  limits_within(units_of(first), units_of(second), holder, tolerance)
+  limits_within(kept, units_of(without_ignored(second, tolerance)), holder, tolerance)
 }
 
 spec fn strange_count<T: Exact + Equal>(words: [List<T>], known: [T]) -> Int {
   words.sum(word => word.count(c => not known.has(c)))
 }
 
-proof fn keeps_no_more_strange(end: Int, words: [Word], known: [Char], tolerance: Tolerance) {
-  require 0 <= end <= words.size
-  claim strange_count(spellings(kept_before(end, words, tolerance)), known)
-    <= strange_count(spellings(words[..end]), known)
-  decreases end
-
-  if end > 0 { keeps_no_more_strange(end - 1, words, known, tolerance) }
-}
-
-proof fn keeps_no_more_strange_letters(
+proof fn keeps_no_more_strange<T: Equal + Copy>(
   end: Int,
-  words: [Word],
-  known: [List<Char>],
+  words: [Word<T>],
+  known: [T],
   tolerance: Tolerance,
 ) {
   require 0 <= end <= words.size
-  claim strange_count(lettering(kept_before(end, words, tolerance)), known)
-    <= strange_count(lettering(words[..end]), known)
+  claim strange_count(units_of(kept_before(end, words, tolerance)), known)
+    <= strange_count(units_of(words[..end]), known)
   decreases end
 
-  if end > 0 {
-    keeps_no_more_strange_letters(end - 1, words, known, tolerance)
-  }
+  if end > 0 { keeps_no_more_strange(end - 1, words, known, tolerance) }
 }
 
 proof fn limits_within<T: Exact + Ordered>(
