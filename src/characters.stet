@@ -1,6 +1,6 @@
 // Says what part a character plays in a name, a postcode or a carrier's reason.
 import unicode
-import ./name_rules { is_between_words, is_inside_words, is_sign, within_words }
+import ./name_rules { is_between_words, is_inside_words, is_part_of_letter, is_sign, within_words }
 
 // A full stop, an apostrophe or an invisible character doesn't end a word, so that "P.L.C." and
 // "O'Neil" are each one. Unicode files two apostrophes as letters, though people type "'" for them.
@@ -41,6 +41,8 @@ const nuktas = ['\u{93c}', '\u{9bc}', '\u{a3c}', '\u{b3c}']
 
 // The vowel signs and tone marks of a script such as Hindi's or Thai's are letters of their own.
 pub fn is_accent(c: Char) -> Bool {
+  claim result == is_part_of_letter(c)
+
   unicode.category(c) == :nonspacing_mark
     and (unicode.script(c) is :inherited | :hebrew or nuktas.has(c))
 }

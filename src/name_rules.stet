@@ -1,9 +1,7 @@
 // Says when two names or postcodes count as the same. Only claims use this, and it calls none of
-// the code that matches names, so that a slip there can't change it too. It does share the reading
-// of a name letter by letter, which is only tested.
+// the code that reads or matches them, so that a slip there can't change it too.
 import text_search
 import unicode
-import ./letters { readings_by_letter }
 import ./names { Tolerance }
 import ./typos { strange_characters_are_typos, typos_between }
 import ./words { Word }
@@ -65,8 +63,8 @@ pub spec fn are_same_by_letter(given: Str, recorded: Str, tolerance: Tolerance) 
   opaque
 
   counts_letters(given, recorded, tolerance)
-    and any first in readings_by_letter(given, tolerance.ignores_accents) {
-      any second in readings_by_letter(recorded, tolerance.ignores_accents) {
+    and any first in letter_readings(given, tolerance.ignores_accents) {
+      any second in letter_readings(recorded, tolerance.ignores_accents) {
         are_same_words(first, second, tolerance)
       }
     }
@@ -85,8 +83,8 @@ pub spec fn strange_units<T: Equal + Copy>(
 // However the names are read, more of the given one's letters are nowhere in the recorded one, and
 // in no ignored word, than typos are allowed.
 pub spec fn has_too_many_strange_letters(given: Str, recorded: Str, tolerance: Tolerance) -> Bool {
-  every first in readings_by_letter(given, tolerance.ignores_accents) {
-    every second in readings_by_letter(recorded, tolerance.ignores_accents) {
+  every first in letter_readings(given, tolerance.ignores_accents) {
+    every second in letter_readings(recorded, tolerance.ignores_accents) {
       strange_units(first, second, tolerance) > tolerance.max_typos
     }
   }
@@ -238,6 +236,74 @@ pub spec fn word_of(written: [Char]) -> Word<Char> {
   Word { units: spelling, spelling, is_dotted: has_stop_between_letters(written) }
 }
 
+// A name's words in written letters: with its full stops left out, and with any taken as spaces.
+pub spec fn letter_readings(name: Str, ignores_accents: Bool) -> [List<Word<List<Char>>>] {
+  opaque
+
+  letters = letters_in(name.char_list()).map(letter => folded_letter(letter, ignores_accents))
+  if any letter in letters { letter.has('.') } {
+    [lettered_words(letters, false), lettered_words(letters, true)]
+  } else {
+    [lettered_words(letters, false)]
+  }
+}
+
+// A written letter starts at the first character, and at each other that isn't part of a letter.
+pub spec fn letters_in(chars: [Char]) -> [List<Char>] {
+  claim result.size <= chars.size, every letter in result { letter.size <= chars.size }
+  decreases chars.size
+
+  if chars.size == 0 { return [] }
+  start = chars.find_last_where(c => not is_part_of_letter(c)) else 0
+  letters_in(chars[..start]) + [chars[start..]]
+}
+
+// An accent, a Hebrew or Arabic point, or a nukta belongs to the letter before it.
+pub spec fn is_part_of_letter(c: Char) -> Bool {
+  opaque
+
+  unicode.category(c) == :nonspacing_mark
+    and (unicode.script(c) == :inherited
+      or unicode.script(c) == :hebrew
+      or c is '\u{93c}' | '\u{9bc}' | '\u{a3c}' | '\u{b3c}')
+}
+
+// This isn't a `spec fn`, since the proof of a `map` over it needs to say that it returns.
+pub fn folded_letter(letter: [Char], ignores_accents: Bool) -> List<Char> {
+  written = Text.from_chars(letter)
+  plain = if ignores_accents { text_search.fold(unicode.nfkc(written)) } else { written }
+  unicode.nfkc(unicode.fold_full(unicode.nfkc(plain))).char_list()
+}
+
+pub spec fn lettered_words(letters: [List<Char>], stops_are_spaces: Bool) -> [Word<List<Char>>] {
+  opaque
+
+  letters
+    .split_where(letter => parts_words(letter, stops_are_spaces))
+    .map(written => lettered_word(written))
+    .filter(word => word.units.size > 0)
+}
+
+// Whether the folded letter has nothing that counts in a word, and something that ends one.
+pub spec fn parts_words(letter: [Char], stops_are_spaces: Bool) -> Bool {
+  opaque
+
+  within_words(letter).size == 0
+    and any c in letter { is_between_words(c) or (stops_are_spaces and c == '.') }
+}
+
+pub spec fn lettered_word(written: [List<Char>]) -> Word<List<Char>> {
+  opaque
+
+  units = written.map(letter => within_words(letter)).filter(letter => letter.size > 0)
+  spelling = run_together(units)
+  Word {
+    units,
+    spelling: spelling[..min(spelling.size, Size.max_items())],  // No real list is longer.
+    is_dotted: has_stop_between_letters(run_together(written)),
+  }
+}
+
 // Whether a full stop has a letter somewhere before it, and another somewhere after it.
 pub spec fn has_stop_between_letters(written: [Char]) -> Bool {
   any at, c in written {
@@ -249,6 +315,7 @@ spec fn has_letter(chars: [Char]) -> Bool {
   any c in chars { unicode.is_letter(c) and not is_inside_words(c) }
 }
 
+// What's left without the characters that end a word, or are skipped inside one.
 pub spec fn within_words(chars: [Char]) -> [Char] {
   chars.filter(c => not is_between_words(c) and not is_inside_words(c))
 }

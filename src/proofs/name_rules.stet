@@ -68,8 +68,8 @@ pub proof fn keeps_match_by_letter(given: Str, recorded: Str, tolerance: Toleran
     are_same_by_letter(given, recorded, tolerance)
   }
 
-  prove every first in readings_by_letter(given, tolerance.ignores_accents) {
-    every second in readings_by_letter(recorded, tolerance.ignores_accents) {
+  prove every first in letter_readings(given, tolerance.ignores_accents) {
+    every second in letter_readings(recorded, tolerance.ignores_accents) {
       if are_same_words(first, second, plain) { are_same_words(first, second, tolerance) }
     }
   } by {
@@ -103,8 +103,8 @@ pub proof fn limits_strange_letters(given: Str, recorded: Str, tolerance: Tolera
     not has_too_many_strange_letters(given, recorded, tolerance)
   }
 
-  prove every first in readings_by_letter(given, tolerance.ignores_accents) {
-    every second in readings_by_letter(recorded, tolerance.ignores_accents) {
+  prove every first in letter_readings(given, tolerance.ignores_accents) {
+    every second in letter_readings(recorded, tolerance.ignores_accents) {
       if are_same_words(first, second, tolerance) {
         strange_units(first, second, tolerance) <= tolerance.max_typos
       }
