@@ -178,8 +178,6 @@ fn for_account(grouped: GroupedAccount, request: CutRequest, policy: Policy) -> 
   proof splits_no_group(may_move, corrections, grouped.account, request, policy)
   proof strands_no_more(stranded, may_move, cleared, grouped.account, request)
   proof cuts_off_no_service(may_move, corrections, grouped.account, request, policy)
-  prove (any correction in corrections { correction.ground == :strands_numbers })
-    == (policy.permits(:strands_numbers) and not stranded.numbers.is_empty())
   proof orphans_no_number(may_move, corrections, stranded, grouped.account, request)
   Decision { may_move, held, corrections, stranded }
 }

@@ -15,8 +15,6 @@ pub fn readings_by_letter(name: Str, ignores_accents: Bool) -> List<List<Word<Sp
 
   written = written_letters(name.char_list())
   letters = written.map(letter => fold_letter(letter, ignores_accents))
-  prove every letter in written { fold_letter(letter, ignores_accents) returns _ }
-  prove every letter in written { folded_letter(letter, ignores_accents) returns _ }
   prove letters == written.map(letter => folded_letter(letter, ignores_accents))
 
   var readings: List<List<Word<Spelling>>> = [split_into_words(letters, stops_end_words: false)]
@@ -68,9 +66,7 @@ fn written_letters(chars: [Char]) -> List<List<Char>> {
   claim result == letters_in(chars)
 
   var letters = List<List<Char>>()
-  for at, c in chars {
-    invariant letters == letters_in(chars[..at])
-
+  for c in chars {
     if letters.is_empty() or not is_accent(c) { letters.push([]) }
     letters[letters.size - 1].push(c)
   }

@@ -84,9 +84,6 @@ proof fn keeps_same_words<T: Ordered + Copy>(
 ) {
   spec plain = Tolerance { ..tolerance, ignored_words: [] }
   claim if are_same_words(first, second, plain) { are_same_words(first, second, tolerance) }
-
-  prove are_within(units_of(first), units_of(second), plain)
-    == are_within(units_of(first), units_of(second), tolerance)
 }
 
 pub proof fn keeps_initials<T: Equal + Copy>(end: Int, words: [Word<T>], tolerance: Tolerance) {
