@@ -28,11 +28,9 @@ In these rules, the numbers that I ask for are those in `numbers` that aren't in
 These are the ones that neither SPEC.md nor README.md gives.
 
 **Rulings**
-- A true, permitted ground holds a number whether or not the carrier raised it, and the rest of the request may still move.
 - Each case is judged alone, so two requests for one number may both be told that it can move. Only a transfer that the registry records as pending holds a number.
 - "Exactly once" is about the lists of numbers that may move and that are held. Corrections and objections mention numbers again, to explain those lists.
 - A business range may be cut anywhere outside its blocks, so one that can be split in tens is recorded as blocks of ten.
-- Blocks and services that move together make one group if they share a number.
 - A correction for `splits_group` names all that the request lacks of a group, even numbers that it excepts. Numbers that are then added by hand may need corrections of their own.
 - A correction never shows the name or the postcode on record.
 - An objection to a number that wasn't requested is unsupported.
@@ -53,7 +51,6 @@ These are the ones that neither SPEC.md nor README.md gives.
 - A blank name matches nothing, and a registry with a blank holder is refused.
 
 **Input**
-- A registry that doesn't permit `not_on_account` and `splits_group` would have to let a stranger's number or half a block move, which is why it's refused.
 - Carriers and ids are compared exactly. Releasing a service that the account doesn't have does nothing.
 - A request or an objection with an empty list of numbers is refused.
 - Both ends of a range have the same number of digits, in a ruling too.
